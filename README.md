@@ -1,0 +1,3 @@
+# layered
+
+A tree of small hash tables, in which a layer's own entries override or hide those that it inherits.
