@@ -1,0 +1,159 @@
+// A flat hash table of ids. It holds no keys, so the caller supplies each hash, and says which id
+// is the one that it wants. That lets one hash serve many tables, and many tables share one entry.
+//
+// A search compares a byte of the hash with all seven tags of a bucket at once, so it rarely looks
+// at an id that's wrong, or at a second bucket.
+
+pub type Id = u32
+
+const slots_per_bucket = 7
+
+// A new table has this many ids in an average bucket, and a full one has the next number. Beyond
+// that, too many searches would need a second bucket.
+const starting_load = 4
+const max_load = 5
+
+// The size of a Bucket in memory. A test checks it.
+const bucket_bytes = 40
+
+const empty_tag: u8 = 0
+
+// Byte n of `tags` belongs to ids[n]. `overflow` counts the ids that are stored further on because
+// this bucket was full. A search can stop where it's 0, so a removal needs no tombstone.
+type Bucket {
+  tags: u64 = 0,
+  overflow: u32 = 0,
+  ids: [Id; slots_per_bucket] = [0; slots_per_bucket],
+}
+
+type Position { bucket: Int, slot: Int }
+
+// A table never resizes itself, so its owner decides when memory is spent.
+pub type HashTable { buckets: List<Bucket>, pub readonly size: Size }
+
+// Makes a table for `count` ids, with room for a quarter more. For 0, it takes no memory.
+pub fn HashTable.new(count: Size) -> HashTable {
+  claim result.bytes() == bytes_for(count) and result.size == 0
+
+  HashTable { buckets: List.filled(count.ceil_div(starting_load), Bucket {}), size: 0 }
+}
+
+pub fn bytes_for(count: Size) -> Int { count.ceil_div(starting_load) * bucket_bytes }
+
+pub fn HashTable.bytes(self) -> Int { @buckets.size * bucket_bytes }
+
+pub fn HashTable.is_full(self) -> Bool { @size >= @buckets.size * max_load }
+
+// Returns an id that was inserted with this hash, and that `matches` accepts.
+pub inline fn HashTable.find(self, hash: u64, matches: fn(Id) -> Bool) -> Id? {
+  Position { bucket, slot } = try @position(hash, matches)
+  @buckets[bucket].ids[slot]
+}
+
+// The id mustn't be in the table already.
+pub fn HashTable.insert(edit self, hash: u64, id: Id) {
+  require not @is_full()
+  claim @bytes() == (old self).bytes()
+
+  var at = @home(hash)
+  loop {
+    edit bucket = @buckets[at]
+    vacant = slots_tagged(bucket.tags, empty_tag)
+    if vacant != 0 {
+      slot = first_slot(vacant)
+      bucket.tags |= u64(tag_of(hash)) << (8 * slot)
+      bucket.ids[slot] = id
+      @size += 1
+      return
+    }
+
+    bucket.overflow += 1
+    at = @after(at)
+  }
+}
+
+// Puts another id with the same hash in the place of one that's in the table.
+pub fn HashTable.replace(edit self, hash: u64, id: Id, replacement: Id) {
+  claim @bytes() == (old self).bytes()
+
+  Position { bucket, slot } = @position_of(hash, id)
+  @buckets[bucket].ids[slot] = replacement
+}
+
+// Removes an id that's in the table.
+pub fn HashTable.remove(edit self, hash: u64, id: Id) {
+  claim @bytes() == (old self).bytes()
+
+  Position { bucket, slot } = @position_of(hash, id)
+  @buckets[bucket].tags &= ~(u64(0xff) << (8 * slot))
+  @size -= 1
+
+  var passed = @home(hash)
+  while passed != bucket {
+    @buckets[passed].overflow -= 1
+    passed = @after(passed)
+  }
+}
+
+// Visits every id, in no particular order.
+pub inline fn HashTable.each<E>(self, visit: fn(Id) fails E) fails E {
+  for bucket in @buckets {
+    var used = slots_tagged(bucket.tags, empty_tag) ^ all_slots
+    while used != 0 {
+      visit(bucket.ids[first_slot(used)])
+      used &= used - 1
+    }
+  }
+}
+
+inline fn HashTable.position(self, hash: u64, matches: fn(Id) -> Bool) -> Position? {
+  tag = tag_of(hash)
+  var at = @home(hash)
+
+  // After many removals every bucket may have an overflow, so one lap is the limit.
+  for _ in 0..@buckets.size {
+    bucket = @buckets[at]
+    var candidates = slots_tagged(bucket.tags, tag)
+    while candidates != 0 {
+      slot = first_slot(candidates)
+      if matches(bucket.ids[slot]) { return Position { bucket: at, slot } }
+      candidates &= candidates - 1
+    }
+
+    if bucket.overflow == 0 { break }
+    at = @after(at)
+  }
+
+  none
+}
+
+fn HashTable.position_of(self, hash: u64, id: Id) -> Position {
+  @position(hash, other => other == id) else panic("the id isn't in the table")
+}
+
+// Scaling the hash, and not masking it, allows any number of buckets. Rounding up to a power of two
+// would waste up to half of a merged table's memory.
+inline fn HashTable.home(self, hash: u64) -> Int { Int(hash.mul_high(u64(@buckets.size))) }
+
+inline fn HashTable.after(self, at: Int) -> Int {
+  if at + 1 == @buckets.size { 0 } else { at + 1 }
+}
+
+inline fn tag_of(hash: u64) -> u8 { max(u8.wrap(hash), empty_tag + 1) }
+
+// A set of a bucket's slots is a u64, in which the top bit of byte n stands for slot n.
+const all_slots: u64 = 0x0080_8080_8080_8080
+
+inline fn slots_tagged(tags: u64, tag: u8) -> u64 {
+  claim result & ~all_slots == 0 by bits
+  claim every slot in 0..slots_per_bucket {
+    ((result >> (8 * slot + 7)) & 1 == 1) == (u8.wrap(tags >> (8 * slot)) == tag)
+  } by bits
+
+  // The sum carries into the top bit of each byte that has one of its lower bits set.
+  low_bits: u64 = 0x7f7f_7f7f_7f7f_7f7f
+  differences = tags ^ (u64(tag) * 0x0101_0101_0101_0101)
+  ~(((differences & low_bits) + low_bits) | differences) & all_slots
+}
+
+inline fn first_slot(slots: u64) -> Int { slots.trailing_zeros() / 8 }
