@@ -1,0 +1,101 @@
+import random
+
+// The model follows the words of SPEC.md, and calls nothing of the package's. A layer is a position
+// in `layers`.
+type Mention = value(Int) | hidden
+type ModelLayer { parent: Int?, mentions: Map<Text, Mention> = Map() }
+type Model { layers: List<ModelLayer> }
+
+fn Model.nearest(self, layer: Int, key: Str) -> (Mention, Int)? {
+  if @layers[layer].mentions.get(key) is some(mention) { return (mention, layer) }
+  @nearest(try @layers[layer].parent, key)
+}
+
+fn value_of(mention: Mention?) -> Int? {
+  if mention is some(:value(value)) { value } else { none }
+}
+
+fn in_model_terms(answer: Answer<Int>) -> (Mention, Int)? {
+  match answer {
+    :found(value, layer) => (Mention.value(value), Int(layer.index))
+    :hidden(layer) => (Mention.hidden, Int(layer.index))
+    :missing => none
+  }
+}
+
+type Action = add_layer | set | hide | inherit
+
+// A map and a model that are given the same actions.
+type Trial { map: LayeredMap<Int>, model: Model, keys: List<Text>, rng: random.Rng }
+
+fn Trial.new(seed: u32, key_count: Size) -> Trial {
+  Trial {
+    map: LayeredMap.new("root", seed: seed),
+    model: Model { layers: [ModelLayer { parent: none }] },
+    keys: List.filled_by(key_count, number => "{"k".repeat(number % 20)}{number}"),
+    rng: random.new(seed),
+  }
+}
+
+const max_trial_layers = 7
+
+fn Trial.act(edit self, action: Action) {
+  at = @rng.below(@model.layers.size)
+  layer = Layer { index: u32(at) }
+  key = @keys[@rng.below(@keys.size)]
+  match action {
+    :add_layer => if @model.layers.size < max_trial_layers {
+      expect @map.add_layer(layer, "").index == @model.layers.size
+      @model.layers.push(ModelLayer { parent: at })
+    }
+    :set => {
+      value = @rng.below(1_000_000)
+      before = @model.layers[at].mentions.put(key, :value(value))
+      expect @map.set(layer, key, value) == value_of(before)
+    }
+    :hide => expect @map.hide(layer, key) == value_of(@model.layers[at].mentions.put(key, :hidden))
+    :inherit => {
+      before = @model.layers[at].mentions.swap_remove(key)
+      expect @map.inherit(layer, key) == value_of(before)
+    }
+  }
+}
+
+fn Trial.compare(self) {
+  for at, node in @map.nodes {
+    layer = Layer { index: u32(at) }
+    for key in @keys {
+      expect in_model_terms(@map.peek(layer, key)) == @model.nearest(at, key)
+    }
+
+    // Only the differences are stored.
+    expect node.own.size == @model.layers[at].mentions.size
+  }
+}
+
+test "it agrees with the model after every action" (seed: u32, actions: List<Action>) {
+  var trial = Trial.new(seed, 3)
+  for action in actions {
+    trial.act(action)
+    trial.compare()
+  }
+}
+
+test "it agrees with the model while tables grow and then empty" (seed: u32) {
+  var trial = Trial.new(seed, 30)
+  for step in 0..600 {
+    action = try trial.rng.choice(Action.all)
+    is_emptying = step >= 300 and (action is :set | :hide)
+    trial.act(if is_emptying { :inherit } else { action })
+    if step % 30 == 0 { trial.compare() }
+  }
+
+  trial.compare()
+}
+
+test "a layer's table shrinks when its entries are removed" {
+  var map = LayeredMap<Int>.new("root")
+  for number in 0..500 { map.set(map.root(), "{number}", number) }
+  for number in 1..500 { map.inherit(map.root(), "{number}") }
+  expect map.nodes[0].own.bytes() <= 80 and map.peek(map.root(), "0").value() == 0
+}

@@ -1,0 +1,24 @@
+// A small tree that the example tests share.
+import layered { Layer, LayeredMap }
+
+// The board is the root. Canada and Japan are below it, and Quebec is below Canada.
+pub data Offices { map: LayeredMap<Text>, board: Layer, canada: Layer, quebec: Layer, japan: Layer }
+
+pub fn Offices.new() -> Offices {
+  var map = LayeredMap<Text>.new("board")
+  board = map.root()
+  map.set(board, "greeting", "Welcome")
+  map.set(board, "phone", "100")
+  canada = map.add_layer(board, "canada")
+  quebec = map.add_layer(canada, "quebec")
+  japan = map.add_layer(board, "japan")
+  Offices { map, board, canada, quebec, japan }
+}
+
+pub fn Offices.sees(self, layer: Layer, key: Str) -> Text {
+  match @map.peek(layer, key) {
+    :found(value, supplier) => "{value} from {@map.name(supplier)}"
+    :hidden(supplier) => "hidden by {@map.name(supplier)}"
+    :missing => "missing"
+  }
+}
