@@ -1,12 +1,16 @@
 // A tree of small hash tables, in which a layer's own entries override or hide those that it
 // inherits. Each layer stores only its differences, and a lookup hashes its key once for the whole
-// chain.
+// chain. The busiest layers also get a merged table of all that they see, as far as a memory
+// allowance goes.
 
 pub module
+
+part merging
 
 import ./entries { Entries, Entry }
 import ./hash_table { HashTable, Id }
 import ./key_hash { Hasher }
+import ./merged_tables { MergedTables }
 
 // Refers to a layer. Nothing ties it to one map, so use it only with the map that it came from.
 pub type Layer { index: u32 }
@@ -14,11 +18,11 @@ pub type Layer { index: u32 }
 Layer is Equal
 
 // What a layer sees for a key, and which layer decided that.
-pub type Answer<V: Owned> = found(read V, Layer) | hidden(Layer) | missing
+pub type Answer<V: Any> = found(V, Layer) | hidden(Layer) | missing
 
 // Returns none if the key is hidden or missing.
-pub fn Answer.value(self) -> read V? {
-  if self is :found(value, _) { value } else { none }
+pub fn Answer.value(take self) -> V? {
+  if take self is :found(value, _) { value } else { none }
 }
 
 // Returns the layer that set or hid the key, or none if the key is missing.
@@ -29,17 +33,44 @@ pub fn Answer.supplier(self) -> Layer? {
   }
 }
 
-type Node { name: Text, parent: Layer?, own: HashTable = HashTable.new(0) }
+type Node {
+  name: Text,
+  parent: Layer?,
+  children: List<Layer> = [],
+  own: HashTable = HashTable.new(0),
+  // How many keys this layer or one above it mentions, which is the size of its merged table.
+  key_count: Size = 0,
+  lookups: Int = 0,
+  // The part of `lookups` that's too old to count toward a merged table.
+  faded_lookups: Int = 0,
+}
 
-pub type LayeredMap<V: Owned> { hasher: Hasher, nodes: List<Node>, entries: Entries<V> }
+pub type LayeredMap<V: Owned> {
+  hasher: Hasher,
+  nodes: List<Node>,
+  entries: Entries<V>,
+  merged: MergedTables,
+}
 
-// Makes a map with just a root layer. If someone hostile can choose the keys, pass a secret random
-// seed, or they could choose keys that collide and make lookups slow.
-pub fn LayeredMap.new(take root_name: Text, seed: u64 = 0) -> LayeredMap<V> {
+pub data Options {
+  // If someone hostile can choose the keys, make this random and secret, or they could choose keys
+  // that collide and make lookups slow.
+  seed: u64 = 0,
+}
+
+// Makes a map with just a root layer. Its merged tables may take up to `allowance` bytes in all.
+pub fn LayeredMap.new(
+  take root_name: Text,
+  allowance: Size,
+  options: Options = Options {},
+) -> LayeredMap<V> {
+  var merged = MergedTables.new(allowance)
+  merged.add_layer()
   LayeredMap {
-    hasher: Hasher.new(seed),
+    hasher: Hasher.new(options.seed),
     nodes: [Node { name: root_name, parent: none }],
     entries: Entries.new(),
+    merged,
   }
 }
 
@@ -47,10 +78,10 @@ pub fn LayeredMap.root(self) -> Layer { Layer { index: 0 } }
 
 // Adds a layer that inherits everything from its parent. The name is only a label.
 pub fn LayeredMap.add_layer(edit self, parent: Layer, take name: Text) -> Layer {
-  require parent.index < @nodes.size
-
   index = u32.of(@nodes.size) else panic("a layered map holds at most 2^32 layers")
-  @nodes.push(Node { name, parent })
+  @node(parent).children.push(Layer { index })
+  @nodes.push(Node { name, parent, key_count: @node(parent).key_count })
+  @merged.add_layer()
   Layer { index }
 }
 
@@ -59,8 +90,20 @@ pub fn LayeredMap.name(self, layer: Layer) -> Str { @node(layer).name }
 // Returns none for the root.
 pub fn LayeredMap.parent(self, layer: Layer) -> Layer? { @node(layer).parent }
 
-// Looks a key up as a layer sees it.
-pub fn LayeredMap.peek(self, layer: Layer, key: Str) -> Answer<V> {
+// Looks a key up as a layer sees it, and counts the lookup toward a merged table for that layer.
+// The answer has its own copy of the value, so it outlives later changes.
+pub fn LayeredMap.get<V: Owned + Copy>(edit self, layer: Layer, key: Str) -> Answer<V> {
+  @count_lookups(layer)
+  match @peek(layer, key) {
+    :found(value, supplier) => :found(value, supplier)
+    :hidden(supplier) => :hidden(supplier)
+    :missing => :missing
+  }
+}
+
+// Gives the same answer as `get`, but borrows the value and doesn't count the lookup. A call that
+// edits the map can't return a borrow, so counting is left to `count_lookups`.
+pub fn LayeredMap.peek(self, layer: Layer, key: Str) -> Answer<read V> {
   from self
 
   id = @deciding_entry(layer, @hasher.hash(key), key) else return :missing
@@ -90,12 +133,14 @@ pub fn LayeredMap.inherit(edit self, layer: Layer, key: Str) -> ignorable V? {
   own.remove(hash, id)
   if own.bytes() > hash_table.bytes_for(4 * own.size + 1) { own = @entries.resized(own) }
 
+  @pass_down(layer, hash, key, id, @inherited_entry(layer, hash, key))
   @entries.remove(id)
 }
 
 fn LayeredMap.mention(edit self, layer: Layer, key: Str, take value: V?) -> V? {
   hash = @hasher.hash(key)
   if @entries.find_in(@node(layer).own, hash, key) is some(id) {
+    // The merged tables share this entry, so they see the change too.
     return replace(edit @entries.at(id).value, value)
   }
 
@@ -103,6 +148,8 @@ fn LayeredMap.mention(edit self, layer: Layer, key: Str, take value: V?) -> V? {
   edit own = @nodes[layer.index].own
   if own.is_full() { own = @entries.resized(own) }
   own.insert(hash, id)
+
+  @pass_down(layer, hash, key, @inherited_entry(layer, hash, key), id)
   none
 }
 
@@ -110,10 +157,17 @@ fn LayeredMap.mention(edit self, layer: Layer, key: Str, take value: V?) -> V? {
 inline fn LayeredMap.deciding_entry(self, start: Layer, hash: u64, key: Str) -> Id? {
   var layer = start
   loop {
+    if @is_merged(layer) { return @entries.find_in(@merged.of(layer.index), hash, key) }
+
     node = @node(layer)
     if @entries.find_in(node.own, hash, key) is some(id) { return id }
     layer = try node.parent
   }
+}
+
+// Returns the entry that would decide a key if this layer didn't mention it.
+fn LayeredMap.inherited_entry(self, layer: Layer, hash: u64, key: Str) -> Id? {
+  @deciding_entry(try @parent(layer), hash, key)
 }
 
 inline fn LayeredMap.node(self, layer: Layer) -> edit Node { @nodes[layer.index] }

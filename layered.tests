@@ -3,7 +3,7 @@ import random
 // The model follows the words of SPEC.md, and calls nothing of the package's. A layer is a position
 // in `layers`.
 type Mention = value(Int) | hidden
-type ModelLayer { parent: Int?, mentions: Map<Text, Mention> = Map() }
+type ModelLayer { parent: Int?, mentions: Map<Text, Mention> = Map(), lookups: Int = 0 }
 type Model { layers: List<ModelLayer> }
 
 fn Model.nearest(self, layer: Int, key: Str) -> (Mention, Int)? {
@@ -15,7 +15,7 @@ fn value_of(mention: Mention?) -> Int? {
   if mention is some(:value(value)) { value } else { none }
 }
 
-fn in_model_terms(answer: Answer<Int>) -> (Mention, Int)? {
+fn in_model_terms(answer: Answer<read Int>) -> (Mention, Int)? {
   match answer {
     :found(value, layer) => (Mention.value(value), Int(layer.index))
     :hidden(layer) => (Mention.hidden, Int(layer.index))
@@ -23,14 +23,14 @@ fn in_model_terms(answer: Answer<Int>) -> (Mention, Int)? {
   }
 }
 
-type Action = add_layer | set | hide | inherit
+type Action = add_layer | set | hide | inherit | get | rebalance | set_allowance
 
 // A map and a model that are given the same actions.
 type Trial { map: LayeredMap<Int>, model: Model, keys: List<Text>, rng: random.Rng }
 
 fn Trial.new(seed: u32, key_count: Size) -> Trial {
   Trial {
-    map: LayeredMap.new("root", seed: seed),
+    map: LayeredMap.new("root", 1000, Options { seed }),
     model: Model { layers: [ModelLayer { parent: none }] },
     keys: List.filled_by(key_count, number => "{"k".repeat(number % 20)}{number}"),
     rng: random.new(seed),
@@ -58,6 +58,22 @@ fn Trial.act(edit self, action: Action) {
       before = @model.layers[at].mentions.swap_remove(key)
       expect @map.inherit(layer, key) == value_of(before)
     }
+    :get => {
+      expected: Answer<Int> = match @model.nearest(at, key) {
+        some((:value(value), supplier)) => :found(value, Layer { index: u32(supplier) })
+        some((:hidden, supplier)) => :hidden(Layer { index: u32(supplier) })
+        none => :missing
+      }
+
+      expect @map.get(layer, key) == expected
+      @model.layers[at].lookups += 1
+    }
+    :rebalance => @map.rebalance()
+    :set_allowance => {
+      allowance = @rng.below(@keys.size * 60)
+      @map.set_allowance(allowance)
+      expect @map.allowance() == allowance
+    }
   }
 }
 
@@ -70,11 +86,23 @@ fn Trial.compare(self) {
 
     // Only the differences are stored.
     expect node.own.size == @model.layers[at].mentions.size
+    expect @map.lookups(layer) == @model.layers[at].lookups
+    expect node.key_count == @keys.count(key => @model.nearest(at, key) is not none)
+    if @map.is_merged(layer) { expect @map.merged.of(layer.index).size == node.key_count }
   }
+
+  expect @map.merged_bytes() <= @map.allowance()
 }
 
 test "it agrees with the model after every action" (seed: u32, actions: List<Action>) {
   var trial = Trial.new(seed, 3)
+
+  // A list of actions is seldom long enough to build a tree and merge some of it first.
+  for action in [Action.add_layer, :set, :get] {
+    for _ in 0..5 { trial.act(action) }
+  }
+
+  trial.act(:rebalance)
   for action in actions {
     trial.act(action)
     trial.compare()
@@ -83,9 +111,9 @@ test "it agrees with the model after every action" (seed: u32, actions: List<Act
 
 test "it agrees with the model while tables grow and then empty" (seed: u32) {
   var trial = Trial.new(seed, 30)
-  for step in 0..600 {
+  for step in 0..900 {
     action = try trial.rng.choice(Action.all)
-    is_emptying = step >= 300 and (action is :set | :hide)
+    is_emptying = step >= 450 and (action is :set | :hide)
     trial.act(if is_emptying { :inherit } else { action })
     if step % 30 == 0 { trial.compare() }
   }
@@ -94,7 +122,7 @@ test "it agrees with the model while tables grow and then empty" (seed: u32) {
 }
 
 test "a layer's table shrinks when its entries are removed" {
-  var map = LayeredMap<Int>.new("root")
+  var map = LayeredMap<Int>.new("root", 0)
   for number in 0..500 { map.set(map.root(), "{number}", number) }
   for number in 1..500 { map.inherit(map.root(), "{number}") }
   expect map.nodes[0].own.bytes() <= 80 and map.peek(map.root(), "0").value() == 0

@@ -41,6 +41,16 @@ test "a change above is seen by the next lookup" {
   expect t.sees(t.quebec, "fax") == "missing"
 }
 
+test "get's answer names its layer, and outlives a change" {
+  var t = Offices.new()
+  answer = t.map.get(t.quebec, "phone")
+  t.map.hide(t.canada, "phone")
+  expect answer == :found("100", t.board) and answer.supplier() == t.board
+  expect t.map.get(t.quebec, "phone").supplier() == t.canada
+  expect t.map.get(t.quebec, "phone").value() is none
+  expect t.map.get(t.quebec, "fax").supplier() is none
+}
+
 test "an override stays one, even if it equals what it overrides" {
   var t = Offices.new()
   t.map.set(t.canada, "phone", "100")
@@ -67,7 +77,7 @@ test "keys are compared byte for byte, and a key or a value may be empty" {
 }
 
 test "a value that's none isn't mistaken for a hidden key" {
-  var map = LayeredMap<Int?>.new("board")
+  var map = LayeredMap<Int?>.new("board", 0)
   map.set(map.root(), "capacity", none)
   expect map.peek(map.root(), "capacity") is :found(none, _)
 }

@@ -4,8 +4,8 @@ import layered { Layer, LayeredMap }
 // The board is the root. Canada and Japan are below it, and Quebec is below Canada.
 pub data Offices { map: LayeredMap<Text>, board: Layer, canada: Layer, quebec: Layer, japan: Layer }
 
-pub fn Offices.new() -> Offices {
-  var map = LayeredMap<Text>.new("board")
+pub fn Offices.new(allowance: Size = 0) -> Offices {
+  var map = LayeredMap<Text>.new("board", allowance)
   board = map.root()
   map.set(board, "greeting", "Welcome")
   map.set(board, "phone", "100")
@@ -21,4 +21,13 @@ pub fn Offices.sees(self, layer: Layer, key: Str) -> Text {
     :hidden(supplier) => "hidden by {@map.name(supplier)}"
     :missing => "missing"
   }
+}
+
+pub fn Offices.look_up(edit self, layer: Layer, times: Size) {
+  for _ in 0..times { _ = @map.get(layer, "phone") }
+}
+
+pub fn Offices.merged_names(self) -> Text {
+  layers = [@board, @canada, @quebec, @japan].filter(layer => @map.is_merged(layer))
+  layers.map(layer => @map.name(layer)).join(" ")
 }

@@ -1,0 +1,111 @@
+// Chooses the layers that get merged tables, builds those tables, and keeps them up to date.
+part of layered
+
+// Counts lookups that were made by `peek`, as `get` counts its own.
+pub fn LayeredMap.count_lookups(edit self, layer: Layer, count: u32 = 1) {
+  @node(layer).lookups += count
+}
+
+// Returns how many lookups have ever been counted for this layer.
+pub fn LayeredMap.lookups(self, layer: Layer) -> Int { @node(layer).lookups }
+
+pub inline fn LayeredMap.is_merged(self, layer: Layer) -> Bool { @merged.has(layer.index) }
+
+pub fn LayeredMap.allowance(self) -> Size { @merged.allowance }
+
+// Returns the memory that the merged tables take now.
+pub fn LayeredMap.merged_bytes(self) -> Int {
+  claim result <= @allowance()
+
+  @merged.used
+}
+
+// Changes the allowance, and shares it out again at once.
+pub fn LayeredMap.set_allowance(edit self, allowance: Size) {
+  chosen = @keep_only_busiest(allowance)
+  @merged.set_allowance(allowance)
+  for layer in chosen { @merge(layer) }
+}
+
+// Spends the allowance on the layers that are busiest now. The lookups so far then count for half
+// as much, so that a layer that was once busy gives way in time.
+pub fn LayeredMap.rebalance(edit self) {
+  for layer in @keep_only_busiest(@allowance()) { @merge(layer) }
+  for edit node in @nodes { node.faded_lookups += node.recent_lookups().ceil_div(2) }
+}
+
+fn Node.recent_lookups(self) -> Int { @lookups - @faded_lookups }
+
+// Chooses the layers to merge, and closes the tables of the rest. Returns the chosen layers that
+// still need a table, with the busiest first.
+fn LayeredMap.keep_only_busiest(edit self, allowance: Size) -> List<Layer> {
+  ranked = @ranked_layers()
+  sizes = ranked.map(layer => Size(hash_table.bytes_for(@node(layer).key_count)))
+  var waiting = List<Layer>()
+  for rank, grant in merged_tables.share(sizes, allowance) {
+    layer = ranked[rank]
+
+    // This also closes a table that has lost keys, so that it's rebuilt at the size it was granted.
+    if @merged.of(layer.index).bytes() > grant { @merged.close(layer.index) }
+    if grant > 0 and not @is_merged(layer) { waiting.push(layer) }
+  }
+
+  waiting
+}
+
+// Returns the layers that have a table or could use one, with the busiest first. The root's own
+// table already has all that it sees, so it's left out.
+fn LayeredMap.ranked_layers(self) -> List<Layer> {
+  var layers = List<Layer>()
+  for index in 1..@nodes.size {
+    layer = Layer { index: u32(index) }
+    if @priority(layer) > 0 { layers.push(layer) }
+  }
+
+  layers.sort_by_int(layer => -@priority(layer))
+  layers
+}
+
+// A layer keeps its table until another has over a quarter more lookups. Otherwise two that are
+// about as busy would keep taking it from each other. The 1 settles a tie, even at no lookups.
+fn LayeredMap.priority(self, layer: Layer) -> Int {
+  recent = @node(layer).recent_lookups()
+  if @is_merged(layer) { 5 * recent + 1 } else { 4 * recent }
+}
+
+fn LayeredMap.merge(edit self, layer: Layer) {
+  if not @merged.open(layer.index, @node(layer).key_count) {
+    panic("a chosen table was granted its room")
+  }
+
+  // The chain is read from the bottom up, so the first entry for each key is the one that decides.
+  var next: Layer? = layer
+  while next is some(source) {
+    @nodes[source.index].own.each(id => {
+      entry = @entries.at(id)
+      if @entries.find_in(@merged.of(layer.index), entry.hash, entry.key) is none {
+        @merged.redirect(layer.index, entry.hash, none, id)
+      }
+    })
+
+    next = @parent(source)
+  }
+}
+
+// Records that the entry that decides a key has changed, for `top` and for each layer that inherits
+// the key from it.
+fn LayeredMap.pass_down(edit self, top: Layer, hash: u64, key: Str, before: Id?, after: Id?) {
+  key_count_change = Int(after is not none) - Int(before is not none)
+  var layer = top, waiting = List<Layer>()
+  loop {
+    @node(layer).key_count += key_count_change
+    @merged.redirect(layer.index, hash, before, after)
+
+    // A layer that mentions the key shields all those below it too.
+    for child in @node(layer).children {
+      if @entries.find_in(@node(child).own, hash, key) is none { waiting.push(child) }
+    }
+
+    layer = waiting.pop() else return
+  }
+}

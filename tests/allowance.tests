@@ -1,0 +1,121 @@
+import ./offices { Offices }
+
+// This is the size of a merged table for up to four keys.
+const one_table = 40
+
+fn all_merged() -> Offices {
+  var t = Offices.new(3 * one_table)
+  for layer in [t.canada, t.quebec, t.japan] { t.look_up(layer, 1) }
+  t.map.rebalance()
+  expect t.merged_names() == "canada quebec japan"
+  t
+}
+
+test "the allowance goes to the busiest offices" {
+  (allowance, names) =
+    each((0, ""), (39, ""), (40, "quebec"), (119, "quebec japan"), (120, "canada quebec japan"))
+  var t = Offices.new(allowance)
+  t.look_up(t.board, 40)
+  t.look_up(t.quebec, 30)
+  t.look_up(t.japan, 20)
+  t.look_up(t.canada, 10)
+  t.map.rebalance()
+  expect t.merged_names() == names
+  expect t.map.merged_bytes() == names.words().count() * one_table
+}
+
+test "an office that nobody reads gets no table, and peek isn't counted" {
+  var t = Offices.new(1000)
+  _ = t.map.peek(t.japan, "phone")
+  t.map.rebalance()
+  expect t.merged_names() == "" and t.map.lookups(t.japan) == 0
+}
+
+test "lookups can be counted in a batch" {
+  var t = Offices.new(one_table)
+  t.look_up(t.canada, 5)
+  t.map.count_lookups(t.japan, 6)
+  t.map.rebalance()
+  expect t.merged_names() == "japan" and t.map.lookups(t.japan) == 6
+}
+
+test "an office that's too large to fit doesn't keep a smaller one out" {
+  var t = Offices.new(one_table)
+  for key in ["a", "b", "c"] { t.map.set(t.japan, key, "") }
+  t.look_up(t.japan, 100)
+  t.look_up(t.quebec, 1)
+  t.map.rebalance()
+  expect t.merged_names() == "quebec"
+}
+
+test "a key that's overridden at every level takes room only once" {
+  var t = Offices.new(one_table)
+  for key in ["greeting", "phone", "fax", "email"] {
+    for layer in [t.board, t.canada, t.quebec] { t.map.set(layer, key, "") }
+  }
+
+  t.look_up(t.quebec, 1)
+  t.map.rebalance()
+  expect t.merged_names() == "quebec"
+}
+
+test "a table changes hands only for over a quarter more recent lookups" {
+  (rival_lookups, name) = each((50, "japan"), (51, "canada"))
+  var t = Offices.new(one_table)
+  t.look_up(t.japan, 80)
+  t.map.rebalance()  // Japan's lookups now count as 40.
+  t.look_up(t.canada, rival_lookups)
+  t.map.rebalance()
+  expect t.merged_names() == name and t.map.lookups(t.japan) == 80
+}
+
+test "an idle office keeps its table until the room is wanted" {
+  var t = all_merged()
+  for _ in 0..5 { t.map.rebalance() }
+  expect t.merged_names() == "canada quebec japan"
+}
+
+test "a new allowance takes effect at once" {
+  var t = all_merged()
+  t.look_up(t.japan, 10)
+  t.map.set_allowance(one_table)
+  expect t.merged_names() == "japan"
+  t.map.set_allowance(0)
+  expect t.merged_names() == "" and t.map.merged_bytes() == 0
+  t.map.set_allowance(one_table)
+  expect t.merged_names() == "japan"
+}
+
+test "changes above reach the merged tables that inherit them, and no others" {
+  var t = all_merged()
+  t.map.set(t.board, "phone", "101")
+  t.map.set(t.board, "fax", "109")
+  expect t.sees(t.quebec, "phone") == "101 from board"
+  expect t.sees(t.quebec, "fax") == "109 from board"
+
+  t.map.hide(t.canada, "fax")
+  t.map.inherit(t.board, "fax")
+  expect t.sees(t.quebec, "fax") == "hidden by canada" and t.sees(t.japan, "fax") == "missing"
+
+  t.map.set(t.board, "fax", "108")
+  expect t.sees(t.quebec, "fax") == "hidden by canada"
+  t.map.inherit(t.canada, "fax")
+  expect t.sees(t.quebec, "fax") == "108 from board"
+  expect t.merged_names() == "canada quebec japan"
+}
+
+test "a table that's outgrown is dropped, and rebuilt at the next rebalance" {
+  var t = all_merged()
+  for key in ["a", "b", "c", "d"] { t.map.set(t.japan, key, key) }
+  expect t.merged_names() == "canada quebec" and t.sees(t.japan, "d") == "d from japan"
+
+  t.look_up(t.japan, 10)
+  t.map.rebalance()
+  expect t.merged_names() == "canada japan" and t.sees(t.japan, "d") == "d from japan"
+
+  // Once it has shrunk again, it gives the room back.
+  for key in ["a", "b", "c", "d"] { t.map.inherit(t.japan, key) }
+  t.look_up(t.quebec, 1)
+  t.map.rebalance()
+  expect t.merged_names() == "canada quebec japan"
+}
