@@ -11,6 +11,7 @@ import ./entries { Entries, Entry }
 import ./hash_table { HashTable, Id }
 import ./key_hash { Hasher }
 import ./merged_tables { MergedTables }
+import ./schedule { Schedule }
 
 // Refers to a layer. Nothing ties it to one map, so use it only with the map that it came from.
 pub type Layer { index: u32 }
@@ -50,9 +51,13 @@ pub type LayeredMap<V: Owned> {
   nodes: List<Node>,
   entries: Entries<V>,
   merged: MergedTables,
+  schedule: Schedule,
 }
 
 pub data Options {
+  // The map rebalances by itself after this many counted lookups, or more if it's large. With none,
+  // that's left to your own calls of `rebalance`, and no lookup ever pauses to build a table.
+  rebalance_every: Size? = 20_000,
   // If someone hostile can choose the keys, make this random and secret, or they could choose keys
   // that collide and make lookups slow.
   seed: u64 = 0,
@@ -71,6 +76,7 @@ pub fn LayeredMap.new(
     nodes: [Node { name: root_name, parent: none }],
     entries: Entries.new(),
     merged,
+    schedule: Schedule.new(options.rebalance_every),
   }
 }
 

@@ -23,14 +23,14 @@ fn in_model_terms(answer: Answer<read Int>) -> (Mention, Int)? {
   }
 }
 
-type Action = add_layer | set | hide | inherit | get | rebalance | set_allowance
+type Action = add_layer | set | hide | inherit | get | count_lookups | rebalance | set_allowance
 
 // A map and a model that are given the same actions.
 type Trial { map: LayeredMap<Int>, model: Model, keys: List<Text>, rng: random.Rng }
 
 fn Trial.new(seed: u32, key_count: Size) -> Trial {
   Trial {
-    map: LayeredMap.new("root", 1000, Options { seed }),
+    map: LayeredMap.new("root", 1000, Options { rebalance_every: 0, seed }),
     model: Model { layers: [ModelLayer { parent: none }] },
     keys: List.filled_by(key_count, number => "{"k".repeat(number % 20)}{number}"),
     rng: random.new(seed),
@@ -67,6 +67,11 @@ fn Trial.act(edit self, action: Action) {
 
       expect @map.get(layer, key) == expected
       @model.layers[at].lookups += 1
+    }
+    :count_lookups => {
+      count = @rng.below(300)
+      @map.count_lookups(layer, u32(count))
+      @model.layers[at].lookups += count
     }
     :rebalance => @map.rebalance()
     :set_allowance => {

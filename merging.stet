@@ -1,9 +1,12 @@
 // Chooses the layers that get merged tables, builds those tables, and keeps them up to date.
 part of layered
 
+import hint
+
 // Counts lookups that were made by `peek`, as `get` counts its own.
 pub fn LayeredMap.count_lookups(edit self, layer: Layer, count: u32 = 1) {
   @node(layer).lookups += count
+  if @schedule.is_due_after(count) { @rebalance_within(@schedule.work_limit(@nodes.size)) }
 }
 
 // Returns how many lookups have ever been counted for this layer.
@@ -24,14 +27,24 @@ pub fn LayeredMap.merged_bytes(self) -> Int {
 pub fn LayeredMap.set_allowance(edit self, allowance: Size) {
   chosen = @keep_only_busiest(allowance)
   @merged.set_allowance(allowance)
-  for layer in chosen { @merge(layer) }
+  for layer in chosen { _ = @merge(layer) }
 }
 
 // Spends the allowance on the layers that are busiest now. The lookups so far then count for half
 // as much, so that a layer that was once busy gives way in time.
-pub fn LayeredMap.rebalance(edit self) {
-  for layer in @keep_only_busiest(@allowance()) { @merge(layer) }
+pub fn LayeredMap.rebalance(edit self) { @rebalance_within(Int.max_value()) }
+
+// Starts no more tables once the work passes the limit, and leaves them to a later rebalance.
+fn LayeredMap.rebalance_within(edit self, work_limit: Int) {
+  hint.no_inline()
+  var work = 0
+  for layer in @keep_only_busiest(@allowance()) {
+    work += @merge(layer)
+    if work > work_limit { break }
+  }
+
   for edit node in @nodes { node.faded_lookups += node.recent_lookups().ceil_div(2) }
+  @schedule.restart(@nodes.size, work)
 }
 
 fn Node.recent_lookups(self) -> Int { @lookups - @faded_lookups }
@@ -73,13 +86,14 @@ fn LayeredMap.priority(self, layer: Layer) -> Int {
   if @is_merged(layer) { 5 * recent + 1 } else { 4 * recent }
 }
 
-fn LayeredMap.merge(edit self, layer: Layer) {
+// Builds a layer's table. Returns the work that took, which is the layers and entries that it read.
+fn LayeredMap.merge(edit self, layer: Layer) -> Int {
   if not @merged.open(layer.index, @node(layer).key_count) {
     panic("a chosen table was granted its room")
   }
 
   // The chain is read from the bottom up, so the first entry for each key is the one that decides.
-  var next: Layer? = layer
+  var next: Layer? = layer, work = 0
   while next is some(source) {
     @nodes[source.index].own.each(id => {
       entry = @entries.at(id)
@@ -88,8 +102,11 @@ fn LayeredMap.merge(edit self, layer: Layer) {
       }
     })
 
+    work += 1 + @node(source).own.size
     next = @parent(source)
   }
+
+  work
 }
 
 // Records that the entry that decides a key has changed, for `top` and for each layer that inherits

@@ -1,11 +1,11 @@
 // A small tree that the example tests share.
-import layered { Layer, LayeredMap }
+import layered { Layer, LayeredMap, Options }
 
 // The board is the root. Canada and Japan are below it, and Quebec is below Canada.
 pub data Offices { map: LayeredMap<Text>, board: Layer, canada: Layer, quebec: Layer, japan: Layer }
 
-pub fn Offices.new(allowance: Size = 0) -> Offices {
-  var map = LayeredMap<Text>.new("board", allowance)
+pub fn Offices.new(allowance: Size = 0, options: Options = Options {}) -> Offices {
+  var map = LayeredMap<Text>.new("board", allowance, options)
   board = map.root()
   map.set(board, "greeting", "Welcome")
   map.set(board, "phone", "100")

@@ -1,0 +1,36 @@
+// Says when a map rebalances by itself, and how much it may build each time.
+//
+// Work is counted in entries read, each of which costs about as much as a lookup. The wait grows
+// with the work, so rebalancing takes a small share of the time, however the traffic shifts.
+
+const lookups_per_unit_of_work = 16
+
+// This pays for ranking the layers, and gives the counts time to mean something.
+const lookups_per_layer = 64
+
+// With no interval, a rebalance is never due.
+pub type Schedule { interval: Size?, lookups_left: Int }
+
+pub fn Schedule.new(interval: Size?) -> Schedule {
+  Schedule { interval, lookups_left: interval else 0 }
+}
+
+// Counts some lookups, and returns whether it's time to rebalance.
+pub inline fn Schedule.is_due_after(edit self, lookups: u32) -> Bool {
+  @lookups_left -= lookups
+  @lookups_left <= 0 and @interval is not none
+}
+
+// Returns the work that the shortest wait pays for.
+pub fn Schedule.work_limit(self, layer_count: Size) -> Int {
+  @shortest_wait(layer_count) / lookups_per_unit_of_work
+}
+
+// Starts the next wait, after a rebalance that did this much work.
+pub fn Schedule.restart(edit self, layer_count: Size, work: Int) {
+  @lookups_left = max(@shortest_wait(layer_count), work * lookups_per_unit_of_work)
+}
+
+fn Schedule.shortest_wait(self, layer_count: Size) -> Int {
+  max(@interval else 0, layer_count * lookups_per_layer)
+}
