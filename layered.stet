@@ -113,9 +113,22 @@ pub fn LayeredMap.peek(self, layer: Layer, key: Str) -> Answer<read V> {
   from self
 
   id = @deciding_entry(layer, @hasher.hash(key), key) else return :missing
-  entry = @entries.at(id)
-  supplier = Layer { index: entry.layer }
-  if entry.value is some(value) { :found(value, supplier) } else { :hidden(supplier) }
+  @answer(id)
+}
+
+// Visits each key that a layer sees, or that's hidden from it, in no particular order. The layer's
+// own differences are the answers that it supplies. It stops at the first call that fails.
+pub fn LayeredMap.each<V: Owned, E>(self, layer: Layer, visit: fn(Str, Answer<read V>) fails E)
+    fails E {
+  var next: Layer? = layer
+  while next is some(source) {
+    @node(source).own.each(id => {
+      entry = @entries.at(id)
+      if @deciding_entry(layer, entry.hash, entry.key) == id { visit(entry.key, @answer(id)) }
+    })
+
+    next = @parent(source)
+  }
 }
 
 // Gives a key a value in this layer, and in those below that inherit it. Returns the value that the
@@ -157,6 +170,12 @@ fn LayeredMap.mention(edit self, layer: Layer, key: Str, take value: V?) -> V? {
 
   @pass_down(layer, hash, key, @inherited_entry(layer, hash, key), id)
   none
+}
+
+inline fn LayeredMap.answer(self, id: Id) -> Answer<read V> {
+  entry = @entries.at(id)
+  supplier = Layer { index: entry.layer }
+  if entry.value is some(value) { :found(value, supplier) } else { :hidden(supplier) }
 }
 
 // Returns the entry of the nearest layer that mentions a key.

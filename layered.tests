@@ -89,10 +89,18 @@ fn Trial.compare(self) {
       expect in_model_terms(@map.peek(layer, key)) == @model.nearest(at, key)
     }
 
+    var listed = Set<Text>()
+    @map.each(layer, (key, answer) => {
+      expect not listed.has(key) and in_model_terms(answer) == @model.nearest(at, key)
+      listed.add(key)
+    })
+
+    expect listed == Set.of(@keys.filter(key => @model.nearest(at, key) is not none))
+
     // Only the differences are stored.
     expect node.own.size == @model.layers[at].mentions.size
     expect @map.lookups(layer) == @model.layers[at].lookups
-    expect node.key_count == @keys.count(key => @model.nearest(at, key) is not none)
+    expect node.key_count == listed.size
     if @map.is_merged(layer) { expect @map.merged.of(layer.index).size == node.key_count }
   }
 

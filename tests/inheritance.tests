@@ -86,3 +86,16 @@ test "a layer knows its parent" {
   t = Offices.new()
   expect t.map.parent(t.quebec) == t.canada and t.map.parent(t.board) is none
 }
+
+data Stopped {}
+
+test "each stops at its closure's first failure" {
+  t = Offices.new()
+  var visits = 0
+  expect t.map.each(t.quebec, (_, _) => {
+    visits += 1
+    fail Stopped {}
+  }) fails Stopped {}
+
+  expect visits == 1
+}
