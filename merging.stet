@@ -53,17 +53,25 @@ fn Node.recent_lookups(self) -> Int { @lookups - @faded_lookups }
 // still need a table, with the busiest first.
 fn LayeredMap.keep_only_busiest(edit self, allowance: Size) -> List<Layer> {
   ranked = @ranked_layers()
-  sizes = ranked.map(layer => Size(hash_table.bytes_for(@node(layer).key_count)))
+  sizes = ranked.map(layer => @wanted_bytes(layer))
   var waiting = List<Layer>()
   for rank, grant in merged_tables.share(sizes, allowance) {
     layer = ranked[rank]
 
-    // This also closes a table that has lost keys, so that it's rebuilt at the size it was granted.
+    // This also closes a table that has lost many keys, so that it's rebuilt smaller.
     if @merged.of(layer.index).bytes() > grant { @merged.close(layer.index) }
     if grant > 0 and not @is_merged(layer) { waiting.push(layer) }
   }
 
   waiting
+}
+
+// A table that exists is left as it is, unless it's over a quarter larger than a new one would be.
+// Otherwise, removing one key from the root could have every table rebuilt.
+fn LayeredMap.wanted_bytes(self, layer: Layer) -> Size {
+  current = @merged.of(layer.index).bytes()
+  fresh = hash_table.bytes_for(@node(layer).key_count)
+  if 0 < current <= fresh + fresh / 4 { current } else { fresh }
 }
 
 // Returns the layers that have a table or could use one, with the busiest first. The root's own

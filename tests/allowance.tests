@@ -119,3 +119,19 @@ test "a table that's outgrown is dropped, and rebuilt at the next rebalance" {
   t.map.rebalance()
   expect t.merged_names() == "canada quebec japan"
 }
+
+test "gaining or losing a few keys doesn't cost an office its table" {
+  var t = Offices.new(10 * one_table)
+  for number in 0..35 { t.map.set(t.board, "{number}", "") }
+  t.look_up(t.japan, 1)
+  t.map.rebalance()
+  expect t.map.merged_bytes() == 10 * one_table
+
+  // Built afresh, its table would now be a bucket smaller, and then too large for the allowance.
+  t.map.inherit(t.board, "0")
+  t.map.rebalance()
+  expect t.map.merged_bytes() == 10 * one_table
+  for number in 35..40 { t.map.set(t.board, "{number}", "") }
+  t.map.rebalance()
+  expect t.merged_names() == "japan"
+}
