@@ -53,6 +53,7 @@ pub type LayeredMap<V: Owned> {
   merged: MergedTables,
   schedule: Schedule,
 }
+  claim every pub method except [set_allowance] { @allowance() == (old self).allowance() }
 
 pub data Options {
   // The map rebalances by itself after this many counted lookups, or more if it's large. With none,
@@ -69,6 +70,8 @@ pub fn LayeredMap.new(
   allowance: Size,
   options: Options = Options {},
 ) -> LayeredMap<V> {
+  claim result.allowance() == allowance
+
   var merged = MergedTables.new(allowance)
   merged.add_layer()
   LayeredMap {
@@ -99,6 +102,8 @@ pub fn LayeredMap.parent(self, layer: Layer) -> Layer? { @node(layer).parent }
 // Looks a key up as a layer sees it, and counts the lookup toward a merged table for that layer.
 // The answer has its own copy of the value, so it outlives later changes.
 pub fn LayeredMap.get<V: Owned + Copy>(edit self, layer: Layer, key: Str) -> Answer<V> {
+  claim Hasher.hash.calls.size == 1
+
   @count_lookups(layer)
   match @peek(layer, key) {
     :found(value, supplier) => :found(value, supplier)
@@ -111,6 +116,8 @@ pub fn LayeredMap.get<V: Owned + Copy>(edit self, layer: Layer, key: Str) -> Ans
 // edits the map can't return a borrow, so counting is left to `count_lookups`.
 pub fn LayeredMap.peek(self, layer: Layer, key: Str) -> Answer<read V> {
   from self
+  claim Hasher.hash.calls.size == 1
+  claim never allocates
 
   id = @deciding_entry(layer, @hasher.hash(key), key) else return :missing
   @answer(id)

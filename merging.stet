@@ -18,13 +18,15 @@ pub fn LayeredMap.allowance(self) -> Size { @merged.allowance }
 
 // Returns the memory that the merged tables take now.
 pub fn LayeredMap.merged_bytes(self) -> Int {
-  claim result <= @allowance()
+  claim result == @merged.used and result <= @allowance()
 
   @merged.used
 }
 
 // Changes the allowance, and shares it out again at once.
 pub fn LayeredMap.set_allowance(edit self, allowance: Size) {
+  claim @allowance() == allowance
+
   chosen = @keep_only_busiest(allowance)
   @merged.set_allowance(allowance)
   for layer in chosen { _ = @merge(layer) }
