@@ -140,3 +140,25 @@ test "a layer's table shrinks when its entries are removed" {
   for number in 1..500 { map.inherit(map.root(), "{number}") }
   expect map.nodes[0].own.bytes() <= 80 and map.peek(map.root(), "0").value() == 0
 }
+
+test "no office goes without a table because a quieter one has its room" (seed: u32) {
+  var trial = Trial.new(seed, 30)
+  trial.map = LayeredMap.new("root", trial.rng.below(600), Options { rebalance_every: none })
+  for (action, times) in [(Action.add_layer, 6), (:set, 40), (:hide, 10), (:count_lookups, 10)] {
+    for _ in 0..times { trial.act(action) }
+  }
+
+  trial.map.rebalance()
+
+  map = trial.map
+  offices = List.filled_by(6, at => Layer { index: u32(at + 1) })
+  for office in offices {
+    key_count = trial.keys.count(key => trial.model.nearest(office.index, key) is not none)
+    if map.is_merged(office) or map.lookups(office) == 0 or key_count == 0 { continue }
+
+    // The README gives a table's size as 40 bytes for every four keys.
+    busier = offices.filter(other => map.lookups(other) >= map.lookups(office))
+    spent = busier.sum(other => map.merged.of(other.index).bytes())
+    expect spent + 40 * key_count.ceil_div(4) > map.allowance()
+  }
+}
