@@ -1,8 +1,6 @@
 // Chooses the layers that get merged tables, builds those tables, and keeps them up to date.
 part of layered
 
-import hint
-
 // Counts lookups that were made by `peek`, as `get` counts its own.
 pub fn LayeredMap.count_lookups(edit self, layer: Layer, count: u32 = 1) {
   @node(layer).lookups += count
@@ -38,7 +36,6 @@ pub fn LayeredMap.rebalance(edit self) { @rebalance_within(Int.max_value()) }
 
 // Starts no more tables once the work passes the limit, and leaves them to a later rebalance.
 fn LayeredMap.rebalance_within(edit self, work_limit: Int) {
-  hint.no_inline()
   var work = 0
   for layer in @keep_only_busiest(@allowance()) {
     work += @merge(layer)
