@@ -15,3 +15,18 @@
 5. Making or dropping a merged table never changes an answer.
 6. The allowance goes to the busiest offices first.
 7. A lookup hashes its key once, however long the chain is.
+
+## Other rules
+- Keys are compared byte for byte, and may be empty. A layer's name is a label, and needn't be unique.
+- A key can be hidden before any layer above has it, and a later `set` above doesn't reveal it.
+- An override stays in force even if it equals the value that it overrides.
+- `set`, `hide` and `inherit` return the value that the layer itself had, and never an inherited one.
+- A lookup counts only for the layer that was asked, even if the key is hidden or missing.
+- "Busiest" goes by recent lookups: each rebalance halves the weight of those before it.
+- A merged layer keeps its place until another has over a quarter more recent lookups. An idle one
+  keeps its table until the room is wanted.
+- The root is never merged, since it already answers from one table. Nor is a layer that nobody reads.
+- A merged table has room for a quarter more keys. If it outgrows that it's dropped, and its layer
+  answers from the chain until a rebalance builds another.
+- A merged table that's over a quarter larger than it needs to be is rebuilt by a rebalance.
+- A map holds at most 2^32 layers and 2^32 entries, and panics beyond that.
