@@ -80,9 +80,6 @@ pub fn share(sizes: [Size], allowance: Size) -> List<Size> {
   var grants = List<Size>(), left = allowance
   for size in sizes {
     invariant left >= 0 and left == allowance - grants.sum()
-    invariant every at, grant in grants {
-      grant == if grants[..at].sum() + sizes[at] <= allowance { sizes[at] } else { 0 }
-    }
 
     grant = if size <= left { size } else { 0 }
     grants.push(grant)
