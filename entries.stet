@@ -1,42 +1,41 @@
-// Every layer's entries, in one list. The tables hold only ids, so a key and its value are stored
-// once, however many tables lead to them.
+// Every layer's entries, in one pool. The tables hold only ids, so a value is stored once, however
+// many tables lead to it.
 import ./hash_table { HashTable, Id }
+import ./key_hash { Hasher }
+import ./keys { KeyId }
+import ./pool { Pool }
 
 // An entry with no value hides its key. `layer` is the position of the layer that it belongs to.
-pub data Entry<V: Owned> { key: Text, hash: u64, layer: u32, value: V? }
+pub data Entry<V: Owned> { key: KeyId, layer: u32, value: V? }
 
-pub type Entries<V: Owned> { list: List<Entry<V>>, vacant: List<Id> }
+// A key, with its place in every table of entries.
+pub data Probe { key: KeyId, hash: u64 }
 
-pub fn Entries.new() -> Entries<V> { Entries { list: [], vacant: [] } }
+pub type Entries<V: Owned> { hasher: Hasher, pool: Pool<Entry<V>> }
 
-pub inline fn Entries.at(self, id: Id) -> edit Entry<V> { @list[id] }
+pub fn Entries.new(hasher: Hasher) -> Entries<V> { Entries { hasher, pool: Pool.new() } }
 
-pub fn Entries.add(edit self, take entry: Entry<V>) -> Id {
-  if @vacant.pop() is some(id) {
-    @list[id] = entry
-    return id
-  }
+pub inline fn Entries.at(self, id: Id) -> edit Entry<V> { @pool.at(id) }
 
-  id = Id.of(@list.size) else panic("a layered map holds at most 2^32 entries")
-  @list.push(entry)
+pub inline fn Entries.probe(self, key: KeyId) -> Probe { Probe { key, hash: @hasher.scatter(key) } }
+
+// Returns the entry that a table has for a key.
+pub inline fn Entries.find_in(self, ids: HashTable, probe: Probe) -> Id? {
+  ids.find(probe.hash, id => @at(id).key == probe.key)
+}
+
+// Adds an entry to its layer's own table.
+pub fn Entries.add(edit self, edit own: HashTable, take entry: Entry<V>) -> Id {
+  id = @pool.add(entry)
+  own.insert_growing(id, other => @hash_of(other))
   id
 }
 
-// Frees an entry that no table holds any more, and returns its value.
-pub fn Entries.remove(edit self, id: Id) -> V? {
-  @vacant.push(id)
-  @list[id].key = ""
-  @list[id].value.take()
+// Removes an entry from its layer's own table, and returns its value.
+pub fn Entries.remove(edit self, edit own: HashTable, id: Id) -> V? {
+  own.remove_shrinking(id, other => @hash_of(other))
+  @pool.release(id)
+  @at(id).value.take()
 }
 
-// Returns the entry that a table has for a key.
-pub inline fn Entries.find_in(self, ids: HashTable, hash: u64, key: Str) -> Id? {
-  ids.find(hash, id => @list[id].key == key)
-}
-
-// Returns a table with the same entries as `ids`, and room for as many again.
-pub fn Entries.resized(self, ids: HashTable) -> HashTable {
-  var result = HashTable.new(2 * ids.size + 1)
-  ids.each(id => result.insert(@list[id].hash, id))
-  result
-}
+inline fn Entries.hash_of(self, id: Id) -> u64 { @probe(@at(id).key).hash }

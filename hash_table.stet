@@ -28,7 +28,7 @@ type Bucket {
 
 type Position { bucket: Int, slot: Int }
 
-// A table never resizes itself, so its owner decides when memory is spent.
+// A table only resizes when it's asked to, so its owner decides when memory is spent.
 pub type HashTable { buckets: List<Bucket>, pub readonly size: Size }
 
 // Makes a table for `count` ids, with room for a quarter more. For 0, it takes no memory.
@@ -93,6 +93,24 @@ pub fn HashTable.remove(edit self, hash: u64, id: Id) {
     @buckets[passed].overflow -= 1
     passed = @after(passed)
   }
+}
+
+// Inserts an id, into a table with room for as many again if this one is full.
+pub inline fn HashTable.insert_growing(edit self, id: Id, hash_of: fn(Id) -> u64) {
+  if @is_full() { self = @resized(hash_of) }
+  @insert(hash_of(id), id)
+}
+
+// Removes an id, and gives memory back if the table is then mostly empty.
+pub inline fn HashTable.remove_shrinking(edit self, id: Id, hash_of: fn(Id) -> u64) {
+  @remove(hash_of(id), id)
+  if @bytes() > bytes_for(4 * @size + 1) { self = @resized(hash_of) }
+}
+
+fn HashTable.resized(self, hash_of: fn(Id) -> u64) -> HashTable {
+  var result = HashTable.new(2 * @size + 1)
+  @each(id => result.insert(hash_of(id), id))
+  result
 }
 
 // Visits every id, in no particular order.

@@ -41,5 +41,8 @@ pub inline fn Hasher.hash(self, key: [u8]) -> u64 {
   fold(fold(first ^ @first_mask, last ^ state) ^ u64(size), pi_words[1])
 }
 
+// Spreads out the ids of keys, which are small and consecutive.
+pub inline fn Hasher.scatter(self, id: u32) -> u64 { fold(u64(id) ^ @first_mask, pi_words[1]) }
+
 // Mixes the two halves of a 128-bit product.
 inline fn fold(a: u64, b: u64) -> u64 { (a *% b) ^ a.mul_high(b) }

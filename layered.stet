@@ -7,9 +7,10 @@ pub module
 
 part merging
 
-import ./entries { Entries, Entry }
+import ./entries { Entries, Entry, Probe }
 import ./hash_table { HashTable, Id }
 import ./key_hash { Hasher }
+import ./keys { Keys }
 import ./merged_tables { MergedTables }
 import ./schedule { Schedule }
 
@@ -47,7 +48,7 @@ type Node {
 }
 
 pub type LayeredMap<V: Owned> {
-  hasher: Hasher,
+  keys: Keys,
   nodes: List<Node>,
   entries: Entries<V>,
   merged: MergedTables,
@@ -72,12 +73,13 @@ pub fn LayeredMap.new(
 ) -> LayeredMap<V> {
   claim result.allowance() == allowance
 
+  hasher = Hasher.new(options.seed)
   var merged = MergedTables.new(allowance)
   merged.add_layer()
   LayeredMap {
-    hasher: Hasher.new(options.seed),
+    keys: Keys.new(hasher),
     nodes: [Node { name: root_name, parent: none }],
-    entries: Entries.new(),
+    entries: Entries.new(hasher),
     merged,
     schedule: Schedule.new(options.rebalance_every),
   }
@@ -102,7 +104,7 @@ pub fn LayeredMap.parent(self, layer: Layer) -> Layer? { @node(layer).parent }
 // Looks a key up as a layer sees it, and counts the lookup toward a merged table for that layer.
 // The answer has its own copy of the value, so it outlives later changes.
 pub fn LayeredMap.get<V: Owned + Copy>(edit self, layer: Layer, key: Str) -> Answer<V> {
-  claim Hasher.hash.calls.size == 1
+  tested claim Hasher.hash.calls.size == 1
 
   @count_lookups(layer)
   match @peek(layer, key) {
@@ -116,10 +118,11 @@ pub fn LayeredMap.get<V: Owned + Copy>(edit self, layer: Layer, key: Str) -> Ans
 // edits the map can't return a borrow, so counting is left to `count_lookups`.
 pub fn LayeredMap.peek(self, layer: Layer, key: Str) -> Answer<read V> {
   from self
-  claim Hasher.hash.calls.size == 1
+  tested claim Hasher.hash.calls.size == 1
   claim never allocates
 
-  id = @deciding_entry(layer, @hasher.hash(key), key) else return :missing
+  id = @deciding_entry(layer, @entries.probe(@keys.find(key) else return :missing))
+    else return :missing
   @answer(id)
 }
 
@@ -130,8 +133,8 @@ pub fn LayeredMap.each<V: Owned, E>(self, layer: Layer, visit: fn(Str, Answer<re
   var next: Layer? = layer
   while next is some(source) {
     @node(source).own.each(id => {
-      entry = @entries.at(id)
-      if @deciding_entry(layer, entry.hash, entry.key) == id { visit(entry.key, @answer(id)) }
+      key = @entries.at(id).key
+      if @deciding_entry(layer, @entries.probe(key)) == id { visit(@keys.text(key), @answer(id)) }
     })
 
     next = @parent(source)
@@ -152,30 +155,27 @@ pub fn LayeredMap.hide(edit self, layer: Layer, key: Str) -> ignorable V? {
 
 // Undoes this layer's `set` or `hide` of a key, so that it inherits the key again.
 pub fn LayeredMap.inherit(edit self, layer: Layer, key: Str) -> ignorable V? {
-  hash = @hasher.hash(key)
-  id = try @entries.find_in(@node(layer).own, hash, key)
-
   edit own = @nodes[layer.index].own
-  own.remove(hash, id)
-  if own.bytes() > hash_table.bytes_for(4 * own.size + 1) { own = @entries.resized(own) }
+  probe = @entries.probe(try @keys.find(key))
+  id = try @entries.find_in(own, probe)
 
-  @pass_down(layer, hash, key, id, @inherited_entry(layer, hash, key))
-  @entries.remove(id)
+  value = @entries.remove(edit own, id)
+  @pass_down(layer, probe, id, @inherited_entry(layer, probe))
+  @keys.release(probe.key)
+  value
 }
 
 fn LayeredMap.mention(edit self, layer: Layer, key: Str, take value: V?) -> V? {
-  hash = @hasher.hash(key)
-  if @entries.find_in(@node(layer).own, hash, key) is some(id) {
+  edit own = @nodes[layer.index].own
+  probe = @entries.probe(@keys.find_or_add(key))
+  if @entries.find_in(own, probe) is some(id) {
     // The merged tables share this entry, so they see the change too.
     return replace(edit @entries.at(id).value, value)
   }
 
-  id = @entries.add(Entry { key, hash, layer: layer.index, value })
-  edit own = @nodes[layer.index].own
-  if own.is_full() { own = @entries.resized(own) }
-  own.insert(hash, id)
-
-  @pass_down(layer, hash, key, @inherited_entry(layer, hash, key), id)
+  @keys.hold(probe.key)
+  id = @entries.add(edit own, Entry { key: probe.key, layer: layer.index, value })
+  @pass_down(layer, probe, @inherited_entry(layer, probe), id)
   none
 }
 
@@ -186,20 +186,20 @@ inline fn LayeredMap.answer(self, id: Id) -> Answer<read V> {
 }
 
 // Returns the entry of the nearest layer that mentions a key.
-inline fn LayeredMap.deciding_entry(self, start: Layer, hash: u64, key: Str) -> Id? {
+inline fn LayeredMap.deciding_entry(self, start: Layer, probe: Probe) -> Id? {
   var layer = start
   loop {
-    if @is_merged(layer) { return @entries.find_in(@merged.of(layer.index), hash, key) }
+    if @is_merged(layer) { return @entries.find_in(@merged.of(layer.index), probe) }
 
     node = @node(layer)
-    if @entries.find_in(node.own, hash, key) is some(id) { return id }
+    if @entries.find_in(node.own, probe) is some(id) { return id }
     layer = try node.parent
   }
 }
 
 // Returns the entry that would decide a key if this layer didn't mention it.
-fn LayeredMap.inherited_entry(self, layer: Layer, hash: u64, key: Str) -> Id? {
-  @deciding_entry(try @parent(layer), hash, key)
+fn LayeredMap.inherited_entry(self, layer: Layer, probe: Probe) -> Id? {
+  @deciding_entry(try @parent(layer), probe)
 }
 
 inline fn LayeredMap.node(self, layer: Layer) -> edit Node { @nodes[layer.index] }

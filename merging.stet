@@ -103,9 +103,9 @@ fn LayeredMap.merge(edit self, layer: Layer) -> Int {
   var next: Layer? = layer, work = 0
   while next is some(source) {
     @nodes[source.index].own.each(id => {
-      entry = @entries.at(id)
-      if @entries.find_in(@merged.of(layer.index), entry.hash, entry.key) is none {
-        @merged.redirect(layer.index, entry.hash, none, id)
+      probe = @entries.probe(@entries.at(id).key)
+      if @entries.find_in(@merged.of(layer.index), probe) is none {
+        @merged.redirect(layer.index, probe.hash, none, id)
       }
     })
 
@@ -118,16 +118,16 @@ fn LayeredMap.merge(edit self, layer: Layer) -> Int {
 
 // Records that the entry that decides a key has changed, for `top` and for each layer that inherits
 // the key from it.
-fn LayeredMap.pass_down(edit self, top: Layer, hash: u64, key: Str, before: Id?, after: Id?) {
+fn LayeredMap.pass_down(edit self, top: Layer, probe: Probe, before: Id?, after: Id?) {
   key_count_change = Int(after is not none) - Int(before is not none)
   var layer = top, waiting = List<Layer>()
   loop {
     @node(layer).key_count += key_count_change
-    @merged.redirect(layer.index, hash, before, after)
+    @merged.redirect(layer.index, probe.hash, before, after)
 
     // A layer that mentions the key shields all those below it too.
     for child in @node(layer).children {
-      if @entries.find_in(@node(child).own, hash, key) is none { waiting.push(child) }
+      if @entries.find_in(@node(child).own, probe) is none { waiting.push(child) }
     }
 
     layer = waiting.pop() else return
