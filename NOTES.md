@@ -25,6 +25,7 @@
 - "Busiest" goes by recent lookups: each rebalance halves the weight of those before it.
 - A merged layer keeps its place until another has over a quarter more recent lookups. An idle one
   keeps its table until the room is wanted.
+- A merged table holds a layer's differences from the root, so the root's own keys take no room in it.
 - The root is never merged, since it already answers from one table. Nor is a layer that nobody reads.
 - A merged table has room for a quarter more keys. If it outgrows that it's dropped, and its layer
   answers from the chain until a rebalance builds another.

@@ -1,5 +1,5 @@
-// Every layer's entries, in one pool. The tables hold only ids, so a value is stored once, however
-// many tables lead to it.
+// The entries of every layer below the root. The tables hold only ids, so a value is stored once,
+// however many tables lead to it.
 import ./hash_table { HashTable, Id }
 import ./key_hash { Hasher }
 import ./keys { KeyId }

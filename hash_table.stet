@@ -50,6 +50,10 @@ pub inline fn HashTable.find(self, hash: u64, matches: fn(Id) -> Bool) -> Id? {
   @buckets[bucket].ids[slot]
 }
 
+pub fn HashTable.has(self, hash: u64, id: Id) -> Bool {
+  @position(hash, other => other == id) is not none
+}
+
 // The id mustn't be in the table already.
 pub fn HashTable.insert(edit self, hash: u64, id: Id) {
   require not @is_full()

@@ -1,8 +1,6 @@
 import bytes
 import random
 
-fn HashTable.has(self, hash: u64, id: Id) -> Bool { @find(hash, other => other == id) == id }
-
 fn HashTable.sorted_ids(self) -> List<Id> {
   var ids = List<Id>()
   @each(id => ids.push(id))

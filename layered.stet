@@ -1,7 +1,7 @@
 // A tree of small hash tables, in which a layer's own entries override or hide those that it
 // inherits. Each layer stores only its differences, and a lookup hashes its key once for the whole
-// chain. The busiest layers also get a merged table of all that they see, as far as a memory
-// allowance goes.
+// chain. The busiest layers also get a merged table of all their differences from the root, as far
+// as a memory allowance goes.
 
 pub module
 
@@ -10,7 +10,7 @@ part merging
 import ./entries { Entries, Entry, Probe }
 import ./hash_table { HashTable, Id }
 import ./key_hash { Hasher }
-import ./keys { Keys }
+import ./keys { KeyId, Keys }
 import ./merged_tables { MergedTables }
 import ./schedule { Schedule }
 
@@ -39,8 +39,9 @@ type Node {
   name: Text,
   parent: Layer?,
   children: List<Layer> = [],
+  // The root's is empty, since its table is in Keys.
   own: HashTable = HashTable.new(0),
-  // How many keys this layer or one above it mentions, which is the size of its merged table.
+  // How many keys its chain mentions below the root, which is the size of its merged table.
   key_count: Size = 0,
   lookups: Int = 0,
   // The part of `lookups` that's too old to count toward a merged table.
@@ -48,7 +49,7 @@ type Node {
 }
 
 pub type LayeredMap<V: Owned> {
-  keys: Keys,
+  keys: Keys<V>,
   nodes: List<Node>,
   entries: Entries<V>,
   merged: MergedTables,
@@ -121,24 +122,29 @@ pub fn LayeredMap.peek(self, layer: Layer, key: Str) -> Answer<read V> {
   tested claim Hasher.hash.calls.size == 1
   claim never allocates
 
-  id = @deciding_entry(layer, @entries.probe(@keys.find(key) else return :missing))
-    else return :missing
-  @answer(id)
+  _ = @node(layer)  // A layer that's out of range panics, whatever the key is.
+  @answer(layer, @keys.find(key) else return :missing)
 }
 
 // Visits each key that a layer sees, or that's hidden from it, in no particular order. The layer's
 // own differences are the answers that it supplies. It stops at the first call that fails.
 pub fn LayeredMap.each<V: Owned, E>(self, layer: Layer, visit: fn(Str, Answer<read V>) fails E)
     fails E {
-  var next: Layer? = layer
-  while next is some(source) {
+  var source = layer
+  while @parent(source) is some(parent) {
     @node(source).own.each(id => {
       key = @entries.at(id).key
-      if @deciding_entry(layer, @entries.probe(key)) == id { visit(@keys.text(key), @answer(id)) }
+      if @deciding_entry(layer, @entries.probe(key)) == id {
+        visit(@keys.text(key), @entry_answer(id))
+      }
     })
 
-    next = @parent(source)
+    source = parent
   }
+
+  @keys.each_in_root(key => {
+    if @overriding_entry(layer, key) is none { visit(@keys.text(key), @root_answer(key)) }
+  })
 }
 
 // Gives a key a value in this layer, and in those below that inherit it. Returns the value that the
@@ -155,17 +161,22 @@ pub fn LayeredMap.hide(edit self, layer: Layer, key: Str) -> ignorable V? {
 
 // Undoes this layer's `set` or `hide` of a key, so that it inherits the key again.
 pub fn LayeredMap.inherit(edit self, layer: Layer, key: Str) -> ignorable V? {
+  if layer == @root() { return @keys.remove_from_root(try @keys.find(key)) }
+
   edit own = @nodes[layer.index].own
   probe = @entries.probe(try @keys.find(key))
   id = try @entries.find_in(own, probe)
 
   value = @entries.remove(edit own, id)
   @pass_down(layer, probe, id, @inherited_entry(layer, probe))
-  @keys.release(probe.key)
+  @keys.remove_override(probe.key)
   value
 }
 
 fn LayeredMap.mention(edit self, layer: Layer, key: Str, take value: V?) -> V? {
+  // No merged table has the root's entries, so none has to be told.
+  if layer == @root() { return @keys.mention_in_root(@keys.find_or_add(key), value) }
+
   edit own = @nodes[layer.index].own
   probe = @entries.probe(@keys.find_or_add(key))
   if @entries.find_in(own, probe) is some(id) {
@@ -173,19 +184,32 @@ fn LayeredMap.mention(edit self, layer: Layer, key: Str, take value: V?) -> V? {
     return replace(edit @entries.at(id).value, value)
   }
 
-  @keys.hold(probe.key)
+  @keys.add_override(probe.key)
   id = @entries.add(edit own, Entry { key: probe.key, layer: layer.index, value })
   @pass_down(layer, probe, @inherited_entry(layer, probe), id)
   none
 }
 
-inline fn LayeredMap.answer(self, id: Id) -> Answer<read V> {
+fn LayeredMap.answer(self, layer: Layer, key: KeyId) -> Answer<read V> {
+  if @overriding_entry(layer, key) is some(id) { @entry_answer(id) } else { @root_answer(key) }
+}
+
+inline fn LayeredMap.root_answer(self, key: KeyId) -> Answer<read V> {
+  if @keys.root_value(key) is some(value) { return :found(value, @root()) }
+  if @keys.is_in_root(key) { :hidden(@root()) } else { :missing }
+}
+
+inline fn LayeredMap.entry_answer(self, id: Id) -> Answer<read V> {
   entry = @entries.at(id)
   supplier = Layer { index: entry.layer }
   if entry.value is some(value) { :found(value, supplier) } else { :hidden(supplier) }
 }
 
-// Returns the entry of the nearest layer that mentions a key.
+inline fn LayeredMap.overriding_entry(self, layer: Layer, key: KeyId) -> Id? {
+  if @keys.is_overridden(key) { @deciding_entry(layer, @entries.probe(key)) } else { none }
+}
+
+// Returns the entry of the nearest layer below the root that mentions a key.
 inline fn LayeredMap.deciding_entry(self, start: Layer, probe: Probe) -> Id? {
   var layer = start
   loop {

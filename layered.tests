@@ -82,6 +82,11 @@ fn Trial.act(edit self, action: Action) {
   }
 }
 
+// Returns how many keys a layer doesn't take from the root.
+fn Trial.difference_count(self, layer: Int) -> Int {
+  @keys.count(key => @model.nearest(layer, key) is some((_, supplier)) and supplier != 0)
+}
+
 fn Trial.compare(self) {
   for at, node in @map.nodes {
     layer = Layer { index: u32(at) }
@@ -98,10 +103,15 @@ fn Trial.compare(self) {
     expect listed == Set.of(@keys.filter(key => @model.nearest(at, key) is not none))
 
     // Only the differences are stored.
-    expect node.own.size == @model.layers[at].mentions.size
+    expect node.own.size == if at == 0 { 0 } else { @model.layers[at].mentions.size }
     expect @map.lookups(layer) == @model.layers[at].lookups
-    expect node.key_count == listed.size
+    expect node.key_count == @difference_count(at)
     if @map.is_merged(layer) { expect @map.merged.of(layer.index).size == node.key_count }
+  }
+
+  // No key is kept that nobody mentions.
+  for key in @keys {
+    expect (@map.keys.find(key) is not none) == @model.layers.any(layer => layer.mentions.has(key))
   }
 
   expect @map.merged_bytes() <= @map.allowance()
@@ -136,9 +146,10 @@ test "it agrees with the model while tables grow and then empty" (seed: u32) {
 
 test "a layer's table shrinks when its entries are removed" {
   var map = LayeredMap<Int>.new("root", 0)
-  for number in 0..500 { map.set(map.root(), "{number}", number) }
-  for number in 1..500 { map.inherit(map.root(), "{number}") }
-  expect map.nodes[0].own.bytes() <= 80 and map.peek(map.root(), "0").value() == 0
+  office = map.add_layer(map.root(), "office")
+  for number in 0..500 { map.set(office, "{number}", number) }
+  for number in 1..500 { map.inherit(office, "{number}") }
+  expect map.nodes[1].own.bytes() <= 80 and map.peek(office, "0").value() == 0
 }
 
 test "no office goes without a table because a quieter one has its room" (seed: u32) {
@@ -153,10 +164,10 @@ test "no office goes without a table because a quieter one has its room" (seed: 
   map = trial.map
   offices = List.filled_by(6, at => Layer { index: u32(at + 1) })
   for office in offices {
-    key_count = trial.keys.count(key => trial.model.nearest(office.index, key) is not none)
-    if map.is_merged(office) or map.lookups(office) == 0 or key_count == 0 { continue }
+    key_count = max(trial.difference_count(office.index), 1)
+    if map.is_merged(office) or map.lookups(office) == 0 { continue }
 
-    // The README gives a table's size as 40 bytes for every four keys.
+    // The README gives a table's size as 40 bytes for every four differences from the root.
     busier = offices.filter(other => map.lookups(other) >= map.lookups(office))
     spent = busier.sum(other => map.merged.of(other.index).bytes())
     expect spent + 40 * key_count.ceil_div(4) > map.allowance()

@@ -48,6 +48,9 @@ fn LayeredMap.rebalance_within(edit self, work_limit: Int) {
 
 fn Node.recent_lookups(self) -> Int { @lookups - @faded_lookups }
 
+// A layer with no differences still gains from an empty table, which saves walking its chain.
+fn Node.table_size(self) -> Size { max(@key_count, 1) }
+
 // Chooses the layers to merge, and closes the tables of the rest. Returns the chosen layers that
 // still need a table, with the busiest first.
 fn LayeredMap.keep_only_busiest(edit self, allowance: Size) -> List<Layer> {
@@ -66,10 +69,10 @@ fn LayeredMap.keep_only_busiest(edit self, allowance: Size) -> List<Layer> {
 }
 
 // A table that exists is left as it is, unless it's over a quarter larger than a new one would be.
-// Otherwise, removing one key from the root could have every table rebuilt.
+// Otherwise, removing one key from a region could have all its offices' tables rebuilt.
 fn LayeredMap.wanted_bytes(self, layer: Layer) -> Size {
   current = @merged.of(layer.index).bytes()
-  fresh = hash_table.bytes_for(@node(layer).key_count)
+  fresh = hash_table.bytes_for(@node(layer).table_size())
   if 0 < current <= fresh + fresh / 4 { current } else { fresh }
 }
 
@@ -95,7 +98,7 @@ fn LayeredMap.priority(self, layer: Layer) -> Int {
 
 // Builds a layer's table. Returns the work that took, which is the layers and entries that it read.
 fn LayeredMap.merge(edit self, layer: Layer) -> Int {
-  if not @merged.open(layer.index, @node(layer).key_count) {
+  if not @merged.open(layer.index, @node(layer).table_size()) {
     panic("a chosen table was granted its room")
   }
 

@@ -1,6 +1,6 @@
 import ./offices { Offices }
 
-// This is the size of a merged table for up to four keys.
+// This is the size of a merged table for up to four differences from the root.
 const one_table = 40
 
 fn all_merged() -> Offices {
@@ -41,7 +41,7 @@ test "lookups can be counted in a batch" {
 
 test "an office that's too large to fit doesn't keep a smaller one out" {
   var t = Offices.new(one_table)
-  for key in ["a", "b", "c"] { t.map.set(t.japan, key, "") }
+  for key in ["a", "b", "c", "d", "e"] { t.map.set(t.japan, key, "") }
   t.look_up(t.japan, 100)
   t.look_up(t.quebec, 1)
   t.map.rebalance()
@@ -57,6 +57,13 @@ test "a key that's overridden at every level takes room only once" {
   t.look_up(t.quebec, 1)
   t.map.rebalance()
   expect t.merged_names() == "quebec"
+}
+
+test "the root's keys take no room" {
+  var t = all_merged()
+  for number in 0..100 { t.map.set(t.board, "{number}", "") }
+  t.map.rebalance()
+  expect t.merged_names() == "canada quebec japan" and t.sees(t.quebec, "99") == " from board"
 }
 
 test "a table changes hands only for over a quarter more recent lookups" {
@@ -106,7 +113,7 @@ test "changes above reach the merged tables that inherit them, and no others" {
 
 test "a table that's outgrown is dropped, and rebuilt at the next rebalance" {
   var t = all_merged()
-  for key in ["a", "b", "c", "d"] { t.map.set(t.japan, key, key) }
+  for key in ["a", "b", "c", "d", "e", "f"] { t.map.set(t.japan, key, key) }
   expect t.merged_names() == "canada quebec" and t.sees(t.japan, "d") == "d from japan"
 
   t.look_up(t.japan, 10)
@@ -114,7 +121,7 @@ test "a table that's outgrown is dropped, and rebuilt at the next rebalance" {
   expect t.merged_names() == "canada japan" and t.sees(t.japan, "d") == "d from japan"
 
   // Once it has shrunk again, it gives the room back.
-  for key in ["a", "b", "c", "d"] { t.map.inherit(t.japan, key) }
+  for key in ["a", "b", "c", "d", "e", "f"] { t.map.inherit(t.japan, key) }
   t.look_up(t.quebec, 1)
   t.map.rebalance()
   expect t.merged_names() == "canada quebec japan"
@@ -122,16 +129,16 @@ test "a table that's outgrown is dropped, and rebuilt at the next rebalance" {
 
 test "gaining or losing a few keys doesn't cost an office its table" {
   var t = Offices.new(10 * one_table)
-  for number in 0..35 { t.map.set(t.board, "{number}", "") }
+  for number in 0..37 { t.map.set(t.japan, "{number}", "") }
   t.look_up(t.japan, 1)
   t.map.rebalance()
   expect t.map.merged_bytes() == 10 * one_table
 
   // Built afresh, its table would now be a bucket smaller, and then too large for the allowance.
-  t.map.inherit(t.board, "0")
+  t.map.inherit(t.japan, "0")
   t.map.rebalance()
   expect t.map.merged_bytes() == 10 * one_table
-  for number in 35..40 { t.map.set(t.board, "{number}", "") }
+  for number in 37..42 { t.map.set(t.japan, "{number}", "") }
   t.map.rebalance()
   expect t.merged_names() == "japan"
 }

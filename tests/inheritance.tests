@@ -1,4 +1,6 @@
 import layered { LayeredMap }
+import sim
+import tasks
 import ./offices { Offices }
 
 test "the nearest layer that mentions a key decides" {
@@ -85,6 +87,15 @@ test "a value that's none isn't mistaken for a hidden key" {
 test "a layer knows its parent" {
   t = Offices.new()
   expect t.map.parent(t.quebec) == t.canada and t.map.parent(t.board) is none
+}
+
+test "a layer that this map doesn't have panics, whatever the key is" {
+  t = Offices.new()
+  var map = LayeredMap<Text>.new("board", 0)
+  map.set(map.root(), "phone", "100")
+  key = each("phone", "fax")
+  sim.allow_panics(1)
+  expect tasks.isolated(() => map.peek(t.japan, key).supplier()) fails tasks.StopReport { .. }
 }
 
 data Stopped {}

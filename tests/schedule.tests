@@ -27,7 +27,10 @@ test "with no interval, only a call of rebalance builds a table" {
 
 test "large tables are built one at a time, with a longer wait after each" {
   var t = Offices.new(100_000, Options { rebalance_every: 500 })
-  for number in 0..200 { t.map.set(t.board, "{number}", "") }
+  for layer in [t.canada, t.japan] {
+    for number in 0..202 { t.map.set(layer, "{number}", "") }
+  }
+
   t.map.count_lookups(t.quebec, 200)
   t.map.count_lookups(t.japan, 300)
   expect t.merged_names() == "japan"
