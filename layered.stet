@@ -104,7 +104,7 @@ pub fn LayeredMap.parent(self, layer: Layer) -> Layer? { @node(layer).parent }
 
 // Looks a key up as a layer sees it, and counts the lookup toward a merged table for that layer.
 // The answer has its own copy of the value, so it outlives later changes.
-pub fn LayeredMap.get<V: Owned + Copy>(edit self, layer: Layer, key: Str) -> Answer<V> {
+pub inline fn LayeredMap.get<V: Owned + Copy>(edit self, layer: Layer, key: Str) -> Answer<V> {
   tested claim Hasher.hash.calls.size == 1
 
   @count_lookups(layer)
@@ -117,13 +117,16 @@ pub fn LayeredMap.get<V: Owned + Copy>(edit self, layer: Layer, key: Str) -> Ans
 
 // Gives the same answer as `get`, but borrows the value and doesn't count the lookup. A call that
 // edits the map can't return a borrow, so counting is left to `count_lookups`.
-pub fn LayeredMap.peek(self, layer: Layer, key: Str) -> Answer<read V> {
+pub inline fn LayeredMap.peek(self, layer: Layer, key: Str) -> Answer<read V> {
   from self
   tested claim Hasher.hash.calls.size == 1
   claim never allocates
 
-  _ = @node(layer)  // A layer that's out of range panics, whatever the key is.
-  @answer(layer, @keys.find(key) else return :missing)
+  // This comes first, so that a layer that's out of range panics whatever the key is.
+  filter = @merged.filter_of(layer.index)
+  id = @keys.find(key) else return :missing
+  if filter.rules_out(id) and @keys.root_value(id) is some(value) { return :found(value, @root()) }
+  @answer(layer, id)
 }
 
 // Visits each key that a layer sees, or that's hidden from it, in no particular order. The layer's

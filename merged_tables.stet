@@ -1,13 +1,26 @@
 // The memory of the merged tables. Only this module can make one, so its claims cover them all.
-import ./hash_table { HashTable, Id, bytes_for }
+import ./hash_table { HashTable, Id }
+import ./entries { Probe }
+import ./key_filter { KeyFilter }
+import ./keys { KeyId }
 
-// There's a table for each layer, by its position. It has no buckets unless the layer is merged.
-pub type MergedTables {
-  tables: List<HashTable>,
-  pub readonly used: Int,
-  pub readonly allowance: Size,
+// A filter can't forget one key, so `removals` counts those that it still lets through.
+type Table { filter: KeyFilter, ids: HashTable, removals: Size = 0 }
+
+fn Table.new(count: Size) -> Table {
+  tested claim result.bytes() == bytes_for(count)
+
+  Table { filter: KeyFilter.new(count), ids: HashTable.new(count) }
 }
-  claim @used == @tables.sum(ids => ids.bytes())
+
+fn Table.bytes(self) -> Int { @filter.bytes() + @ids.bytes() }
+
+// Returns the memory that a table for `count` keys takes.
+pub fn bytes_for(count: Size) -> Int { key_filter.bytes_for(count) + hash_table.bytes_for(count) }
+
+// There's a table for each layer, by its position. It takes no memory unless the layer is merged.
+pub type MergedTables { tables: List<Table>, pub readonly used: Int, pub readonly allowance: Size }
+  claim @used == @tables.sum(merged => merged.bytes())
   claim @used <= @allowance
 
 pub fn MergedTables.new(allowance: Size) -> MergedTables {
@@ -16,47 +29,59 @@ pub fn MergedTables.new(allowance: Size) -> MergedTables {
   MergedTables { tables: [], used: 0, allowance }
 }
 
-pub fn MergedTables.add_layer(edit self) { @tables.push(HashTable.new(0)) }
+pub fn MergedTables.add_layer(edit self) { @tables.push(Table.new(0)) }
 
-pub inline fn MergedTables.of(self, layer: u32) -> read HashTable { @tables[layer] }
+pub inline fn MergedTables.of(self, layer: u32) -> read HashTable { @tables[layer].ids }
 
-pub inline fn MergedTables.has(self, layer: u32) -> Bool { @tables[layer].bytes() > 0 }
+pub inline fn MergedTables.filter_of(self, layer: u32) -> read KeyFilter { @tables[layer].filter }
+
+pub inline fn MergedTables.bytes_of(self, layer: u32) -> Int { @tables[layer].bytes() }
+
+pub inline fn MergedTables.has(self, layer: u32) -> Bool { @bytes_of(layer) > 0 }
 
 // Gives a layer an empty table for `count` ids, unless that would exceed the allowance. The test
 // comes before the allocation, so the allowance isn't exceeded even for a moment.
 pub fn MergedTables.open(edit self, layer: u32, count: Size) -> Bool {
   require not @has(layer), count > 0
-  claim result == (old @used + bytes_for(count) <= @allowance)
-  claim result == @has(layer)
+  tested claim result == (old @used + bytes_for(count) <= @allowance)
+  tested claim result == @has(layer)
 
   if bytes_for(count) > @allowance - @used { return false }
-  @tables[layer] = HashTable.new(count)
+  @tables[layer] = Table.new(count)
   @used += bytes_for(count)
   true
 }
 
 pub fn MergedTables.close(edit self, layer: u32) {
-  claim not @has(layer)
+  tested claim not @has(layer)
 
-  @used -= @tables[layer].bytes()
-  @tables[layer] = HashTable.new(0)
+  @used -= @bytes_of(layer)
+  @tables[layer] = Table.new(0)
 }
 
-// Changes the entry that a layer's table has for one key, if the layer has a table. A table that
-// has no room for a new key is closed, since it could no longer give every answer.
-pub fn MergedTables.redirect(edit self, layer: u32, hash: u64, before: Id?, after: Id?) {
-  if not @has(layer) { return }
+// Adds a key that the layer's table doesn't have. A table that has no room for it is closed, since
+// it could no longer give every answer.
+pub fn MergedTables.insert(edit self, layer: u32, probe: Probe, id: Id) {
+  if @tables[layer].ids.is_full() { return @close(layer) }
 
-  match (before, after) {
-    (some(id), some(replacement)) => @tables[layer].replace(hash, id, replacement)
-    (some(id), none) => @tables[layer].remove(hash, id)
-    (none, some(id)) => if @tables[layer].is_full() {
-      @close(layer)
-    } else {
-      @tables[layer].insert(hash, id)
-    }
-    (none, none) => {}
-  }
+  @tables[layer].ids.insert(probe.hash, id)
+  @tables[layer].filter.add(probe.key)
+}
+
+pub fn MergedTables.replace(edit self, layer: u32, probe: Probe, id: Id, replacement: Id) {
+  @tables[layer].ids.replace(probe.hash, id, replacement)
+}
+
+// The filter is made afresh once a quarter of the table's room has been removed from it.
+pub fn MergedTables.remove(edit self, layer: u32, probe: Probe, id: Id, key_of: fn(Id) -> KeyId) {
+  edit merged = @tables[layer]
+  merged.ids.remove(probe.hash, id)
+  merged.removals += 1
+  if bytes_for(4 * merged.removals) < merged.bytes() { return }
+
+  merged.filter.clear()
+  merged.ids.each(other => merged.filter.add(key_of(other)))
+  merged.removals = 0
 }
 
 // The caller has to close enough tables first.

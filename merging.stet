@@ -61,7 +61,7 @@ fn LayeredMap.keep_only_busiest(edit self, allowance: Size) -> List<Layer> {
     layer = ranked[rank]
 
     // This also closes a table that has lost many keys, so that it's rebuilt smaller.
-    if @merged.of(layer.index).bytes() > grant { @merged.close(layer.index) }
+    if @merged.bytes_of(layer.index) > grant { @merged.close(layer.index) }
     if grant > 0 and not @is_merged(layer) { waiting.push(layer) }
   }
 
@@ -71,8 +71,8 @@ fn LayeredMap.keep_only_busiest(edit self, allowance: Size) -> List<Layer> {
 // A table that exists is left as it is, unless it's over a quarter larger than a new one would be.
 // Otherwise, removing one key from a region could have all its offices' tables rebuilt.
 fn LayeredMap.wanted_bytes(self, layer: Layer) -> Size {
-  current = @merged.of(layer.index).bytes()
-  fresh = hash_table.bytes_for(@node(layer).table_size())
+  current = @merged.bytes_of(layer.index)
+  fresh = merged_tables.bytes_for(@node(layer).table_size())
   if 0 < current <= fresh + fresh / 4 { current } else { fresh }
 }
 
@@ -108,7 +108,7 @@ fn LayeredMap.merge(edit self, layer: Layer) -> Int {
     @nodes[source.index].own.each(id => {
       probe = @entries.probe(@entries.at(id).key)
       if @entries.find_in(@merged.of(layer.index), probe) is none {
-        @merged.redirect(layer.index, probe.hash, none, id)
+        @merged.insert(layer.index, probe, id)
       }
     })
 
@@ -126,7 +126,7 @@ fn LayeredMap.pass_down(edit self, top: Layer, probe: Probe, before: Id?, after:
   var layer = top, waiting = List<Layer>()
   loop {
     @node(layer).key_count += key_count_change
-    @merged.redirect(layer.index, probe.hash, before, after)
+    if @is_merged(layer) { @redirect(layer, probe, before, after) }
 
     // A layer that mentions the key shields all those below it too.
     for child in @node(layer).children {
@@ -134,5 +134,15 @@ fn LayeredMap.pass_down(edit self, top: Layer, probe: Probe, before: Id?, after:
     }
 
     layer = waiting.pop() else return
+  }
+}
+
+// Changes the entry that a layer's merged table has for one key.
+fn LayeredMap.redirect(edit self, layer: Layer, probe: Probe, before: Id?, after: Id?) {
+  match (before, after) {
+    (some(id), some(replacement)) => @merged.replace(layer.index, probe, id, replacement)
+    (some(id), none) => @merged.remove(layer.index, probe, id, other => @entries.at(other).key)
+    (none, some(id)) => @merged.insert(layer.index, probe, id)
+    (none, none) => {}
   }
 }

@@ -1,7 +1,7 @@
 import ./offices { Offices }
 
 // This is the size of a merged table for up to four differences from the root.
-const one_table = 40
+const one_table = 72
 
 fn all_merged() -> Offices {
   var t = Offices.new(3 * one_table)
@@ -13,7 +13,7 @@ fn all_merged() -> Offices {
 
 test "the allowance goes to the busiest offices" {
   (allowance, names) =
-    each((0, ""), (39, ""), (40, "quebec"), (119, "quebec japan"), (120, "canada quebec japan"))
+    each((0, ""), (71, ""), (72, "quebec"), (215, "quebec japan"), (216, "canada quebec japan"))
   var t = Offices.new(allowance)
   t.look_up(t.board, 40)
   t.look_up(t.quebec, 30)
