@@ -22,7 +22,7 @@ test "another seed gives another hash" {
 // A table takes its bucket from the top of the hash, and its tag from the bottom.
 test "similar keys spread evenly over both ends of the hash" {
   hasher = Hasher.new(0)
-  prefix = each("", "page.", "wording.brochure.page.")
+  prefix = each("", "page.", "wording.brochure.page.", "wording.".repeat(7))
   var by_top = [0; 16], by_bottom = [0; 16]
   for number in 0..4096 {
     hash = hasher.hash("{prefix}{number}")
@@ -33,4 +33,24 @@ test "similar keys spread evenly over both ends of the hash" {
   // Each count should be within four standard deviations of 256.
   expect by_top.all(count => 194 <= count <= 318)
   expect by_bottom.all(count => 194 <= count <= 318)
+}
+
+test "a key of any size is unpacked as it was packed" (seed: u64, source: [u8; max_packed_size]) {
+  hasher = Hasher.new(seed)
+  for size in 0..=max_packed_size {
+    expect hasher.unpack(hasher.pack(source[..size]), size)[..size] == source[..size]
+  }
+}
+
+test "a difference in any byte makes packed keys unequal" {
+  hasher = Hasher.new(0)
+  for size in 0..=max_packed_size {
+    key = List.filled(size, u8('k'))
+    expect are_equal(hasher.pack(key), hasher.pack(key))
+    for at in 0..size {
+      var other = copy key
+      other[at] = 'j'
+      expect not are_equal(hasher.pack(key), hasher.pack(other))
+    }
+  }
 }

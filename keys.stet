@@ -2,41 +2,93 @@
 // turns its key into an id here, so the other layers' tables never compare text. Most answers come
 // from the root, so its value is kept beside the key, which the lookup has just read.
 import ./hash_table { HashTable, Id }
-import ./key_hash { Hasher }
+import ./key_hash { Hasher, PackedSize, Words, max_packed_size }
 import ./pool { Pool }
 
 pub type KeyId = Id
 
-// `overrides` counts the layers below the root that set or hide the key.
-type Record<V: Owned> { text: Text, hash: u64, overrides: u32 = 0, root_value: V? = none }
+// The size of a record whose key is too long to pack, and of one that's free. No packed key has
+// either, so neither can match one.
+const long_size: u8 = 254
+const free_size: u8 = 255
+
+// A long key's first word is its id in `long_texts`, and its second is its hash. `overrides` counts
+// the layers below the root that set or hide the key.
+type Record<V: Owned> { words: Words, size: u8, overrides: u32 = 0, root_value: V? = none }
+
+inline fn Record.has_packed(self, words: Words, size: PackedSize) -> Bool {
+  key_hash.are_equal(@words, words) and @size == u8(size)
+}
+
+fn Record.text_id(self) -> Id { Id(@words[0]) }
+
+inline fn Record.hash(self) -> u64 {
+  if @size == long_size { @words[1] } else { key_hash.hash_packed(@words, @size) }
+}
 
 // `in_root` has the keys that the root mentions. It hides those that have no `root_value`.
 pub type Keys<V: Owned> {
   hasher: Hasher,
   index: HashTable,
   records: Pool<Record<V>>,
+  long_texts: Pool<Text>,
   in_root: HashTable,
 }
 
 pub fn Keys.new(hasher: Hasher) -> Keys<V> {
-  Keys { hasher, index: HashTable.new(0), records: Pool.new(), in_root: HashTable.new(0) }
+  Keys {
+    hasher,
+    index: HashTable.new(0),
+    records: Pool.new(),
+    long_texts: Pool.new(),
+    in_root: HashTable.new(0),
+  }
 }
 
 pub inline fn Keys.find(self, key: Str) -> KeyId? {
-  @index.find(@hasher.hash(key), id => @records.at(id).text == key)
+  if not 8 <= key.size <= max_packed_size { return @find_hashed(key, @hasher.hash(key)) }
+
+  words = @hasher.pack(key)
+  hash = key_hash.hash_packed(words, key.size)
+  @index.find(hash, id => @records.at(id).has_packed(words, key.size))
+}
+
+fn Keys.find_hashed(self, key: Str, hash: u64) -> KeyId? {
+  @index.find(hash, id => @is_id_of(id, key))
+}
+
+inline fn Keys.is_id_of(self, id: KeyId, key: Str) -> Bool {
+  record = @records.at(id)
+  if key.size <= max_packed_size { return record.has_packed(@hasher.pack(key), key.size) }
+  record.size == long_size and @long_texts.at(record.text_id()) == key
 }
 
 // Returns a key's id, and adds the key if it's new. A layer then has to mention a new one.
 pub fn Keys.find_or_add(edit self, key: Str) -> KeyId {
   hash = @hasher.hash(key)
-  if @index.find(hash, id => @records.at(id).text == key) is some(id) { return id }
+  @find_hashed(key, hash) else @add(key, hash)
+}
 
-  id = @records.add(Record { text: key, hash })
-  @index.insert_growing(id, other => @records.at(other).hash)
+fn Keys.add(edit self, key: Str, hash: u64) -> KeyId {
+  record: Record<V> = if key.size <= max_packed_size {
+    Record { words: @hasher.pack(key), size: u8(key.size) }
+  } else {
+    Record { words: [u64(@long_texts.add(key)), hash, 0, 0, 0, 0], size: long_size }
+  }
+
+  id = @records.add(record)
+  @index.insert_growing(id, other => @records.at(other).hash())
   id
 }
 
-pub fn Keys.text(self, id: KeyId) -> Str { @records.at(id).text }
+// A packed key has no text to return a borrow of, so it's lent to a closure.
+pub fn Keys.with_text<V: Owned, E>(self, id: KeyId, use: fn(Str) fails E) fails E {
+  record = @records.at(id)
+  if record.size == long_size { return use(@long_texts.at(record.text_id())) }
+
+  bytes = @hasher.unpack(record.words, record.size)
+  use(bytes[..record.size].utf8() else panic("the key was text when it was packed"))
+}
 
 pub inline fn Keys.is_overridden(self, id: KeyId) -> Bool { @records.at(id).overrides > 0 }
 
@@ -77,7 +129,13 @@ pub fn Keys.remove_from_root(edit self, id: KeyId) -> V? {
 fn Keys.forget_if_unused(edit self, id: KeyId) {
   if @is_overridden(id) or @is_in_root(id) { return }
 
-  @index.remove_shrinking(id, other => @records.at(other).hash)
-  @records.at(id).text = ""
+  @index.remove_shrinking(id, other => @records.at(other).hash())
+  edit record = @records.at(id)
+  if record.size == long_size {
+    @long_texts.at(record.text_id()) = ""
+    @long_texts.release(record.text_id())
+  }
+
+  record.size = free_size
   @records.release(id)
 }

@@ -23,13 +23,36 @@ test "the root's table shrinks when its entries are removed" {
   expect keys.root_value(try keys.find("0")) == 0
 }
 
-test "keys with the same hash are told apart" {
+test "long keys with the same hash are told apart" {
   var keys = Keys<Int>.new(Hasher.new(0))
-  for text in ["fax", "email"] {
-    id = keys.records.add(Record { text, hash: keys.hasher.hash("phone") })
-    keys.index.insert_growing(id, other => keys.records.at(other).hash)
-  }
+  (phone, fax) = ("phone".repeat(12), "fax".repeat(20))
+  expect keys.add(fax, keys.hasher.hash(phone)) == 0 and keys.find(phone) is none
+  expect keys.find_or_add(phone) == 1 and keys.find(phone) == 1
+}
 
-  expect keys.find("phone") is none
-  expect keys.find_or_add("phone") == 2 and keys.find("phone") == 2
+// From 8 to 48 bytes, these all pack into the same words.
+test "keys that differ only in size are told apart, and keep their text" {
+  letter = each("k", "\u{0}", "é")
+  var keys = Keys<Int>.new(Hasher.new(0))
+  for count in 0..70 { expect keys.find_or_add(letter.repeat(count)) == count }
+  for count in 0..70 {
+    expect keys.find(letter.repeat(count)) == KeyId(count)
+    for other in 0..70 {
+      expect keys.is_id_of(KeyId(other), letter.repeat(count)) == (other == count)
+    }
+
+    var text = "unvisited"
+    keys.with_text(KeyId(count), lent => { text = lent })
+    expect text == letter.repeat(count)
+  }
+}
+
+test "a long key's text is freed with it" {
+  var keys = Keys<Int>.new(Hasher.new(0))
+  for number in 0..10 {
+    id = keys.find_or_add("{number}".repeat(60))
+    keys.add_override(id)
+    keys.remove_override(id)
+    expect keys.records.at(id).text_id() == 0 and keys.long_texts.at(0) == ""
+  }
 }
