@@ -3,6 +3,7 @@
 // from the root, so its value is kept beside the key, which the lookup has just read.
 import ./hash_table { HashTable, Id }
 import ./key_hash { Hasher, PackedSize, Words, max_packed_size }
+import ./key_index { KeyIndex }
 import ./pool { Pool }
 
 pub type KeyId = Id
@@ -29,7 +30,7 @@ inline fn Record.hash(self) -> u64 {
 // `in_root` has the keys that the root mentions. It hides those that have no `root_value`.
 pub type Keys<V: Owned> {
   hasher: Hasher,
-  index: HashTable,
+  index: KeyIndex,
   records: Pool<Record<V>>,
   long_texts: Pool<Text>,
   in_root: HashTable,
@@ -38,7 +39,7 @@ pub type Keys<V: Owned> {
 pub fn Keys.new(hasher: Hasher) -> Keys<V> {
   Keys {
     hasher,
-    index: HashTable.new(0),
+    index: KeyIndex.new(),
     records: Pool.new(),
     long_texts: Pool.new(),
     in_root: HashTable.new(0),
@@ -50,7 +51,9 @@ pub inline fn Keys.find(self, key: Str) -> KeyId? {
 
   words = @hasher.pack(key)
   hash = key_hash.hash_packed(words, key.size)
-  @index.find(hash, id => @records.at(id).has_packed(words, key.size))
+  id = @index.candidate(hash)
+  if @records.get(id) is some(record) and record.has_packed(words, key.size) { return id }
+  if @index.may_have_spilled(hash) { @find_hashed(key, hash) } else { none }
 }
 
 fn Keys.find_hashed(self, key: Str, hash: u64) -> KeyId? {
@@ -77,7 +80,7 @@ fn Keys.add(edit self, key: Str, hash: u64) -> KeyId {
   }
 
   id = @records.add(record)
-  @index.insert_growing(id, other => @records.at(other).hash())
+  @index.insert(id, other => @records.at(other).hash())
   id
 }
 
@@ -129,7 +132,7 @@ pub fn Keys.remove_from_root(edit self, id: KeyId) -> V? {
 fn Keys.forget_if_unused(edit self, id: KeyId) {
   if @is_overridden(id) or @is_in_root(id) { return }
 
-  @index.remove_shrinking(id, other => @records.at(other).hash())
+  @index.remove(id, other => @records.at(other).hash())
   edit record = @records.at(id)
   if record.size == long_size {
     @long_texts.at(record.text_id()) = ""

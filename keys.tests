@@ -19,7 +19,7 @@ test "the root's table shrinks when its entries are removed" {
   }
 
   for number in 1..500 { _ = keys.remove_from_root(try keys.find("{number}")) }
-  expect keys.in_root.bytes() <= 80 and keys.index.bytes() <= 80
+  expect keys.in_root.bytes() <= 80 and keys.index.size == 1
   expect keys.root_value(try keys.find("0")) == 0
 }
 
@@ -45,6 +45,16 @@ test "keys that differ only in size are told apart, and keep their text" {
     keys.with_text(KeyId(count), lent => { text = lent })
     expect text == letter.repeat(count)
   }
+}
+
+test "a key that's gone isn't found, though the index still leads to its record" {
+  var keys = Keys<Int>.new(Hasher.new(0))
+  expect keys.find("contact.phone") is none
+  id = keys.find_or_add("contact.phone")
+  keys.add_override(id)
+  keys.remove_override(id)
+  expect keys.index.candidate(keys.hasher.hash("contact.phone")) == id
+  expect keys.find("contact.phone") is none
 }
 
 test "a long key's text is freed with it" {

@@ -7,6 +7,9 @@ pub fn Pool.new() -> Pool<T> { Pool { items: [], vacant: [] } }
 
 pub inline fn Pool.at(self, id: Id) -> edit T { @items[id] }
 
+// Returns none if the id has never been used.
+pub inline fn Pool.get(self, id: Id) -> read T? { @items.get(id) }
+
 pub fn Pool.add(edit self, take item: T) -> Id {
   if @vacant.pop() is some(id) {
     @items[id] = item
