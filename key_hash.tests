@@ -34,23 +34,3 @@ test "similar keys spread evenly over both ends of the hash" {
   expect by_top.all(count => 194 <= count <= 318)
   expect by_bottom.all(count => 194 <= count <= 318)
 }
-
-test "a key of any size is unpacked as it was packed" (seed: u64, source: [u8; max_packed_size]) {
-  hasher = Hasher.new(seed)
-  for size in 0..=max_packed_size {
-    expect hasher.unpack(hasher.pack(source[..size]), size)[..size] == source[..size]
-  }
-}
-
-test "a difference in any byte makes packed keys unequal" {
-  hasher = Hasher.new(0)
-  for size in 0..=max_packed_size {
-    key = List.filled(size, u8('k'))
-    expect are_equal(hasher.pack(key), hasher.pack(key))
-    for at in 0..size {
-      var other = copy key
-      other[at] = 'j'
-      expect not are_equal(hasher.pack(key), hasher.pack(other))
-    }
-  }
-}

@@ -2,30 +2,18 @@
 // turns its key into an id here, so the other layers' tables never compare text. Most answers come
 // from the root, so its value is kept beside the key, which the lookup has just read.
 import ./hash_table { HashTable, Id }
-import ./key_hash { Hasher, PackedSize, Words, max_packed_size }
+import ./key_hash { Hasher }
 import ./key_index { KeyIndex }
 import ./pool { Pool }
+import ./stored_key { StoredKey, max_inline_size }
 
 pub type KeyId = Id
 
-// The size of a record whose key is too long to pack, and of one that's free. No packed key has
-// either, so neither can match one.
-const long_size: u8 = 254
-const free_size: u8 = 255
+// `overrides` counts the layers below the root that set or hide the key. The key comes last, so
+// that a short one leaves the end of the record unread.
+pub type Record<V: Owned> { pub readonly root_value: V? = none, overrides: u32 = 0, key: StoredKey }
 
-// A long key's first word is its id in `long_texts`, and its second is its hash. `overrides` counts
-// the layers below the root that set or hide the key.
-type Record<V: Owned> { words: Words, size: u8, overrides: u32 = 0, root_value: V? = none }
-
-inline fn Record.has_packed(self, words: Words, size: PackedSize) -> Bool {
-  key_hash.are_equal(@words, words) and @size == u8(size)
-}
-
-fn Record.text_id(self) -> Id { Id(@words[0]) }
-
-inline fn Record.hash(self) -> u64 {
-  if @size == long_size { @words[1] } else { key_hash.hash_packed(@words, @size) }
-}
+pub data Found<V: Owned> { id: KeyId, record: read Record<V> }
 
 // `in_root` has the keys that the root mentions. It hides those that have no `root_value`.
 pub type Keys<V: Owned> {
@@ -46,24 +34,41 @@ pub fn Keys.new(hasher: Hasher) -> Keys<V> {
   }
 }
 
-pub inline fn Keys.find(self, key: Str) -> KeyId? {
-  if not 8 <= key.size <= max_packed_size { return @find_hashed(key, @hasher.hash(key)) }
+// The usual sizes each get their own copy of the search, so that it tests the size only once.
+pub inline fn Keys.look_up(self, key: Str) -> Found<V>? {
+  from self
 
-  words = @hasher.pack(key)
-  hash = key_hash.hash_packed(words, key.size)
-  id = @index.candidate(hash)
-  if @records.get(id) is some(record) and record.has_packed(words, key.size) { return id }
-  if @index.may_have_spilled(hash) { @find_hashed(key, hash) } else { none }
+  if 16 <= key.size <= 48 {
+    @look_up_by(key, stored => stored.equals_blocks(key))
+  } else if 8 <= key.size < 16 {
+    @look_up_by(key, stored => stored.equals_words(key))
+  } else {
+    @found(try @find(key))
+  }
 }
+
+inline fn Keys.look_up_by(self, key: Str, is_key: fn(StoredKey) -> Bool) -> Found<V>? {
+  from self
+
+  hash = @hasher.hash(key)
+  id = @index.candidate(hash)
+  if @records.get(id) is some(record) and is_key(record.key) { return Found { id, record } }
+  if @index.may_have_spilled(hash) { @found(try @find_hashed(key, hash)) } else { none }
+}
+
+inline fn Keys.found(self, id: KeyId) -> Found<V> { Found { id, record: @records.at(id) } }
+
+// This is the plain search, which finds the same id as `look_up`.
+pub fn Keys.find(self, key: Str) -> KeyId? { @find_hashed(key, @hasher.hash(key)) }
 
 fn Keys.find_hashed(self, key: Str, hash: u64) -> KeyId? {
   @index.find(hash, id => @is_id_of(id, key))
 }
 
 inline fn Keys.is_id_of(self, id: KeyId, key: Str) -> Bool {
-  record = @records.at(id)
-  if key.size <= max_packed_size { return record.has_packed(@hasher.pack(key), key.size) }
-  record.size == long_size and @long_texts.at(record.text_id()) == key
+  stored = @records.at(id).key
+  if key.size <= max_inline_size { return stored.equals(key) }
+  stored.is_long() and @long_texts.at(stored.text_id()) == key
 }
 
 // Returns a key's id, and adds the key if it's new. A layer then has to mention a new one.
@@ -73,24 +78,25 @@ pub fn Keys.find_or_add(edit self, key: Str) -> KeyId {
 }
 
 fn Keys.add(edit self, key: Str, hash: u64) -> KeyId {
-  record: Record<V> = if key.size <= max_packed_size {
-    Record { words: @hasher.pack(key), size: u8(key.size) }
+  stored = if key.size <= max_inline_size {
+    StoredKey.short(key)
   } else {
-    Record { words: [u64(@long_texts.add(key)), hash, 0, 0, 0, 0], size: long_size }
+    StoredKey.long(@long_texts.add(key), hash)
   }
 
-  id = @records.add(record)
-  @index.insert(id, other => @records.at(other).hash())
+  id = @records.add(Record { key: stored })
+  @index.insert(id, other => @records.at(other).hash(@hasher))
   id
 }
 
-// A packed key has no text to return a borrow of, so it's lent to a closure.
-pub fn Keys.with_text<V: Owned, E>(self, id: KeyId, use: fn(Str) fails E) fails E {
-  record = @records.at(id)
-  if record.size == long_size { return use(@long_texts.at(record.text_id())) }
+fn Record.hash(self, hasher: Hasher) -> u64 {
+  if @key.is_long() { @key.long_hash() } else { hasher.hash(@key.short_bytes()) }
+}
 
-  bytes = @hasher.unpack(record.words, record.size)
-  use(bytes[..record.size].utf8() else panic("the key was text when it was packed"))
+pub fn Keys.text(self, id: KeyId) -> Str {
+  stored = @records.at(id).key
+  if stored.is_long() { return @long_texts.at(stored.text_id()) }
+  stored.short_bytes().utf8() else panic("the key was text when it was stored")
 }
 
 pub inline fn Keys.is_overridden(self, id: KeyId) -> Bool { @records.at(id).overrides > 0 }
@@ -132,13 +138,12 @@ pub fn Keys.remove_from_root(edit self, id: KeyId) -> V? {
 fn Keys.forget_if_unused(edit self, id: KeyId) {
   if @is_overridden(id) or @is_in_root(id) { return }
 
-  @index.remove(id, other => @records.at(other).hash())
-  edit record = @records.at(id)
-  if record.size == long_size {
-    @long_texts.at(record.text_id()) = ""
-    @long_texts.release(record.text_id())
+  @index.remove(id, other => @records.at(other).hash(@hasher))
+  stored = replace(edit @records.at(id).key, StoredKey.free())
+  if stored.is_long() {
+    @long_texts.at(stored.text_id()) = ""
+    @long_texts.release(stored.text_id())
   }
 
-  record.size = free_size
   @records.release(id)
 }

@@ -30,31 +30,36 @@ test "long keys with the same hash are told apart" {
   expect keys.find_or_add(phone) == 1 and keys.find(phone) == 1
 }
 
-// From 8 to 48 bytes, these all pack into the same words.
 test "keys that differ only in size are told apart, and keep their text" {
   letter = each("k", "\u{0}", "é")
   var keys = Keys<Int>.new(Hasher.new(0))
   for count in 0..70 { expect keys.find_or_add(letter.repeat(count)) == count }
   for count in 0..70 {
-    expect keys.find(letter.repeat(count)) == KeyId(count)
-    for other in 0..70 {
-      expect keys.is_id_of(KeyId(other), letter.repeat(count)) == (other == count)
-    }
+    (id, key) = (KeyId(count), letter.repeat(count))
+    expect keys.look_up(key)?.id == id and keys.text(id) == key
+    for other in 0..70 { expect keys.is_id_of(KeyId(other), key) == (other == count) }
+  }
+}
 
-    var text = "unvisited"
-    keys.with_text(KeyId(count), lent => { text = lent })
-    expect text == letter.repeat(count)
+test "the quick search agrees with the plain one, for keys that are there and that aren't" {
+  var keys = Keys<Int>.new(Hasher.new(each(0, 1)))
+  texts = List.filled_by(2000, number => "{number}".pad_start(number % 60, '.'))
+  for text in texts[..1000] { _ = keys.find_or_add(text) }
+  expect texts.any(text => keys.index.may_have_spilled(keys.hasher.hash(text)))
+  for at, text in texts {
+    expected = if at < 1000 { KeyId(at) } else { none }
+    expect keys.find(text) == expected and keys.look_up(text)?.id == expected
   }
 }
 
 test "a key that's gone isn't found, though the index still leads to its record" {
   var keys = Keys<Int>.new(Hasher.new(0))
-  expect keys.find("contact.phone") is none
+  expect keys.look_up("contact.phone") is none
   id = keys.find_or_add("contact.phone")
   keys.add_override(id)
   keys.remove_override(id)
   expect keys.index.candidate(keys.hasher.hash("contact.phone")) == id
-  expect keys.find("contact.phone") is none
+  expect keys.look_up("contact.phone") is none
 }
 
 test "a long key's text is freed with it" {
@@ -62,7 +67,8 @@ test "a long key's text is freed with it" {
   for number in 0..10 {
     id = keys.find_or_add("{number}".repeat(60))
     keys.add_override(id)
+    expect keys.records.at(id).key.text_id() == 0
     keys.remove_override(id)
-    expect keys.records.at(id).text_id() == 0 and keys.long_texts.at(0) == ""
+    expect keys.long_texts.at(0) == ""
   }
 }

@@ -105,7 +105,7 @@ pub fn LayeredMap.parent(self, layer: Layer) -> Layer? { @node(layer).parent }
 // Looks a key up as a layer sees it, and counts the lookup toward a merged table for that layer.
 // The answer has its own copy of the value, so it outlives later changes.
 pub inline fn LayeredMap.get<V: Owned + Copy>(edit self, layer: Layer, key: Str) -> Answer<V> {
-  tested claim key_hash.hash_packed.calls.size + Hasher.hash_long.calls.size == 1
+  tested claim Hasher.hash.calls.size == 1
 
   @count_lookups(layer)
   match @peek(layer, key) {
@@ -119,14 +119,17 @@ pub inline fn LayeredMap.get<V: Owned + Copy>(edit self, layer: Layer, key: Str)
 // edits the map can't return a borrow, so counting is left to `count_lookups`.
 pub inline fn LayeredMap.peek(self, layer: Layer, key: Str) -> Answer<read V> {
   from self
-  tested claim key_hash.hash_packed.calls.size + Hasher.hash_long.calls.size == 1
+  tested claim Hasher.hash.calls.size == 1
   claim never allocates
 
   // This comes first, so that a layer that's out of range panics whatever the key is.
   filter = @merged.filter_of(layer.index)
-  id = @keys.find(key) else return :missing
-  if filter.rules_out(id) and @keys.root_value(id) is some(value) { return :found(value, @root()) }
-  @answer(layer, id)
+  found = @keys.look_up(key) else return :missing
+  if filter.rules_out(found.id) and found.record.root_value is some(value) {
+    return :found(value, @root())
+  }
+
+  @answer(layer, found.id)
 }
 
 // Visits each key that a layer sees, or that's hidden from it, in no particular order. The layer's
@@ -138,7 +141,7 @@ pub fn LayeredMap.each<V: Owned, E>(self, layer: Layer, visit: fn(Str, Answer<re
     @node(source).own.each(id => {
       key = @entries.at(id).key
       if @deciding_entry(layer, @entries.probe(key)) == id {
-        @keys.with_text(key, text => visit(text, @entry_answer(id)))
+        visit(@keys.text(key), @entry_answer(id))
       }
     })
 
@@ -146,9 +149,7 @@ pub fn LayeredMap.each<V: Owned, E>(self, layer: Layer, visit: fn(Str, Answer<re
   }
 
   @keys.each_in_root(key => {
-    if @overriding_entry(layer, key) is none {
-      @keys.with_text(key, text => visit(text, @root_answer(key)))
-    }
+    if @overriding_entry(layer, key) is none { visit(@keys.text(key), @root_answer(key)) }
   })
 }
 

@@ -32,7 +32,7 @@ fn Trial.new(seed: u32, key_count: Size) -> Trial {
   Trial {
     map: LayeredMap.new("root", 1000, Options { rebalance_every: 0, seed }),
     model: Model { layers: [ModelLayer { parent: none }] },
-    // These include keys that are shorter than a word, and keys that are too long to pack.
+    // These include keys that are shorter than a word, and keys that are too long to hold in place.
     keys: List.filled_by(key_count, number => "{"k".repeat(number * 29 % 64)}{number}"),
     rng: random.new(seed),
   }

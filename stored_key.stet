@@ -1,0 +1,74 @@
+// A key as it's kept in its record. One of up to 48 bytes is held in place, where it needs no
+// allocation, and can be compared with no loop.
+import masks
+import ./hash_table { Id }
+
+pub const max_inline_size = 48
+
+// No inline key has either of these sizes, so none can match them.
+const long_size: u8 = 254
+const free_size: u8 = 255
+
+// For a long key, `bytes` has the id of its text and then its hash. A variant would say that more
+// plainly, but its padding would add 8 bytes to every record.
+pub type StoredKey { size: u8, bytes: [u8; max_inline_size] = [0; max_inline_size] }
+
+pub fn StoredKey.short(key: Str) -> StoredKey {
+  require key.size <= max_inline_size
+
+  var stored = StoredKey { size: u8(key.size) }
+  stored.bytes[..key.size].copy_from(key)
+  stored
+}
+
+pub fn StoredKey.long(text_id: Id, hash: u64) -> StoredKey {
+  var stored = StoredKey { size: long_size }
+  stored.bytes.store_le32(0, text_id)
+  stored.bytes.store_le64(4, hash)
+  stored
+}
+
+// Returns a key that equals no other.
+pub fn StoredKey.free() -> StoredKey { StoredKey { size: free_size } }
+
+pub inline fn StoredKey.is_long(self) -> Bool { @size == long_size }
+
+pub fn StoredKey.text_id(self) -> Id { @bytes.load_le32(0) }
+
+pub fn StoredKey.long_hash(self) -> u64 { @bytes.load_le64(4) }
+
+pub inline fn StoredKey.short_bytes(self) -> [u8] { @bytes[..@size] }
+
+pub inline fn StoredKey.equals(self, key: [u8]) -> Bool {
+  require key.size <= max_inline_size
+
+  @size == key.size and @bytes[..key.size] == key
+}
+
+// Compares a word at each end. They overlap where they have to.
+pub inline fn StoredKey.equals_words(self, key: [u8]) -> Bool {
+  require 8 <= key.size <= 16
+
+  last = key.size - 8
+  @size == u8(key.size)
+    and (key.load_le64(0) ^ @bytes.load_le64(0)) | (key.load_le64(last) ^ @bytes.load_le64(last))
+      == 0
+}
+
+// Compares a vector of 16 bytes at each end, and one in the middle.
+pub inline fn StoredKey.equals_blocks(self, key: [u8]) -> Bool {
+  require 16 <= key.size <= max_inline_size
+
+  if @size != u8(key.size) { return false }
+
+  last = key.size - 16
+  middle = last >> 1
+  equal_lanes = masks.bitmask_x16(lane => {
+    (key[lane] ^ @bytes[lane])
+        | (key[middle + lane] ^ @bytes[middle + lane])
+        | (key[last + lane] ^ @bytes[last + lane])
+      == 0
+  })
+
+  equal_lanes == 0xffff
+}
