@@ -41,6 +41,11 @@ type Node {
   children: List<Layer> = [],
   // The root's is empty, since its table is in Keys.
   own: HashTable = HashTable.new(0),
+}
+
+// What a rebalance needs to know of a layer. It's apart from Node, so that counting a lookup and
+// ranking the layers push less out of the processor's cache.
+type Demand {
   // How many keys its chain mentions below the root, which is the size of its merged table.
   key_count: Size = 0,
   lookups: Int = 0,
@@ -51,6 +56,7 @@ type Node {
 pub type LayeredMap<V: Owned> {
   keys: Keys<V>,
   nodes: List<Node>,
+  demands: List<Demand>,
   entries: Entries<V>,
   merged: MergedTables,
   schedule: Schedule,
@@ -80,6 +86,7 @@ pub fn LayeredMap.new(
   LayeredMap {
     keys: Keys.new(hasher),
     nodes: [Node { name: root_name, parent: none }],
+    demands: [Demand {}],
     entries: Entries.new(hasher),
     merged,
     schedule: Schedule.new(options.rebalance_every),
@@ -92,7 +99,8 @@ pub fn LayeredMap.root(self) -> Layer { Layer { index: 0 } }
 pub fn LayeredMap.add_layer(edit self, parent: Layer, take name: Text) -> Layer {
   index = u32.of(@nodes.size) else panic("a layered map holds at most 2^32 layers")
   @node(parent).children.push(Layer { index })
-  @nodes.push(Node { name, parent, key_count: @node(parent).key_count })
+  @nodes.push(Node { name, parent })
+  @demands.push(Demand { key_count: @demand(parent).key_count })
   @merged.add_layer()
   Layer { index }
 }
@@ -233,3 +241,5 @@ fn LayeredMap.inherited_entry(self, layer: Layer, probe: Probe) -> Id? {
 }
 
 inline fn LayeredMap.node(self, layer: Layer) -> edit Node { @nodes[layer.index] }
+
+inline fn LayeredMap.demand(self, layer: Layer) -> edit Demand { @demands[layer.index] }

@@ -106,8 +106,10 @@ fn Trial.compare(self) {
     // Only the differences are stored.
     expect node.own.size == if at == 0 { 0 } else { @model.layers[at].mentions.size }
     expect @map.lookups(layer) == @model.layers[at].lookups
-    expect node.key_count == @difference_count(at)
-    if @map.is_merged(layer) { expect @map.merged.of(layer.index).size == node.key_count }
+    expect @map.demand(layer).key_count == @difference_count(at)
+    if @map.is_merged(layer) {
+      expect @map.merged.of(layer.index).size == @difference_count(at)
+    }
   }
 
   // No key is kept that nobody mentions.

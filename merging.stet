@@ -3,12 +3,12 @@ part of layered
 
 // Counts lookups that were made by `peek`, as `get` counts its own.
 pub fn LayeredMap.count_lookups(edit self, layer: Layer, count: u32 = 1) {
-  @node(layer).lookups += count
+  @demand(layer).lookups += count
   if @schedule.is_due_after(count) { @rebalance_within(@schedule.work_limit(@nodes.size)) }
 }
 
 // Returns how many lookups have ever been counted for this layer.
-pub fn LayeredMap.lookups(self, layer: Layer) -> Int { @node(layer).lookups }
+pub fn LayeredMap.lookups(self, layer: Layer) -> Int { @demand(layer).lookups }
 
 pub inline fn LayeredMap.is_merged(self, layer: Layer) -> Bool { @merged.has(layer.index) }
 
@@ -42,19 +42,19 @@ fn LayeredMap.rebalance_within(edit self, work_limit: Int) {
     if work > work_limit { break }
   }
 
-  for edit node in @nodes { node.faded_lookups += node.recent_lookups().ceil_div(2) }
+  for edit demand in @demands { demand.faded_lookups += demand.recent_lookups().ceil_div(2) }
   @schedule.restart(@nodes.size, work)
 }
 
-fn Node.recent_lookups(self) -> Int { @lookups - @faded_lookups }
+fn Demand.recent_lookups(self) -> Int { @lookups - @faded_lookups }
 
 // A layer with no differences still gains from an empty table, which saves walking its chain.
-fn Node.table_size(self) -> Size { max(@key_count, 1) }
+fn Demand.table_size(self) -> Size { max(@key_count, 1) }
 
 // Chooses the layers to merge, and closes the tables of the rest. Returns the chosen layers that
 // still need a table, with the busiest first.
 fn LayeredMap.keep_only_busiest(edit self, allowance: Size) -> List<Layer> {
-  ranked = @ranked_layers()
+  ranked = @ranked_layers(allowance)
   sizes = ranked.map(layer => @wanted_bytes(layer))
   var waiting = List<Layer>()
   for rank, grant in merged_tables.share(sizes, allowance) {
@@ -72,17 +72,25 @@ fn LayeredMap.keep_only_busiest(edit self, allowance: Size) -> List<Layer> {
 // Otherwise, removing one key from a region could have all its offices' tables rebuilt.
 fn LayeredMap.wanted_bytes(self, layer: Layer) -> Size {
   current = @merged.bytes_of(layer.index)
-  fresh = merged_tables.bytes_for(@node(layer).table_size())
+  fresh = merged_tables.bytes_for(@demand(layer).table_size())
   if 0 < current <= fresh + fresh / 4 { current } else { fresh }
 }
 
 // Returns the layers that have a table or could use one, with the busiest first. The root's own
 // table already has all that it sees, so it's left out.
-fn LayeredMap.ranked_layers(self) -> List<Layer> {
-  var layers = List<Layer>()
+fn LayeredMap.ranked_layers(self, allowance: Size) -> List<Layer> {
+  var layers = List<Layer>(), wanted = 0
   for index in 1..@nodes.size {
     layer = Layer { index: u32(index) }
-    if @priority(layer) > 0 { layers.push(layer) }
+    if @priority(layer) > 0 {
+      layers.push(layer)
+      wanted += @wanted_bytes(layer)
+    }
+  }
+
+  // If there's room for all, a table that can stay as it is needs no rank.
+  if wanted <= allowance {
+    layers.retain(layer => @wanted_bytes(layer) != @merged.bytes_of(layer.index))
   }
 
   layers.sort_by_int(layer => -@priority(layer))
@@ -92,13 +100,13 @@ fn LayeredMap.ranked_layers(self) -> List<Layer> {
 // A layer keeps its table until another has over a quarter more lookups. Otherwise two that are
 // about as busy would keep taking it from each other. The 1 settles a tie, even at no lookups.
 fn LayeredMap.priority(self, layer: Layer) -> Int {
-  recent = @node(layer).recent_lookups()
+  recent = @demand(layer).recent_lookups()
   if @is_merged(layer) { 5 * recent + 1 } else { 4 * recent }
 }
 
 // Builds a layer's table. Returns the work that took, which is the layers and entries that it read.
 fn LayeredMap.merge(edit self, layer: Layer) -> Int {
-  if not @merged.open(layer.index, @node(layer).table_size()) {
+  if not @merged.open(layer.index, @demand(layer).table_size()) {
     panic("a chosen table was granted its room")
   }
 
@@ -125,7 +133,7 @@ fn LayeredMap.pass_down(edit self, top: Layer, probe: Probe, before: Id?, after:
   key_count_change = Int(after is not none) - Int(before is not none)
   var layer = top, waiting = List<Layer>()
   loop {
-    @node(layer).key_count += key_count_change
+    @demand(layer).key_count += key_count_change
     if @is_merged(layer) { @redirect(layer, probe, before, after) }
 
     // A layer that mentions the key shields all those below it too.

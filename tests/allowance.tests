@@ -127,6 +127,18 @@ test "a table that's outgrown is dropped, and rebuilt at the next rebalance" {
   expect t.merged_names() == "canada quebec japan"
 }
 
+test "a table that has lost many keys is rebuilt smaller, even with room to spare" {
+  var t = Offices.new(100 * one_table)
+  for number in 0..40 { t.map.set(t.japan, "{number}", "") }
+  for layer in [t.japan, t.quebec] { t.look_up(layer, 1) }
+  t.map.rebalance()
+  expect t.map.merged_bytes() == 11 * one_table
+
+  for number in 4..40 { t.map.inherit(t.japan, "{number}") }
+  t.map.rebalance()
+  expect t.merged_names() == "quebec japan" and t.map.merged_bytes() == 2 * one_table
+}
+
 test "gaining or losing a few keys doesn't cost an office its table" {
   var t = Offices.new(10 * one_table)
   for number in 0..37 { t.map.set(t.japan, "{number}", "") }
