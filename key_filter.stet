@@ -2,9 +2,9 @@
 // have, and this says so from one word, on a branch that's easy to predict.
 import ./keys { KeyId }
 
-// With 64 bits for each key, about one absent key in 500 gets through.
-const keys_per_block = 4
-const words_per_block = 4
+// With two bits set for each key, about one absent key in 60 gets through. A filter four times the
+// size was no faster, since less of it stayed in the processor's cache.
+const keys_per_word = 4
 
 pub type KeyFilter { words: List<u64> }
 
@@ -12,10 +12,10 @@ pub type KeyFilter { words: List<u64> }
 pub fn KeyFilter.new(count: Size) -> KeyFilter {
   claim result.bytes() == bytes_for(count)
 
-  KeyFilter { words: List.filled(count.ceil_div(keys_per_block) * words_per_block, 0) }
+  KeyFilter { words: List.filled(count.ceil_div(keys_per_word), 0) }
 }
 
-pub fn bytes_for(count: Size) -> Int { count.ceil_div(keys_per_block) * words_per_block * 8 }
+pub fn bytes_for(count: Size) -> Int { count.ceil_div(keys_per_word) * 8 }
 
 pub fn KeyFilter.bytes(self) -> Int { @words.size * 8 }
 

@@ -18,5 +18,5 @@ test "it rules out nearly every other key, however the ids are spaced" {
 
   var passed = 0
   for key in 0..5000 { passed += Int(not filter.rules_out(KeyId(key))) }
-  expect passed <= 64 + 50
+  expect passed <= 64 + 5000 / 40
 }

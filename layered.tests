@@ -76,7 +76,7 @@ fn Trial.act(edit self, action: Action) {
     }
     :rebalance => @map.rebalance()
     :set_allowance => {
-      allowance = @rng.below(@keys.size * 108)
+      allowance = @rng.below(@keys.size * 72)
       @map.set_allowance(allowance)
       expect @map.allowance() == allowance
     }
@@ -157,7 +157,7 @@ test "a layer's table shrinks when its entries are removed" {
 
 test "no office goes without a table because a quieter one has its room" (seed: u32) {
   var trial = Trial.new(seed, 30)
-  trial.map = LayeredMap.new("root", trial.rng.below(1080), Options { rebalance_every: none })
+  trial.map = LayeredMap.new("root", trial.rng.below(720), Options { rebalance_every: none })
   for (action, times) in [(Action.add_layer, 6), (:set, 40), (:hide, 10), (:count_lookups, 10)] {
     for _ in 0..times { trial.act(action) }
   }
@@ -170,9 +170,9 @@ test "no office goes without a table because a quieter one has its room" (seed: 
     key_count = max(trial.difference_count(office.index), 1)
     if map.is_merged(office) or map.lookups(office) == 0 { continue }
 
-    // The README gives a table's size as 72 bytes for every four differences from the root.
+    // The README gives a table's size as 48 bytes for every four differences from the root.
     busier = offices.filter(other => map.lookups(other) >= map.lookups(office))
     spent = busier.sum(other => map.merged.bytes_of(other.index))
-    expect spent + 72 * key_count.ceil_div(4) > map.allowance()
+    expect spent + 48 * key_count.ceil_div(4) > map.allowance()
   }
 }

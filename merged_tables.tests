@@ -8,12 +8,12 @@ fn two_layers(allowance: Size) -> MergedTables {
 }
 
 test "a table opens only if it fits in what's left" {
-  var merged = two_layers(144)
-  expect merged.open(0, 8) and merged.used == 144
+  var merged = two_layers(96)
+  expect merged.open(0, 8) and merged.used == 96
   expect not merged.open(1, 1)
   merged.close(0)
   expect not merged.open(1, 9)
-  expect merged.open(1, 1) and merged.used == 72
+  expect merged.open(1, 1) and merged.used == 48
 }
 
 test "a table takes as much memory as it reports" {

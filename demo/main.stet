@@ -28,7 +28,7 @@ fn render_page(edit settings: LayeredMap<Text>, office: Layer) -> Text {
 
 fn main() {
   // This allowance is tiny, so that there's room for only one merged table.
-  var settings = LayeredMap<Text>.new("Board", allowance: 100)
+  var settings = LayeredMap<Text>.new("Board", allowance: 64)
   board = settings.root()
   canada = settings.add_layer(board, "Canada")
   quebec = settings.add_layer(canada, "Quebec")

@@ -8,7 +8,7 @@ fn ensure(holds: Bool, what: Str) {
 
 fn many_keys() {
   key_count = 500_000
-  var map = LayeredMap<Int>.new("board", allowance: 4_320_000)
+  var map = LayeredMap<Int>.new("board", allowance: 2_880_000)
   for number in 0..key_count { map.set(map.root(), "key {number}", number) }
 
   // Each office hides one key in ten, and overrides another.
@@ -34,13 +34,13 @@ fn many_keys() {
         else => answer == :found(number, map.root())
       }
 
-      ensure(is_right and map.merged_bytes() <= 4_320_000, "each of many keys is right")
+      ensure(is_right and map.merged_bytes() <= 2_880_000, "each of many keys is right")
     }
   }
 }
 
 fn many_offices() {
-  var map = LayeredMap<Int>.new("board", allowance: 3_600_000)
+  var map = LayeredMap<Int>.new("board", allowance: 2_400_000)
   offices = List.filled_by(100_000, _ => map.add_layer(map.root(), "office"))
   for at, office in offices {
     map.set(office, "phone", at)

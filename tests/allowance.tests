@@ -1,7 +1,7 @@
 import ./offices { Offices }
 
 // This is the size of a merged table for up to four differences from the root.
-const one_table = 72
+const one_table = 48
 
 fn all_merged() -> Offices {
   var t = Offices.new(3 * one_table)
@@ -13,7 +13,7 @@ fn all_merged() -> Offices {
 
 test "the allowance goes to the busiest offices" {
   (allowance, names) =
-    each((0, ""), (71, ""), (72, "quebec"), (215, "quebec japan"), (216, "canada quebec japan"))
+    each((0, ""), (47, ""), (48, "quebec"), (143, "quebec japan"), (144, "canada quebec japan"))
   var t = Offices.new(allowance)
   t.look_up(t.board, 40)
   t.look_up(t.quebec, 30)
@@ -104,10 +104,10 @@ test "changes above reach the merged tables that inherit them, and no others" {
   t.map.inherit(t.board, "fax")
   expect t.sees(t.quebec, "fax") == "hidden by canada" and t.sees(t.japan, "fax") == "missing"
 
-  t.map.set(t.board, "fax", "108")
+  t.map.set(t.board, "fax", "72")
   expect t.sees(t.quebec, "fax") == "hidden by canada"
   t.map.inherit(t.canada, "fax")
-  expect t.sees(t.quebec, "fax") == "108 from board"
+  expect t.sees(t.quebec, "fax") == "72 from board"
   expect t.merged_names() == "canada quebec japan"
 }
 

@@ -2,7 +2,7 @@ import layered { Options }
 import ./offices { Offices }
 
 test "the map rebalances by itself, and follows the traffic" {
-  var t = Offices.new(72, Options { rebalance_every: 500 })
+  var t = Offices.new(48, Options { rebalance_every: 500 })
   t.look_up(t.japan, 499)
   expect t.merged_names() == ""
 
@@ -17,7 +17,7 @@ test "the map rebalances by itself, and follows the traffic" {
 }
 
 test "with no interval, only a call of rebalance builds a table" {
-  var t = Offices.new(72, Options { rebalance_every: none })
+  var t = Offices.new(48, Options { rebalance_every: none })
   t.map.count_lookups(t.japan, 1_000_000)
   expect t.merged_names() == ""
   t.map.rebalance()
