@@ -113,7 +113,7 @@ pub fn LayeredMap.parent(self, layer: Layer) -> Layer? { @node(layer).parent }
 // Looks a key up as a layer sees it, and counts the lookup toward a merged table for that layer.
 // The answer has its own copy of the value, so it outlives later changes.
 pub inline fn LayeredMap.get<V: Owned + Copy>(edit self, layer: Layer, key: Str) -> Answer<V> {
-  tested claim Hasher.hash.calls.size == 1
+  claim Hasher.hash.calls.size == 1
 
   @count_lookups(layer)
   match @peek(layer, key) {
@@ -127,7 +127,7 @@ pub inline fn LayeredMap.get<V: Owned + Copy>(edit self, layer: Layer, key: Str)
 // edits the map can't return a borrow, so counting is left to `count_lookups`.
 pub inline fn LayeredMap.peek(self, layer: Layer, key: Str) -> Answer<read V> {
   from self
-  tested claim Hasher.hash.calls.size == 1
+  claim Hasher.hash.calls.size == 1
   claim never allocates
 
   // This comes first, so that a layer that's out of range panics whatever the key is.

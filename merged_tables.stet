@@ -8,7 +8,7 @@ import ./keys { KeyId }
 type Table { filter: KeyFilter, ids: HashTable, removals: Size = 0 }
 
 fn Table.new(count: Size) -> Table {
-  tested claim result.bytes() == bytes_for(count)
+  claim result.bytes() == bytes_for(count)
 
   Table { filter: KeyFilter.new(count), ids: HashTable.new(count) }
 }
@@ -43,8 +43,8 @@ pub inline fn MergedTables.has(self, layer: u32) -> Bool { @bytes_of(layer) > 0 
 // comes before the allocation, so the allowance isn't exceeded even for a moment.
 pub fn MergedTables.open(edit self, layer: u32, count: Size) -> Bool {
   require not @has(layer), count > 0
-  tested claim result == (old @used + bytes_for(count) <= @allowance)
-  tested claim result == @has(layer)
+  claim result == (old @used + bytes_for(count) <= @allowance)
+  claim result == @has(layer)
 
   if bytes_for(count) > @allowance - @used { return false }
   @tables[layer] = Table.new(count)
@@ -53,7 +53,7 @@ pub fn MergedTables.open(edit self, layer: u32, count: Size) -> Bool {
 }
 
 pub fn MergedTables.close(edit self, layer: u32) {
-  tested claim not @has(layer)
+  claim not @has(layer)
 
   @used -= @bytes_of(layer)
   @tables[layer] = Table.new(0)
