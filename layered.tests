@@ -176,3 +176,28 @@ test "no office goes without a table because a quieter one has its room" (seed: 
     expect spent + 48 * key_count.ceil_div(4) > map.allowance()
   }
 }
+
+// With this many keys, some spill from the index and some get through a filter by chance.
+test "it agrees with the model on a board with many dotted keys" {
+  var trial = Trial.new(each(1, 2), 0)
+  trial.keys = List.filled_by(600, number => {
+    "{"contact.page.wording.".repeat(2)[..9 + number % 34]}.{number}"
+  })
+
+  for number, key in trial.keys[..550] {
+    trial.map.set(trial.map.root(), key, number)
+    trial.model.layers[0].mentions[key] = :value(number)
+  }
+
+  for _ in 0..6 { trial.act(:add_layer) }
+  for _ in 0..3 {
+    for (action, times) in [(Action.set, 140), (:hide, 14), (:count_lookups, 20)] {
+      for _ in 0..times { trial.act(action) }
+    }
+
+    trial.map.set_allowance(4_000_000)
+    expect trial.map.merged_bytes() > 0
+    for _ in 0..300 { trial.act(:inherit) }
+    trial.compare()
+  }
+}
