@@ -12,16 +12,11 @@ const pi_words: [u64; 4] = [
 
 // Both factors of each product are masked by the seed. Otherwise a key could be written that makes
 // one of them zero, and erases the rest of that key whatever the seed is.
-pub type Hasher { masks: [u64; 6] }
+pub type Hasher { first_mask: u64, second_mask: u64 }
 
 pub fn Hasher.new(seed: u64) -> Hasher {
-  var masks = [u64(0); 6], state = seed
-  for edit mask in masks {
-    state = fold(fold(state ^ pi_words[0], pi_words[1]) ^ pi_words[2], pi_words[3])
-    mask = state
-  }
-
-  Hasher { masks }
+  first_mask = fold(seed ^ pi_words[0], pi_words[1])
+  Hasher { first_mask, second_mask: fold(first_mask ^ pi_words[2], pi_words[3]) }
 }
 
 // The loads overlap where they have to. From 16 to 48 bytes there's no branch on the size, which
@@ -30,41 +25,40 @@ pub inline fn Hasher.hash(self, key: [u8]) -> u64 {
   size = key.size
   if 16 <= size <= 48 {
     last = size - 16
-    @fold_block(key, 0, 0) ^ @fold_block(key, last >> 1, 1) ^ @fold_block(key, last, 2) ^ u64(size)
+    state = @fold_block(@fold_block(@second_mask, key, 0), key, last >> 1)
+    @fold_block(state, key, last) ^ u64(size)
   } else if size > 48 {
     @hash_long(key)
   } else if size >= 8 {
-    @finish(key.load_le64(0), key.load_le64(size - 8) ^ @masks[1], size)
+    finish(@fold_words(@second_mask, key.load_le64(0), key.load_le64(size - 8)), size)
   } else {
-    @finish(key.load_le64_padded(), @masks[1], size)
+    finish(@fold_words(@second_mask, key.load_le64_padded(), 0), size)
   }
-}
-
-// Each of a key's three blocks has its own masks, so that equal blocks don't cancel out.
-inline fn Hasher.fold_block(self, key: [u8], at: Size, block: Size) -> u64 {
-  require at + 16 <= key.size, block < 3
-
-  fold(key.load_le64(at) ^ @masks[2 * block], key.load_le64(at + 8) ^ @masks[2 * block + 1])
 }
 
 fn Hasher.hash_long(self, key: [u8]) -> u64 {
   require key.size >= 16
 
-  size = key.size
-  var state = @masks[1]
-  for at in 0..size - 16 by 16 {
-    state = fold(key.load_le64(at) ^ @masks[0], key.load_le64(at + 8) ^ state)
-  }
-
-  @finish(key.load_le64(size - 16), key.load_le64(size - 8) ^ state, size)
+  var state = @second_mask
+  for at in 0..key.size - 16 by 16 { state = @fold_block(state, key, at) }
+  finish(@fold_block(state, key, key.size - 16), key.size)
 }
 
-inline fn Hasher.finish(self, word: u64, state: u64, size: Size) -> u64 {
-  fold(fold(word ^ @masks[0], state) ^ u64(size), pi_words[1])
+inline fn Hasher.fold_block(self, state: u64, key: [u8], at: Size) -> u64 {
+  require at + 16 <= key.size
+
+  @fold_words(state, key.load_le64(at), key.load_le64(at + 8))
 }
+
+// With the factors in this order, the compiler leaves the state in one register.
+inline fn Hasher.fold_words(self, state: u64, first: u64, second: u64) -> u64 {
+  fold(second ^ state, first ^ @first_mask)
+}
+
+inline fn finish(state: u64, size: Size) -> u64 { fold(state ^ u64(size), pi_words[1]) }
 
 // Spreads out the ids of keys, which are small and consecutive.
-pub inline fn Hasher.scatter(self, id: u32) -> u64 { fold(u64(id) ^ @masks[0], pi_words[1]) }
+pub inline fn Hasher.scatter(self, id: u32) -> u64 { fold(u64(id) ^ @first_mask, pi_words[1]) }
 
 // Mixes the two halves of a 128-bit product.
 inline fn fold(a: u64, b: u64) -> u64 { (a *% b) ^ a.mul_high(b) }

@@ -19,7 +19,7 @@ test "another seed gives another hash" {
   expect Hasher.new(1).hash(key) != Hasher.new(2).hash(key)
 }
 
-// A table takes its bucket from the top of the hash, and its tag from the bottom.
+// The index takes its bucket from the bottom of the hash, and its slot from the top.
 test "similar keys spread evenly over both ends of the hash" {
   hasher = Hasher.new(0)
   prefix = each("", "page.", "wording.brochure.page.", "wording.".repeat(7))

@@ -8,8 +8,7 @@ import ./hash_table { HashTable, Id }
 const slot_bits = 3
 const slots_per_bucket = 1 << slot_bits
 
-// A new index has this many ids in an average bucket, and a full one has the next number.
-const starting_load = 2
+// A full index has this many ids in an average bucket, and then doubles.
 const max_load = 4
 
 // This is nearly always enough for six ids in a bucket, and usually for seven.
@@ -26,10 +25,12 @@ type Bucket {
   ids: [Id; slots_per_bucket] = [0; slots_per_bucket],
 }
 
+// The number of buckets is a power of two.
 pub type KeyIndex { buckets: List<Bucket>, spill: HashTable, pub readonly size: Size }
+  where buckets.size > 0
 
 pub fn KeyIndex.new(count: Size = 0) -> KeyIndex {
-  buckets = List.filled(count / starting_load + 1, Bucket {})
+  buckets = List.filled(1 << (count / max_load).bit_width(), Bucket {})
   KeyIndex { buckets, spill: HashTable.new(0), size: 0 }
 }
 
@@ -96,7 +97,7 @@ fn KeyIndex.resized(self, hash_of: fn(Id) -> u64) -> KeyIndex {
 }
 
 inline fn KeyIndex.bucket(self, hash: u64) -> edit Bucket {
-  @buckets[Int(hash.mul_high(u64(@buckets.size)))]
+  @buckets[Int(hash & u64(@buckets.size - 1))]
 }
 
 // Adds an id under another multiplier. Returns false, and changes nothing, if it finds none.
@@ -139,7 +140,7 @@ inline fn Bucket.is_used(self, slot: Slot) -> Bool { @used & bit_of(slot) != 0 }
 
 inline fn bit_of(slot: Slot) -> u8 { u8(1) << slot }
 
-// The bucket came from the top of the hash, so this uses the bottom.
+// The bucket came from the bottom of the hash, so this uses the top.
 inline fn slot_for(hash: u64, multiplier: u16) -> Slot {
-  Int((u32.wrap(hash) *% u32(multiplier)) >> (32 - slot_bits))
+  Int((hash *% u64(multiplier)) >> (64 - slot_bits))
 }

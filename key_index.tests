@@ -32,8 +32,8 @@ test "it agrees with a Set as it grows and empties, even if the hashes collide" 
 }
 
 test "few ids spill, even when it's full" {
-  var rng = random.new(1), index = KeyIndex.new(2000)
-  hashes = List.filled_by(4000, _ => rng.next())
+  var rng = random.new(1), index = KeyIndex.new()
+  hashes = List.filled_by(4096, _ => rng.next())
   for step in 0..hashes.size { index.insert(Id(step), id => hashes[id]) }
-  expect index.buckets.size == 1001 and index.spill.size < hashes.size / 25
+  expect index.buckets.size == 1024 and index.spill.size < hashes.size / 25
 }
