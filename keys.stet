@@ -40,7 +40,7 @@ pub inline fn Keys.look_up(self, key: Str) -> Found<V>? {
 
   if 16 <= key.size <= 48 {
     @look_up_by(key, stored => stored.equals_blocks(key))
-  } else if 8 <= key.size < 16 {
+  } else if key.size < 16 {
     @look_up_by(key, stored => stored.equals_words(key))
   } else {
     @found(try @find(key))

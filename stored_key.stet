@@ -45,14 +45,17 @@ pub inline fn StoredKey.equals(self, key: [u8]) -> Bool {
   @size == key.size and @bytes[..key.size] == key
 }
 
-// Compares a word at each end. They overlap where they have to.
+// Compares a word at each end. They overlap where they have to, and a tiny key is padded with
+// zeros.
 pub inline fn StoredKey.equals_words(self, key: [u8]) -> Bool {
-  require 8 <= key.size <= 16
+  require key.size <= 16
+
+  if @size != u8(key.size) { return false }
+  if key.size < 8 { return key.load_le64_padded() == @bytes.load_le64(0) }
 
   last = key.size - 8
-  @size == u8(key.size)
-    and (key.load_le64(0) ^ @bytes.load_le64(0)) | (key.load_le64(last) ^ @bytes.load_le64(last))
-      == 0
+  first_differences = key.load_le64(0) ^ @bytes.load_le64(0)
+  first_differences | (key.load_le64(last) ^ @bytes.load_le64(last)) == 0
 }
 
 // Compares a vector of 16 bytes at each end, and one in the middle.

@@ -1,7 +1,7 @@
 // Tries each way of comparing that suits the key's size.
 fn expect_equality(stored: StoredKey, key: [u8], is_equal: Bool) {
   expect stored.equals(key) == is_equal
-  if 8 <= key.size <= 16 { expect stored.equals_words(key) == is_equal }
+  if key.size <= 16 { expect stored.equals_words(key) == is_equal }
   if key.size >= 16 { expect stored.equals_blocks(key) == is_equal }
 }
 
