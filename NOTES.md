@@ -3,8 +3,10 @@
 ## Open questions about the spec
 - **Does a hidden key's answer name a layer?** The spec says that each answer includes the layer that
   supplied it, so here it names the layer that hid the key.
-- **What counts toward the allowance?** Here it's the bytes of the merged tables' buckets. A merged
-  table shares its keys and values with the layers, so those aren't counted.
+- **What counts toward the allowance?** Here it's the bytes of the merged tables' buckets and
+  filters. A merged table shares its keys and values with the layers, so those aren't counted.
+- **Must a merged table repeat the root's entries to count as "flattened"?** Here it needn't. Finding
+  the key also finds the root's value, and the one merged table then says whether anything overrides it.
 - **Can an office be removed, or moved under another?** The spec doesn't say, so it can't.
 
 ## Rules that must always hold
@@ -25,9 +27,9 @@
 - "Busiest" goes by recent lookups: each rebalance halves the weight of those before it.
 - A merged layer keeps its place until another has over a quarter more recent lookups. An idle one
   keeps its table until the room is wanted.
-- A merged table holds a layer's differences from the root, so the root's own keys take no room in it.
+- A layer with no differences from the root can still be merged, and takes the smallest table.
 - The root is never merged, since it already answers from one table. Nor is a layer that nobody reads.
 - A merged table has room for a quarter more keys. If it outgrows that it's dropped, and its layer
   answers from the chain until a rebalance builds another.
 - A merged table that's over a quarter larger than it needs to be is rebuilt by a rebalance.
-- A map holds at most 2^32 layers and 2^32 entries, and panics beyond that.
+- A map holds at most 2^32 each of layers, keys and entries below the root, and panics beyond that.

@@ -2,8 +2,8 @@
 
 A map of settings for a tree of offices. Each layer stores only its differences from the one above,
 in one flat hash table, and a lookup hashes its key once for the whole chain. The map counts lookups,
-and spends a memory allowance on merged tables for the busiest layers, which then answer from a
-single table. Every answer names the layer that supplied it.
+and spends a memory allowance on merged tables for the busiest layers, which then skip their
+chain. Every answer names the layer that supplied it.
 
 Add it to a Stet project with `stet add PATH/TO/THIS/FOLDER tourism/layered`, and then:
 
@@ -45,7 +45,7 @@ demo/main.stet is a longer example. Build and run it with
 | `inherit(layer, key)` | Undoes this layer's `set` or `hide`. |
 | `get(layer, key)` | Counts a lookup, and answers with a copy of the value. An answer also has `value()` and `supplier()`. |
 | `peek(layer, key)` | Gives the same answer, but borrows the value, counts nothing, and only reads the map. |
-| `count_lookups(layer, count)` | Counts lookups that were made by `peek`. Together they're the fastest way to read. |
+| `count_lookups(layer, count)` | Counts lookups that were made by `peek`. Together they never copy a value. |
 | `each(layer, visit)` | Visits every key that the layer sees or that's hidden from it, with its answer. |
 | `rebalance()`, `set_allowance(bytes)` | Share out the allowance now. |
 | `lookups(layer)`, `is_merged(layer)`, `merged_bytes()`, `allowance()` | Report how the map is doing. |
@@ -53,47 +53,60 @@ demo/main.stet is a longer example. Build and run it with
 If someone hostile can choose the keys, pass `Options { seed }` to `new`, with a secret random seed.
 
 ## Merged tables
-A merged table takes 40 bytes for every four keys that its layer sees or has hidden from it. It
-shares its keys and values with the layers, and is updated as they change.
+Every key is stored once, with the root's value beside it. So a merged table holds only its layer's
+differences from the root: the keys that are set or hidden anywhere else on its chain. It takes 48
+bytes for every four of those, including a filter that turns most other keys away. It shares its
+values with the layers, and is updated as they change.
 
 A rebalance goes through the layers from the busiest down, and chooses each one whose table still
 fits. The map does that by itself every 20,000 counted lookups, or less often if it's large, and
 builds a few tables each time. To keep that pause out of your lookups, pass
 `Options { rebalance_every: none }` to `new`, and call `rebalance()` when it suits you.
 
-**Keep the allowance near the size of the processor's L2 cache,** about 1 MB. A merged table that has
-to come from slower memory can take longer than a short chain of small tables.
-
 ## Speed
-These are from bench/main.stet on a shared Xeon, where runs differ by up to half. The root has 2,000
-keys, each layer changes 20, and the nth busiest office gets 1/n as many lookups as the first.
+These times are from a shared Xeon, where one run can take twice as long as another.
+
+bench/day.stet serves a day of web pages for 600 offices, with 100 million lookups and 10,000 edits.
+It takes 2 to 4 seconds and 5.9 MB in all, of which 0.5 MB is the merged tables of all 600.
+
+The table is from bench/main.stet. The root has 2,000 keys, each layer changes 20, and the nth
+busiest office gets 1/n as many lookups as the first.
 
 | Nanoseconds for `peek` and `count_lookups` | A chain of Maps | No allowance | 1 MB | 16 MB |
 |-|-:|-:|-:|-:|
-| 809 layers, 4 deep, 8 offices read | 51 | 43 | 29 | 29 |
-| 809 layers, 4 deep, 600 offices read | 56 | 52 | 54 | 74 |
-| 1,023 layers, 10 deep, 8 offices read | 97 | 83 | 29 | 29 |
-| 1,023 layers, 10 deep, 512 offices read | 108 | 92 | 79 | 76 |
+| 809 layers, 4 deep, 8 offices read | 48 | 45 | 20 | 20 |
+| 809 layers, 4 deep, 600 offices read | 52 | 48 | 23 | 24 |
+| 1,023 layers, 10 deep, 8 offices read | 92 | 87 | 23 | 23 |
+| 1,023 layers, 10 deep, 512 offices read | 100 | 86 | 32 | 29 |
 
-`get` adds 30 to 50 ns to copy a Text. Changing a layer's existing entry takes about 100 ns. Adding
-or removing one visits every layer that inherits it, which takes about 50 µs from the root of 809.
+- `get` adds about 35 ns to copy a Text that you keep. If you only read it, the compiler can skip
+  the copy.
+- Keys of up to 48 bytes are the fastest. A key takes about 100 bytes if the values are Text, and a
+  longer one takes its own size as well.
+- Changing an existing entry takes under 100 ns, and loading a key that's new to the map about 250.
+- Adding or removing an entry below the root visits every layer that inherits it. A change to the
+  root visits none.
 
 ## What's proved
-- The merged tables' buckets never total more than the allowance, `merged_bytes` is that total, and
-  only `set_allowance` changes the allowance. That a bucket takes 40 bytes is only tested, and the
-  allocator's own overhead isn't counted.
+- The merged tables' buckets and filters never total more than the allowance, `merged_bytes` is that
+  total, and only `set_allowance` changes the allowance. That they take the bytes that they're
+  counted as is only tested, and the allocator's own overhead isn't counted.
 - Given the tables' sizes in order of priority, one is refused only if it doesn't fit beside those
   chosen before it. Ranking the layers, sizing their tables and building them are only tested.
-- `get` and `peek` call the hash function exactly once, and `peek` never allocates.
-- Comparing a bucket's seven tags at once finds exactly the slots that have the tag.
+- `get` and `peek` hash the key's text exactly once, and `peek` never allocates.
+- In a layer's table, comparing a bucket's seven tags at once finds exactly the slots that have the tag.
 
 The claims about `LayeredMap` are proved for Int values.
 
 ## What's only tested
 The answers themselves aren't proved. That the nearest layer decides, that a hidden key stays hidden,
 that a change is seen at once and that merging changes no answer are tested against a plain model,
-with random changes, lookups and allowances. The hash table is compared with a Map, with hashes that
-are made to collide. test/large.stet runs 500,000 keys, 100,000 offices and a chain of 200,000 layers.
+with random changes, lookups and allowances. The hash table and the index of keys are compared with
+plain collections, with hashes that are made to collide. It's also only tested that the quick ways of
+comparing keys are exact, and that a filter never turns away a key that its table has.
+
+test/large.stet runs 500,000 keys, 100,000 offices and a chain of 200,000 layers. test/day.sh checks
+that the day of pages has the same checksum as it had before the package was tuned.
 
 Indexes and arithmetic are checked at run time. A `Layer` from another map panics if it's out of
 range, and otherwise names whichever layer has its position.

@@ -5,7 +5,7 @@ fn KeyIndex.has(self, hash: u64, id: Id) -> Bool { @find(hash, other => other ==
 // Masking the hashes makes them share a bucket, a slot under every multiplier, or both.
 const masks: [u64; 4] = [0xffff_ffff_ffff_ffff, 0xffff_ffff, 0xffff_ffff_0000_0000, 0]
 
-test "it agrees with a Set as it grows and empties, even if the hashes collide" (seed: u32) {
+test "it agrees with a list as it grows and empties, even if the hashes collide" (seed: u32) {
   mask = masks[each(0..4)]
   var rng = random.new(seed), index = KeyIndex.new(), model = List<Id>()
   hashes = List.filled_by(120, _ => rng.next() & mask)

@@ -111,7 +111,8 @@ pub fn LayeredMap.name(self, layer: Layer) -> Str { @node(layer).name }
 pub fn LayeredMap.parent(self, layer: Layer) -> Layer? { @node(layer).parent }
 
 // Looks a key up as a layer sees it, and counts the lookup toward a merged table for that layer.
-// The answer has its own copy of the value, so it outlives later changes.
+// The answer has its own copy of the value, so it outlives later changes. Inlining lets the
+// compiler skip that copy for a caller that only reads it.
 pub inline fn LayeredMap.get<V: Owned + Copy>(edit self, layer: Layer, key: Str) -> Answer<V> {
   claim Hasher.hash.calls.size == 1
 

@@ -18,7 +18,7 @@ fn show_merged(settings: LayeredMap<Text>, offices: [Layer]) {
   )
 }
 
-// This is the fastest way to read: borrow each value, and count the lookups together.
+// This borrows each value, and counts the lookups together.
 fn render_page(edit settings: LayeredMap<Text>, office: Layer) -> Text {
   keys = ["greeting", "phone", "freephone"]
   page = keys.filter_map(key => settings.peek(office, key).value()).join(" | ")
