@@ -2,23 +2,29 @@ import random
 
 // The model follows the words of SPEC.md, and calls nothing of the package's. A layer is a position
 // in `layers`.
-type Mention = value(Int) | hidden
-type ModelLayer { parent: Int?, mentions: Map<Text, Mention> = Map(), lookups: Int = 0 }
-type Model { layers: List<ModelLayer> }
+type Mention<V: Owned + Copy + Equal> = value(V) | hidden
 
-fn Model.nearest(self, layer: Int, key: Str) -> (Mention, Int)? {
+type ModelLayer<V: Owned + Copy + Equal> {
+  parent: Int?,
+  mentions: Map<Text, Mention<V>> = Map(),
+  lookups: Int = 0,
+}
+
+type Model<V: Owned + Copy + Equal> { layers: List<ModelLayer<V>> }
+
+fn Model.nearest(self, layer: Int, key: Str) -> (Mention<V>, Int)? {
   if @layers[layer].mentions.get(key) is some(mention) { return (mention, layer) }
   @nearest(try @layers[layer].parent, key)
 }
 
-fn value_of(mention: Mention?) -> Int? {
+fn value_of<V: Owned + Copy + Equal>(mention: Mention<V>?) -> V? {
   if mention is some(:value(value)) { value } else { none }
 }
 
-fn in_model_terms(answer: Answer<read Int>) -> (Mention, Int)? {
+fn in_model_terms<V: Owned + Copy + Equal>(answer: Answer<read V>) -> (Mention<V>, Int)? {
   match answer {
-    :found(value, layer) => (Mention.value(value), Int(layer.index))
-    :hidden(layer) => (Mention.hidden, Int(layer.index))
+    :found(value, layer) => (Mention<V>.value(value), Int(layer.index))
+    :hidden(layer) => (Mention<V>.hidden, Int(layer.index))
     :missing => none
   }
 }
@@ -26,14 +32,26 @@ fn in_model_terms(answer: Answer<read Int>) -> (Mention, Int)? {
 type Action = add_layer | set | hide | inherit | get | count_lookups | rebalance | set_allowance
 
 // A map and a model that are given the same actions.
-type Trial { map: LayeredMap<Int>, model: Model, keys: List<Text>, rng: random.Rng }
+type Trial<V: Owned + Copy + Equal> {
+  map: LayeredMap<V>,
+  model: Model<V>,
+  keys: List<Text>,
+  value_for: fn(Int) -> V,
+  rng: random.Rng,
+}
 
-fn Trial.new(seed: u32, key_count: Size) -> Trial {
+fn as_number(number: Int) -> Int { number }
+
+// Unlike a number, a text owns memory, which the map has to move and free. Some of these are empty.
+fn as_wording(number: Int) -> Text { "{number} é ".repeat(number % 7) }
+
+fn Trial.new(seed: u32, key_count: Size, take value_for: fn(Int) -> V) -> Trial<V> {
   Trial {
     map: LayeredMap.new("root", 1000, Options { rebalance_every: 0, seed }),
     model: Model { layers: [ModelLayer { parent: none }] },
     // These include keys that are shorter than a word, and keys that are too long to hold in place.
     keys: List.filled_by(key_count, number => "{"k".repeat(number * 29 % 64)}{number}"),
+    value_for,
     rng: random.new(seed),
   }
 }
@@ -50,7 +68,7 @@ fn Trial.act(edit self, action: Action) {
       @model.layers.push(ModelLayer { parent: at })
     }
     :set => {
-      value = @rng.below(1_000_000)
+      value = @value_for(@rng.below(1_000_000))
       before = @model.layers[at].mentions.put(key, :value(value))
       expect @map.set(layer, key, value) == value_of(before)
     }
@@ -60,7 +78,7 @@ fn Trial.act(edit self, action: Action) {
       expect @map.inherit(layer, key) == value_of(before)
     }
     :get => {
-      expected: Answer<Int> = match @model.nearest(at, key) {
+      expected: Answer<V> = match @model.nearest(at, key) {
         some((:value(value), supplier)) => :found(value, Layer { index: u32(supplier) })
         some((:hidden, supplier)) => :hidden(Layer { index: u32(supplier) })
         none => :missing
@@ -120,9 +138,7 @@ fn Trial.compare(self) {
   expect @map.merged_bytes() <= @map.allowance()
 }
 
-test "it agrees with the model after every action" (seed: u32, actions: List<Action>) {
-  var trial = Trial.new(seed, 3)
-
+fn compare_after_every_action<V: Owned + Copy + Equal>(take trial: Trial<V>, actions: [Action]) {
   // A list of actions is seldom long enough to build a tree and merge some of it first.
   for action in [Action.add_layer, :set, :get] {
     for _ in 0..5 { trial.act(action) }
@@ -135,16 +151,31 @@ test "it agrees with the model after every action" (seed: u32, actions: List<Act
   }
 }
 
-test "it agrees with the model while tables grow and then empty" (seed: u32) {
-  var trial = Trial.new(seed, 30)
+test "it agrees with the model after every action" (seed: u32, actions: List<Action>) {
+  compare_after_every_action(Trial.new(seed, 3, as_number), actions)
+}
+
+test "it agrees with the model after every action, with text" (seed: u32, actions: List<Action>) {
+  compare_after_every_action(Trial.new(seed, 3, as_wording), actions)
+}
+
+fn compare_while_growing_and_emptying<V: Owned + Copy + Equal>(take trial: Trial<V>) {
   for step in 0..900 {
-    action = try trial.rng.choice(Action.all)
+    action = Action.all[trial.rng.below(Action.all.size)]
     is_emptying = step >= 450 and (action is :set | :hide)
     trial.act(if is_emptying { :inherit } else { action })
     if step % 30 == 0 { trial.compare() }
   }
 
   trial.compare()
+}
+
+test "it agrees with the model while tables grow and then empty" (seed: u32) {
+  compare_while_growing_and_emptying(Trial.new(seed, 30, as_number))
+}
+
+test "it agrees with the model while tables grow and then empty, with text" (seed: u32) {
+  compare_while_growing_and_emptying(Trial.new(seed, 30, as_wording))
 }
 
 test "a layer's table shrinks when its entries are removed" {
@@ -156,7 +187,7 @@ test "a layer's table shrinks when its entries are removed" {
 }
 
 test "no office goes without a table because a quieter one has its room" (seed: u32) {
-  var trial = Trial.new(seed, 30)
+  var trial = Trial.new(seed, 30, as_number)
   trial.map = LayeredMap.new("root", trial.rng.below(720), Options { rebalance_every: none })
   for (action, times) in [(Action.add_layer, 6), (:set, 40), (:hide, 10), (:count_lookups, 10)] {
     for _ in 0..times { trial.act(action) }
@@ -179,14 +210,14 @@ test "no office goes without a table because a quieter one has its room" (seed: 
 
 // With this many keys, some spill from the index and some get through a filter by chance.
 test "it agrees with the model on a board with many dotted keys" {
-  var trial = Trial.new(each(1, 2), 0)
+  var trial = Trial.new(each(1, 2), 0, as_wording)
   trial.keys = List.filled_by(600, number => {
     "{"contact.page.wording.".repeat(2)[..9 + number % 34]}.{number}"
   })
 
   for number, key in trial.keys[..550] {
-    trial.map.set(trial.map.root(), key, number)
-    trial.model.layers[0].mentions[key] = :value(number)
+    trial.map.set(trial.map.root(), key, as_wording(number))
+    trial.model.layers[0].mentions[key] = :value(as_wording(number))
   }
 
   for _ in 0..6 { trial.act(:add_layer) }
