@@ -116,6 +116,9 @@ pub fn LayeredMap.parent(self, layer: Layer) -> Layer? { @node(layer).parent }
 pub inline fn LayeredMap.get<V: Owned + Copy>(edit self, layer: Layer, key: Str) -> Answer<V> {
   claim Hasher.hash.calls.size == 1
 
+  // A rebalance may be due, but the lookup itself is one `peek`.
+  claim LayeredMap.peek.calls.size == 1
+
   @count_lookups(layer)
   match @peek(layer, key) {
     :found(value, supplier) => :found(value, supplier)
@@ -128,8 +131,14 @@ pub inline fn LayeredMap.get<V: Owned + Copy>(edit self, layer: Layer, key: Str)
 // edits the map can't return a borrow, so counting is left to `count_lookups`.
 pub inline fn LayeredMap.peek(self, layer: Layer, key: Str) -> Answer<read V> {
   from self
-  claim Hasher.hash.calls.size == 1
   claim never allocates
+
+  // However long the chain is, the key's text is hashed once. Its id is scattered once for all the
+  // layers below the root, and once more to ask whether the root hides it.
+  claim Hasher.hash.calls.size == 1 and Hasher.scatter.calls.size <= 2
+
+  // A merged layer skips its chain.
+  claim if @is_merged(layer) { Entries.find_in.calls.size <= 1 }
 
   // This comes first, so that a layer that's out of range panics whatever the key is.
   filter = @merged.filter_of(layer.index)
@@ -226,6 +235,9 @@ inline fn LayeredMap.overriding_entry(self, layer: Layer, key: KeyId) -> Id? {
 
 // Returns the entry of the nearest layer below the root that mentions a key.
 inline fn LayeredMap.deciding_entry(self, start: Layer, probe: Probe) -> Id? {
+  claim Hasher.scatter never called
+  claim if @is_merged(start) { Entries.find_in.calls.size == 1 }
+
   var layer = start
   loop {
     if @is_merged(layer) { return @entries.find_in(@merged.of(layer.index), probe) }

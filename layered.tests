@@ -232,3 +232,17 @@ test "it agrees with the model on a board with many dotted keys" {
     trial.compare()
   }
 }
+
+test "a merged layer answers without the tables of its chain" {
+  var map = LayeredMap<Int>.new("root", 1000)
+  region = map.add_layer(map.root(), "region")
+  office = map.add_layer(region, "office")
+  map.set(region, "phone", 1)
+  map.hide(office, "fax")
+  map.count_lookups(office)
+  map.rebalance()
+
+  // An empty chain would answer `missing`.
+  for edit node in map.nodes { node.own = HashTable.new(0) }
+  expect map.peek(office, "phone") is :found(1, _) and map.peek(office, "fax") is :hidden(_)
+}
