@@ -72,3 +72,19 @@ test "a long key's text is freed with it" {
     expect keys.long_texts.at(0) == ""
   }
 }
+
+test "keys that were chosen to collide under one seed don't under another" {
+  prefix = each("", "contact.", "wording.brochure.page.", "wording.".repeat(7))
+
+  // These all fall in one bucket of an index for 32 keys.
+  known = Hasher.new(0)
+  candidates = List.filled_by(1000, number => "{prefix}{number}")
+  hostile = candidates.filter(key => known.hash(key) & 7 == 0)[..32]
+
+  var unseeded = Keys<Int>.new(known), seeded = Keys<Int>.new(Hasher.new(0x5eed))
+  for key in hostile { expect unseeded.find_or_add(key) == seeded.find_or_add(key) }
+  expect hostile.count(key => unseeded.has_spilled(key)) >= 24
+  expect hostile.count(key => seeded.has_spilled(key)) <= 4
+}
+
+fn Keys.has_spilled(self, key: Str) -> Bool { @index.candidate(@hasher.hash(key)) != @find(key) }

@@ -79,6 +79,7 @@ pub fn LayeredMap.new(
   options: Options = Options {},
 ) -> LayeredMap<V> {
   claim result.allowance() == allowance
+  claim Hasher.new.calls.size == 1 and Hasher.new(options.seed) called
 
   hasher = Hasher.new(options.seed)
   var merged = MergedTables.new(allowance)
