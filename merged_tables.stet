@@ -31,11 +31,15 @@ pub fn MergedTables.new(allowance: Size) -> MergedTables {
 
 pub fn MergedTables.add_layer(edit self) { @tables.push(Table.new(0)) }
 
-pub inline fn MergedTables.of(self, layer: u32) -> read HashTable { @tables[layer].ids }
+inline fn MergedTables.table(self, layer: u32) -> read Table {
+  @tables.get(layer) else panic("the layer belongs to another map")
+}
 
-pub inline fn MergedTables.filter_of(self, layer: u32) -> read KeyFilter { @tables[layer].filter }
+pub inline fn MergedTables.of(self, layer: u32) -> read HashTable { @table(layer).ids }
 
-pub inline fn MergedTables.bytes_of(self, layer: u32) -> Int { @tables[layer].bytes() }
+pub inline fn MergedTables.filter_of(self, layer: u32) -> read KeyFilter { @table(layer).filter }
+
+pub inline fn MergedTables.bytes_of(self, layer: u32) -> Int { @table(layer).bytes() }
 
 pub inline fn MergedTables.has(self, layer: u32) -> Bool { @bytes_of(layer) > 0 }
 

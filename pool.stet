@@ -5,7 +5,9 @@ pub type Pool<T: Owned> { items: List<T>, vacant: List<Id> }
 
 pub fn Pool.new() -> Pool<T> { Pool { items: [], vacant: [] } }
 
-pub inline fn Pool.at(self, id: Id) -> edit T { @items[id] }
+pub inline fn Pool.at(self, id: Id) -> edit T {
+  @items.get(id) else panic("an id comes from its pool")
+}
 
 // Returns none if the id has never been used.
 pub inline fn Pool.get(self, id: Id) -> read T? { @items.get(id) }

@@ -1,0 +1,42 @@
+#!/bin/sh
+# Adds the package to a new project, as a user would, and proves a program that makes every call.
+# The user mustn't be warned of guards in this package, or be left any of its proofs to do.
+set -e
+package=$PWD
+project=$(mktemp -d)
+trap 'rm -rf "$project"' EXIT
+cd "$project"
+stet new . tool empty >/dev/null 2>&1
+stet add "$package" tourism/layered >/dev/null 2>&1
+
+cat >src/main.stet <<'END'
+
+import tourism/layered { LayeredMap }
+
+data Contact { name: Text, phone: Text }
+
+fn main() {
+  var map = LayeredMap<Contact>.new("Board", allowance: 1000)
+  office = map.add_layer(map.root(), "Canada")
+  for argument in Env.args() {
+    key = "{argument}"
+    map.set(map.root(), key, Contact { name: key, phone: "100" })
+    map.hide(office, key)
+    if map.get(office, key).supplier() is some(layer) { Console.print(map.name(layer)) }
+    map.inherit(office, key)
+    if map.peek(office, key) is :found(contact, _) { Console.print(contact.phone) }
+    map.count_lookups(office)
+  }
+
+  map.rebalance()
+  map.set_allowance(map.allowance() / 2)
+  map.each(office, (key, _) => Console.print(key))
+  Console.print("{map.parent(office) == map.root()} {map.is_merged(office)}")
+  Console.print("{map.lookups(office)} {map.merged_bytes()}")
+}
+END
+
+if ! stet prove -v >report 2>&1 || grep -q unproved report; then
+  cat report
+  exit 1
+fi
