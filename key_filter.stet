@@ -11,6 +11,7 @@ pub type KeyFilter { words: List<u64> }
 // Makes a filter for `count` keys. For 0, it takes no memory, and rules nothing out.
 pub fn KeyFilter.new(count: Size) -> KeyFilter {
   claim result.bytes() == bytes_for(count)
+  claim every key: KeyId { result.rules_out(key) == (count > 0) }
 
   KeyFilter { words: List.filled(count.ceil_div(keys_per_word), 0) }
 }
@@ -28,11 +29,16 @@ pub inline fn KeyFilter.rules_out(self, key: KeyId) -> Bool {
 pub fn KeyFilter.add(edit self, key: KeyId) {
   claim @bytes() == (old self).bytes()
 
+  // It lets this key through, and all that it did before.
+  claim not @rules_out(key)
+  claim every other: KeyId { (old self).rules_out(other) or not @rules_out(other) }
+
   @words[@word_for(key)] |= (u64(1) << first_bit(key)) | (u64(1) << second_bit(key))
 }
 
 pub fn KeyFilter.clear(edit self) {
   claim @bytes() == (old self).bytes()
+  claim every key: KeyId { @rules_out(key) == (@bytes() > 0) }
 
   @words.fill(0)
 }

@@ -12,9 +12,17 @@ const free_size: u8 = 255
 // For a long key, `bytes` has the id of its text and then its hash. A variant would say that more
 // plainly, but its padding would add 8 bytes to every record.
 pub type StoredKey { size: u8, bytes: [u8; max_inline_size] = [0; max_inline_size] }
+  // An inline key is padded with zeros.
+  claim every at in 0..max_inline_size { at < @size or @bytes[at] == 0 }
+
+// Returns the key's bytes if they're held in place.
+pub spec fn StoredKey.inline_text(self) -> [u8]? {
+  if @size <= max_inline_size { @bytes[..@size] } else { none }
+}
 
 pub fn StoredKey.short(key: Str) -> StoredKey {
   require key.size <= max_inline_size
+  claim result.inline_text() == some(key.bytes) and not result.is_long()
 
   var stored = StoredKey { size: u8(key.size) }
   stored.bytes[..key.size].copy_from(key)
@@ -22,6 +30,9 @@ pub fn StoredKey.short(key: Str) -> StoredKey {
 }
 
 pub fn StoredKey.long(text_id: Id, hash: u64) -> StoredKey {
+  claim result.is_long() and result.inline_text() is none
+  claim result.text_id() == text_id and result.long_hash() == hash
+
   var stored = StoredKey { size: long_size }
   stored.bytes.store_le32(0, text_id)
   stored.bytes.store_le64(4, hash)
@@ -29,7 +40,11 @@ pub fn StoredKey.long(text_id: Id, hash: u64) -> StoredKey {
 }
 
 // Returns a key that equals no other.
-pub fn StoredKey.free() -> StoredKey { StoredKey { size: free_size } }
+pub fn StoredKey.free() -> StoredKey {
+  claim result.inline_text() is none and not result.is_long()
+
+  StoredKey { size: free_size }
+}
 
 pub inline fn StoredKey.is_long(self) -> Bool { @size == long_size }
 
@@ -41,6 +56,7 @@ pub inline fn StoredKey.short_bytes(self) -> [u8] { @bytes[..@size] }
 
 pub inline fn StoredKey.equals(self, key: [u8]) -> Bool {
   require key.size <= max_inline_size
+  claim result == (@inline_text() == some(key))
 
   @size == key.size and @bytes[..key.size] == key
 }
@@ -49,6 +65,7 @@ pub inline fn StoredKey.equals(self, key: [u8]) -> Bool {
 // zeros.
 pub inline fn StoredKey.equals_words(self, key: [u8]) -> Bool {
   require key.size <= 16
+  claim result == (@inline_text() == some(key))
 
   if @size != u8(key.size) { return false }
   if key.size < 8 { return key.load_le64_padded() == @bytes.load_le64(0) }
@@ -61,6 +78,7 @@ pub inline fn StoredKey.equals_words(self, key: [u8]) -> Bool {
 // Compares a vector of 16 bytes at each end, and one in the middle.
 pub inline fn StoredKey.equals_blocks(self, key: [u8]) -> Bool {
   require 16 <= key.size <= max_inline_size
+  claim result == (@inline_text() == some(key))
 
   if @size != u8(key.size) { return false }
 
@@ -72,6 +90,21 @@ pub inline fn StoredKey.equals_blocks(self, key: [u8]) -> Bool {
         | (key[last + lane] ^ @bytes[last + lane])
       == 0
   })
+
+  // The three vectors cover every byte between them.
+  prove if equal_lanes == 0xffff {
+    every at in 0..key.size { key[at] == @bytes[at] }
+  } by {
+    prove every lane in 0..16 { (u64(equal_lanes) >> lane) & 1 == 1 }
+    prove every at in 0..16 { key[at] == @bytes[at] }
+    prove every at in middle..middle + 16 { key[at] == @bytes[at] } by {
+      prove (u64(equal_lanes) >> (at - middle)) & 1 == 1
+    }
+
+    prove every at in last..last + 16 { key[at] == @bytes[at] } by {
+      prove (u64(equal_lanes) >> (at - last)) & 1 == 1
+    }
+  }
 
   equal_lanes == 0xffff
 }
