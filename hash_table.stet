@@ -4,9 +4,9 @@
 // A search compares a byte of the hash with all seven tags of a bucket at once, so it rarely looks
 // at an id that's wrong, or at a second bucket.
 
-pub type Id = u32
+import ./slots { empty_tag, slots_per_bucket, slots_tagged, used_slots }
 
-const slots_per_bucket = 7
+pub type Id = u32
 
 // A new table has this many ids in an average bucket, and a full one has the next number. Beyond
 // that, too many searches would need a second bucket.
@@ -15,8 +15,6 @@ const max_load = 5
 
 // The size of a Bucket in memory. A test checks it.
 const bucket_bytes = 40
-
-const empty_tag: u8 = 0
 
 // Byte n of `tags` belongs to ids[n]. `overflow` counts the ids that are stored further on because
 // this bucket was full. A search can stop where it's 0, so a removal needs no tombstone.
@@ -62,10 +60,10 @@ pub fn HashTable.insert(edit self, hash: u64, id: Id) {
   var at = @home(hash)
   loop {
     edit bucket = @buckets[at]
-    vacant = slots_tagged(bucket.tags, empty_tag)
+    var vacant = slots_tagged(bucket.tags, empty_tag)
     if vacant != 0 {
-      slot = first_slot(vacant)
-      bucket.tags |= u64(tag_of(hash)) << (8 * slot)
+      slot = slots.take_first(edit vacant)
+      bucket.tags = slots.with_tag(bucket.tags, slot, tag_of(hash))
       bucket.ids[slot] = id
       @size += 1
       return
@@ -89,7 +87,7 @@ pub fn HashTable.remove(edit self, hash: u64, id: Id) {
   claim @bytes() == (old self).bytes()
 
   Position { bucket, slot } = @position_of(hash, id)
-  @buckets[bucket].tags &= ~(u64(0xff) << (8 * slot))
+  @buckets[bucket].tags = slots.without_tag(@buckets[bucket].tags, slot)
   @size -= 1
 
   var passed = @home(hash)
@@ -120,11 +118,8 @@ fn HashTable.resized(self, hash_of: fn(Id) -> u64) -> HashTable {
 // Visits every id, in no particular order.
 pub inline fn HashTable.each<E>(self, visit: fn(Id) fails E) fails E {
   for bucket in @buckets {
-    var used = slots_tagged(bucket.tags, empty_tag) ^ all_slots
-    while used != 0 {
-      visit(bucket.ids[first_slot(used)])
-      used &= used - 1
-    }
+    var used = used_slots(bucket.tags)
+    while used != 0 { visit(bucket.ids[slots.take_first(edit used)]) }
   }
 }
 
@@ -137,9 +132,8 @@ inline fn HashTable.position(self, hash: u64, matches: fn(Id) -> Bool) -> Positi
     bucket = @buckets[at]
     var candidates = slots_tagged(bucket.tags, tag)
     while candidates != 0 {
-      slot = first_slot(candidates)
+      slot = slots.take_first(edit candidates)
       if matches(bucket.ids[slot]) { return Position { bucket: at, slot } }
-      candidates &= candidates - 1
     }
 
     if bucket.overflow == 0 { break }
@@ -162,20 +156,3 @@ inline fn HashTable.after(self, at: Int) -> Int {
 }
 
 inline fn tag_of(hash: u64) -> u8 { max(u8.wrap(hash), empty_tag + 1) }
-
-// A set of a bucket's slots is a u64, in which the top bit of byte n stands for slot n.
-const all_slots: u64 = 0x0080_8080_8080_8080
-
-inline fn slots_tagged(tags: u64, tag: u8) -> u64 {
-  claim result & ~all_slots == 0 by bits
-  claim every slot in 0..slots_per_bucket {
-    ((result >> (8 * slot + 7)) & 1 == 1) == (u8.wrap(tags >> (8 * slot)) == tag)
-  } by bits
-
-  // The sum carries into the top bit of each byte that has one of its lower bits set.
-  low_bits: u64 = 0x7f7f_7f7f_7f7f_7f7f
-  differences = tags ^ (u64(tag) * 0x0101_0101_0101_0101)
-  ~(((differences & low_bits) + low_bits) | differences) & all_slots
-}
-
-inline fn first_slot(slots: u64) -> Int { slots.trailing_zeros() / 8 }
