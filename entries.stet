@@ -21,7 +21,7 @@ pub inline fn Entries.probe(self, key: KeyId) -> Probe { Probe { key, hash: @has
 
 // Returns the entry that a table has for a key.
 pub inline fn Entries.find_in(self, ids: HashTable, probe: Probe) -> Id? {
-  ids.find(probe.hash, id => @at(id).key == probe.key)
+  ids.find(probe.hash, id => @pool.get(id)?.key == probe.key)
 }
 
 // Adds an entry to its layer's own table.

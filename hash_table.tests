@@ -1,11 +1,7 @@
 import bytes
 import random
 
-fn HashTable.sorted_ids(self) -> List<Id> {
-  var ids = List<Id>()
-  @each(id => ids.push(id))
-  ids.sorted()
-}
+fn HashTable.sorted_ids(self) -> List<Id> { @ids().list().sorted() }
 
 test "a table with no buckets finds nothing, and has no room" {
   empty = HashTable.new(0)

@@ -45,7 +45,7 @@ pub inline fn KeyIndex.candidate(self, hash: u64) -> Id {
 pub inline fn KeyIndex.may_have_spilled(self, hash: u64) -> Bool { @bucket(hash).spilled > 0 }
 
 // Returns an id that was inserted with this hash, and that `matches` accepts.
-pub inline fn KeyIndex.find(self, hash: u64, matches: fn(Id) -> Bool) -> Id? {
+pub inline fn KeyIndex.find(self, hash: u64, matches: pure fn(Id) -> Bool) -> Id? {
   bucket = @bucket(hash)
   slot = slot_for(hash, bucket.multiplier)
   if bucket.is_used(slot) and matches(bucket.ids[slot]) { return bucket.ids[slot] }
@@ -53,13 +53,13 @@ pub inline fn KeyIndex.find(self, hash: u64, matches: fn(Id) -> Bool) -> Id? {
 }
 
 // The id mustn't be in the index already.
-pub fn KeyIndex.insert(edit self, id: Id, hash_of: fn(Id) -> u64) {
+pub fn KeyIndex.insert(edit self, id: Id, hash_of: pure fn(Id) -> u64) {
   if @size >= @buckets.size * max_load { self = @resized(hash_of) }
   @place(id, hash_of)
 }
 
 // Removes an id that's in the index, and gives memory back if that's then mostly empty.
-pub fn KeyIndex.remove(edit self, id: Id, hash_of: fn(Id) -> u64) {
+pub fn KeyIndex.remove(edit self, id: Id, hash_of: pure fn(Id) -> u64) {
   hash = hash_of(id)
   edit bucket = @bucket(hash)
   slot = slot_for(hash, bucket.multiplier)
@@ -74,7 +74,7 @@ pub fn KeyIndex.remove(edit self, id: Id, hash_of: fn(Id) -> u64) {
   if @buckets.size > 2 * @size + 1 { self = @resized(hash_of) }
 }
 
-fn KeyIndex.place(edit self, id: Id, hash_of: fn(Id) -> u64) {
+fn KeyIndex.place(edit self, id: Id, hash_of: pure fn(Id) -> u64) {
   hash = hash_of(id)
   edit bucket = @bucket(hash)
   slot = slot_for(hash, bucket.multiplier)
@@ -89,10 +89,10 @@ fn KeyIndex.place(edit self, id: Id, hash_of: fn(Id) -> u64) {
   @size += 1
 }
 
-fn KeyIndex.resized(self, hash_of: fn(Id) -> u64) -> KeyIndex {
+fn KeyIndex.resized(self, hash_of: pure fn(Id) -> u64) -> KeyIndex {
   var result = KeyIndex.new(@size)
   for bucket in @buckets { bucket.each(id => result.place(id, hash_of)) }
-  @spill.each(id => result.place(id, hash_of))
+  for id in @spill.ids() { result.place(id, hash_of) }
   result
 }
 
@@ -101,7 +101,7 @@ inline fn KeyIndex.bucket(self, hash: u64) -> edit Bucket {
 }
 
 // Adds an id under another multiplier. Returns false, and changes nothing, if it finds none.
-fn Bucket.rearrange_for(edit self, id: Id, hash_of: fn(Id) -> u64) -> Bool {
+fn Bucket.rearrange_for(edit self, id: Id, hash_of: pure fn(Id) -> u64) -> Bool {
   if @used.count_ones() == slots_per_bucket { return false }
 
   var ids = [id; slots_per_bucket], count = 1

@@ -117,7 +117,7 @@ pub fn Keys.is_in_root(self, id: KeyId) -> Bool {
 }
 
 pub inline fn Keys.each_in_root<V: Owned, E>(self, visit: fn(KeyId) fails E) fails E {
-  @in_root.each(visit)
+  for id in @in_root.ids() { visit(id) }
 }
 
 // Sets a key in the root, or hides it if the value is none. Returns the value that it had.

@@ -157,12 +157,12 @@ pub fn LayeredMap.each<V: Owned, E>(self, layer: Layer, visit: fn(Str, Answer<re
     fails E {
   var source = layer
   while @parent(source) is some(parent) {
-    @node(source).own.each(id => {
+    for id in @node(source).own.ids() {
       key = @entries.at(id).key
       if @deciding_entry(layer, @entries.probe(key)) == id {
         visit(@keys.text(key), @entry_answer(id))
       }
-    })
+    }
 
     source = parent
   }

@@ -84,7 +84,7 @@ pub fn MergedTables.remove(edit self, layer: u32, probe: Probe, id: Id, key_of: 
   if bytes_for(4 * merged.removals) < merged.bytes() { return }
 
   merged.filter.clear()
-  merged.ids.each(other => merged.filter.add(key_of(other)))
+  for other in merged.ids.ids() { merged.filter.add(key_of(other)) }
   merged.removals = 0
 }
 

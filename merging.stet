@@ -113,12 +113,12 @@ fn LayeredMap.merge(edit self, layer: Layer) -> Int {
   // The chain is read from the bottom up, so the first entry for each key is the one that decides.
   var next: Layer? = layer, work = 0
   while next is some(source) {
-    @nodes[source.index].own.each(id => {
+    for id in @nodes[source.index].own.ids() {
       probe = @entries.probe(@entries.at(id).key)
       if @entries.find_in(@merged.of(layer.index), probe) is none {
         @merged.insert(layer.index, probe, id)
       }
-    })
+    }
 
     work += 1 + @node(source).own.size
     next = @parent(source)

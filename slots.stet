@@ -58,7 +58,7 @@ pub inline fn used_slots(tags: u64) -> u64 {
 }
 
 // Removes the first slot from a set, and returns it.
-pub inline fn take_first(edit slots: u64) -> Int {
+internal inline fn take_first(edit slots: u64) -> Int {
   proved require is_slot_set(slots) and slots != 0
   claim is_slot_set(slots) and has_slot(old slots, result) and slots < old slots
   claim every slot in 0..slots_per_bucket {
@@ -78,7 +78,7 @@ pub inline fn take_first(edit slots: u64) -> Int {
 }
 
 // Gives an empty slot a tag.
-pub inline fn with_tag(tags: u64, slot: Int, tag: u8) -> u64 {
+internal inline fn with_tag(tags: u64, slot: Int, tag: u8) -> u64 {
   proved require 0 <= slot < slots_per_bucket and tag_at(tags, slot) == empty_tag
   claim every other in 0..slots_per_bucket {
     tag_at(result, other) == if other == slot { tag } else { tag_at(tags, other) }
@@ -93,7 +93,7 @@ pub inline fn with_tag(tags: u64, slot: Int, tag: u8) -> u64 {
   tagged
 }
 
-pub inline fn without_tag(tags: u64, slot: Int) -> u64 {
+internal inline fn without_tag(tags: u64, slot: Int) -> u64 {
   proved require 0 <= slot < slots_per_bucket
   claim every other in 0..slots_per_bucket {
     tag_at(result, other) == if other == slot { empty_tag } else { tag_at(tags, other) }
