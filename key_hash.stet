@@ -62,3 +62,17 @@ pub inline fn Hasher.scatter(self, id: u32) -> u64 { fold(u64(id) ^ @first_mask,
 
 // Mixes the two halves of a 128-bit product.
 inline fn fold(a: u64, b: u64) -> u64 { (a *% b) ^ a.mul_high(b) }
+
+// Proofs use these in place of `hash` and `scatter`, since they only need to know that the same key
+// always gives the same hash.
+pub spec fn Hasher.hash_of(self, key: [u8]) -> u64 {
+  opaque
+
+  @hash(key)
+}
+
+pub spec fn Hasher.scatter_of(self, id: u32) -> u64 {
+  opaque
+
+  @scatter(id)
+}
