@@ -5,7 +5,7 @@
 
 pub module
 
-part merging
+part layers, merging
 
 import ./entries { Entries, Entry, Probe }
 import ./hash_table { HashTable, Id }
@@ -35,32 +35,7 @@ pub fn Answer.supplier(self) -> Layer? {
   }
 }
 
-type Node {
-  name: Text,
-  parent: Layer?,
-  children: List<Layer> = [],
-  // The root's is empty, since its table is in Keys.
-  own: HashTable = HashTable.new(0),
-}
-
-// What a rebalance needs to know of a layer. It's apart from Node, so that counting a lookup and
-// ranking the layers push less out of the processor's cache.
-type Demand {
-  // How many keys its chain mentions below the root, which is the size of its merged table.
-  key_count: Size = 0,
-  lookups: Int = 0,
-  // The part of `lookups` that's too old to count toward a merged table.
-  faded_lookups: Int = 0,
-}
-
-pub type LayeredMap<V: Owned> {
-  keys: Keys<V>,
-  nodes: List<Node>,
-  demands: List<Demand>,
-  entries: Entries<V>,
-  merged: MergedTables,
-  schedule: Schedule,
-}
+pub type LayeredMap<V: Owned> { keys: Keys<V>, layers: Layers<V>, schedule: Schedule }
   claim every pub method except [set_allowance] { @allowance() == (old self).allowance() }
 
 pub data Options {
@@ -82,14 +57,9 @@ pub fn LayeredMap.new(
   claim Hasher.new.calls.size == 1 and Hasher.new(options.seed) called
 
   hasher = Hasher.new(options.seed)
-  var merged = MergedTables.new(allowance)
-  merged.add_layer()
   LayeredMap {
     keys: Keys.new(hasher),
-    nodes: [Node { name: root_name, parent: none }],
-    demands: [Demand {}],
-    entries: Entries.new(hasher),
-    merged,
+    layers: Layers.new(root_name, allowance, hasher),
     schedule: Schedule.new(options.rebalance_every),
   }
 }
@@ -98,18 +68,13 @@ pub fn LayeredMap.root(self) -> Layer { Layer { index: 0 } }
 
 // Adds a layer that inherits everything from its parent. The name is only a label.
 pub fn LayeredMap.add_layer(edit self, parent: Layer, take name: Text) -> Layer {
-  index = u32.of(@nodes.size) else panic("a layered map holds at most 2^32 layers")
-  @node(parent).children.push(Layer { index })
-  @nodes.push(Node { name, parent })
-  @demands.push(Demand { key_count: @demand(parent).key_count })
-  @merged.add_layer()
-  Layer { index }
+  @layers.add(parent, name)
 }
 
-pub fn LayeredMap.name(self, layer: Layer) -> Str { @node(layer).name }
+pub fn LayeredMap.name(self, layer: Layer) -> Str { @layers.node(layer).name }
 
 // Returns none for the root.
-pub fn LayeredMap.parent(self, layer: Layer) -> Layer? { @node(layer).parent }
+pub fn LayeredMap.parent(self, layer: Layer) -> Layer? { @layers.node(layer).parent }
 
 // Looks a key up as a layer sees it, and counts the lookup toward a merged table for that layer.
 // The answer has its own copy of the value, so it outlives later changes. Inlining lets the
@@ -142,7 +107,7 @@ pub inline fn LayeredMap.peek(self, layer: Layer, key: Str) -> Answer<read V> {
   claim if @is_merged(layer) { Entries.find_in.calls.size <= 1 }
 
   // This comes first, so that a layer that's out of range panics whatever the key is.
-  filter = @merged.filter_of(layer.index)
+  filter = @layers.merged.filter_of(layer.index)
   found = @keys.look_up(key) else return :missing
   if filter.rules_out(found.id) and found.record.root_value is some(value) {
     return :found(value, @root())
@@ -157,11 +122,9 @@ pub fn LayeredMap.each<V: Owned, E>(self, layer: Layer, visit: fn(Str, Answer<re
     fails E {
   var source = layer
   while @parent(source) is some(parent) {
-    for id in @node(source).own.ids() {
-      key = @entries.at(id).key
-      if @deciding_entry(layer, @entries.probe(key)) == id {
-        visit(@keys.text(key), @entry_answer(id))
-      }
+    for id in @layers.node(source).own.ids() {
+      key = @layers.entries.at(id).key
+      if @overriding_entry(layer, key) == id { visit(@keys.text(key), @layers.entry_answer(id)) }
     }
 
     source = parent
@@ -188,12 +151,9 @@ pub fn LayeredMap.hide(edit self, layer: Layer, key: Str) -> ignorable V? {
 pub fn LayeredMap.inherit(edit self, layer: Layer, key: Str) -> ignorable V? {
   if layer == @root() { return @keys.remove_from_root(try @keys.find(key)) }
 
-  edit own = @nodes[layer.index].own
-  probe = @entries.probe(try @keys.find(key))
-  id = try @entries.find_in(own, probe)
-
-  value = @entries.remove(edit own, id)
-  @pass_down(layer, probe, id, @inherited_entry(layer, probe))
+  own = @layers.node(layer).own
+  probe = @layers.entries.probe(try @keys.find(key))
+  value = @layers.remove_entry(layer, probe, try @layers.entries.find_in(own, probe))
   @keys.remove_override(probe.key)
   value
 }
@@ -202,21 +162,20 @@ fn LayeredMap.mention(edit self, layer: Layer, key: Str, take value: V?) -> V? {
   // No merged table has the root's entries, so none has to be told.
   if layer == @root() { return @keys.mention_in_root(@keys.find_or_add(key), value) }
 
-  edit own = @nodes[layer.index].own
-  probe = @entries.probe(@keys.find_or_add(key))
-  if @entries.find_in(own, probe) is some(id) {
-    // The merged tables share this entry, so they see the change too.
-    return replace(edit @entries.at(id).value, value)
-  }
+  probe = @layers.entries.probe(@keys.find_or_add(key))
+  if @layers.own_entry(layer, probe) is some(id) { return @layers.replace_value(id, value) }
 
   @keys.add_override(probe.key)
-  id = @entries.add(edit own, Entry { key: probe.key, layer: layer.index, value })
-  @pass_down(layer, probe, @inherited_entry(layer, probe), id)
+  @layers.add_entry(layer, probe, value)
   none
 }
 
 fn LayeredMap.answer(self, layer: Layer, key: KeyId) -> Answer<read V> {
-  if @overriding_entry(layer, key) is some(id) { @entry_answer(id) } else { @root_answer(key) }
+  if @overriding_entry(layer, key) is some(id) {
+    @layers.entry_answer(id)
+  } else {
+    @root_answer(key)
+  }
 }
 
 inline fn LayeredMap.root_answer(self, key: KeyId) -> Answer<read V> {
@@ -224,36 +183,7 @@ inline fn LayeredMap.root_answer(self, key: KeyId) -> Answer<read V> {
   if @keys.is_in_root(key) { :hidden(@root()) } else { :missing }
 }
 
-inline fn LayeredMap.entry_answer(self, id: Id) -> Answer<read V> {
-  entry = @entries.at(id)
-  supplier = Layer { index: entry.layer }
-  if entry.value is some(value) { :found(value, supplier) } else { :hidden(supplier) }
-}
-
 inline fn LayeredMap.overriding_entry(self, layer: Layer, key: KeyId) -> Id? {
-  if @keys.is_overridden(key) { @deciding_entry(layer, @entries.probe(key)) } else { none }
+  if not @keys.is_overridden(key) { return none }
+  @layers.deciding_entry(layer, @layers.entries.probe(key))
 }
-
-// Returns the entry of the nearest layer below the root that mentions a key.
-inline fn LayeredMap.deciding_entry(self, start: Layer, probe: Probe) -> Id? {
-  claim Hasher.scatter never called
-  claim if @is_merged(start) { Entries.find_in.calls.size == 1 }
-
-  var layer = start
-  loop {
-    if @is_merged(layer) { return @entries.find_in(@merged.of(layer.index), probe) }
-
-    node = @node(layer)
-    if @entries.find_in(node.own, probe) is some(id) { return id }
-    layer = try node.parent
-  }
-}
-
-// Returns the entry that would decide a key if this layer didn't mention it.
-fn LayeredMap.inherited_entry(self, layer: Layer, probe: Probe) -> Id? {
-  @deciding_entry(try @parent(layer), probe)
-}
-
-inline fn LayeredMap.node(self, layer: Layer) -> edit Node { @nodes[layer.index] }
-
-inline fn LayeredMap.demand(self, layer: Layer) -> edit Demand { @demands[layer.index] }

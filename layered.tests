@@ -107,7 +107,7 @@ fn Trial.difference_count(self, layer: Int) -> Int {
 }
 
 fn Trial.compare(self) {
-  for at, node in @map.nodes {
+  for at, node in @map.layers.nodes {
     layer = Layer { index: u32(at) }
     for key in @keys {
       expect in_model_terms(@map.peek(layer, key)) == @model.nearest(at, key)
@@ -124,9 +124,9 @@ fn Trial.compare(self) {
     // Only the differences are stored.
     expect node.own.size == if at == 0 { 0 } else { @model.layers[at].mentions.size }
     expect @map.lookups(layer) == @model.layers[at].lookups
-    expect @map.demand(layer).key_count == @difference_count(at)
+    expect @map.layers.demand(layer).key_count == @difference_count(at)
     if @map.is_merged(layer) {
-      expect @map.merged.of(layer.index).size == @difference_count(at)
+      expect @map.layers.merged.of(layer.index).size == @difference_count(at)
     }
   }
 
@@ -183,7 +183,7 @@ test "a layer's table shrinks when its entries are removed" {
   office = map.add_layer(map.root(), "office")
   for number in 0..500 { map.set(office, "{number}", number) }
   for number in 1..500 { map.inherit(office, "{number}") }
-  expect map.nodes[1].own.bytes() <= 80 and map.peek(office, "0").value() == 0
+  expect map.layers.nodes[1].own.bytes() <= 80 and map.peek(office, "0").value() == 0
 }
 
 test "no office goes without a table because a quieter one has its room" (seed: u32) {
@@ -203,7 +203,7 @@ test "no office goes without a table because a quieter one has its room" (seed: 
 
     // The README gives a table's size as 48 bytes for every four differences from the root.
     busier = offices.filter(other => map.lookups(other) >= map.lookups(office))
-    spent = busier.sum(other => map.merged.bytes_of(other.index))
+    spent = busier.sum(other => map.layers.merged.bytes_of(other.index))
     expect spent + 48 * key_count.ceil_div(4) > map.allowance()
   }
 }
@@ -243,6 +243,6 @@ test "a merged layer answers without the tables of its chain" {
   map.rebalance()
 
   // An empty chain would answer `missing`.
-  for edit node in map.nodes { node.own = HashTable.new(0) }
+  for edit node in map.layers.nodes { node.own = HashTable.new(0) }
   expect map.peek(office, "phone") is :found(1, _) and map.peek(office, "fax") is :hidden(_)
 }

@@ -98,6 +98,21 @@ test "a layer that this map doesn't have panics, whatever the key is" {
   expect tasks.isolated(() => map.peek(t.japan, key).supplier()) fails tasks.StopReport { .. }
 }
 
+test "a change to a layer that this map doesn't have panics, whatever the key is" {
+  t = Offices.new()
+  (change, key) = (each("set", "hide", "inherit"), each("phone", "fax"))
+  sim.allow_panics(1)
+  expect tasks.isolated(() => {
+    var map = LayeredMap<Text>.new("board", 0)
+    map.set(map.root(), "phone", "100")
+    match change {
+      "set" => map.set(t.japan, key, "400")
+      "hide" => map.hide(t.japan, key)
+      else => map.inherit(t.japan, key)
+    }
+  }) fails tasks.StopReport { .. }
+}
+
 data Stopped {}
 
 test "each stops at its closure's first failure" {
