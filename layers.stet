@@ -50,7 +50,7 @@ fn Layers.add(edit self, parent: Layer, take name: Text) -> Layer {
 
 // The merged tables share the entry, so they see the change too.
 fn Layers.replace_value(edit self, id: Id, take value: V?) -> V? {
-  replace(edit @entries.at(id).value, value)
+  @entries.replace_value(id, value)
 }
 
 // Gives a layer an entry for a key that it doesn't mention yet.
