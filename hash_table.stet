@@ -47,9 +47,12 @@ pub spec fn HashTable.stored_hash(self, id: Id) -> u64? {
 
 pub spec fn HashTable.is_hashed_by(self, hash_of: pure fn(Id) -> u64) -> Bool {
   every id: Id {
-    if @stored_hash(id) is some(hash) { hash_of(id) == hash }
+    if @stored_hash(id) is some(hash) { known_hash(hash_of, id) == hash }
   }
 }
+
+// To a proof, this is none if `hash_of` panics, as it may for an id that isn't in the table.
+pub fn known_hash(hash_of: pure fn(Id) -> u64, id: Id) -> u64? { hash_of(id) }
 
 // Makes a table for `count` ids, with room for a quarter more. For 0, it takes no memory.
 pub fn HashTable.new(count: Size) -> HashTable {

@@ -62,6 +62,13 @@ pub spec fn Keys.is_changed_from(self, before: Keys<V>, id: KeyId, usage: Usage<
     }
 }
 
+// No two keys have the same id.
+pub proof fn ids_are_distinct<V: Owned>(keys: Keys<V>) {
+  claim every key: Text {
+    if keys.ids.get(key) is some(id) { keys.texts.get(id) == key and keys.usage(id) is not none }
+  }
+}
+
 // A key is forgotten as soon as no layer mentions it.
 pub spec fn Usage.if_used(self) -> Usage<V>? {
   if @is_in_root or @overrides > 0 { self } else { none }

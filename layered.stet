@@ -5,7 +5,7 @@
 
 pub module
 
-part layers, merging
+part layers, merging, proofs/layered, proofs/layers, proofs/merging
 
 import ./entries { Entries, Entry, Probe }
 import ./hash_table { HashTable, Id }
@@ -18,6 +18,8 @@ import ./schedule { Schedule }
 pub type Layer { index: u32 }
 
 Layer is Equal
+
+const root_layer = Layer { index: 0 }
 
 // What a layer sees for a key, and which layer decided that.
 pub type Answer<V: Any> = found(V, Layer) | hidden(Layer) | missing
@@ -37,6 +39,90 @@ pub fn Answer.supplier(self) -> Layer? {
 
 pub type LayeredMap<V: Owned> { keys: Keys<V>, layers: Layers<V>, schedule: Schedule }
   claim every pub method except [set_allowance] { @allowance() == (old self).allowance() }
+  claim @layers.is_sound() and keys_are_counted(@keys, @layers.nodes)
+
+  // Counting lookups and merging change no answer.
+  claim every pub method except [add_layer, set, hide, inherit] { @says_the_same_as(old self) }
+
+// The claims are written in terms of the next few functions, which are never compiled.
+
+// Returns what a layer says of a key by itself, which is `missing` unless it sets or hides it.
+pub spec fn LayeredMap.own_answer(self, layer: Layer, key: Text) -> Answer<V> {
+  id = @keys.ids.get(key) else return :missing
+  if layer == root_layer { root_answer_in(@keys, id) } else { @layers.own_answer(layer, id) }
+}
+
+pub spec fn LayeredMap.has_layer(self, layer: Layer) -> Bool { layer.index < @layers.nodes.size }
+
+pub spec fn LayeredMap.parent_of(self, layer: Layer) -> Layer? {
+  claim if result is some(parent) { parent.index < layer.index }
+
+  (try @layers.nodes.get(layer.index)).parent
+}
+
+// The nearest layer that mentions a key decides its value.
+pub spec fn LayeredMap.nearest_answer(self, layer: Layer, key: Text) -> Answer<V> {
+  decreases layer.index
+
+  own = @own_answer(layer, key)
+  if own is :missing and @parent_of(layer) is some(parent) {
+    @nearest_answer(parent, key)
+  } else {
+    own
+  }
+}
+
+pub spec fn is_borrow_of<V: Owned>(borrowed: Answer<read V>, answer: Answer<V>) -> Bool {
+  match borrowed {
+    :found(value, supplier) => identical(answer, :found(value, supplier))
+    :hidden(supplier) => answer is :hidden(layer) and layer == supplier
+    :missing => answer is :missing
+  }
+}
+
+pub spec fn value_in<V: Owned>(answer: Answer<V>) -> V? {
+  if answer is :found(value, _) { value } else { none }
+}
+
+pub spec fn LayeredMap.has_the_layers_of(self, before: LayeredMap<V>) -> Bool {
+  every layer: Layer {
+    @has_layer(layer) == before.has_layer(layer) and @parent_of(layer) == before.parent_of(layer)
+  }
+}
+
+pub spec fn LayeredMap.has_the_mentions_of(self, before: LayeredMap<V>) -> Bool {
+  every layer: Layer {
+    every key: Text {
+      identical(@own_answer(layer, key), before.own_answer(layer, key))
+    }
+  }
+}
+
+pub spec fn LayeredMap.says_the_same_as(self, before: LayeredMap<V>) -> Bool {
+  @has_the_layers_of(before) and @has_the_mentions_of(before)
+}
+
+// Whether one layer now has this answer of its own for one key, and nothing else has changed.
+pub spec fn LayeredMap.is_changed_from(
+  self,
+  before: LayeredMap<V>,
+  layer: Layer,
+  key: Text,
+  answer: Answer<V>,
+) -> Bool {
+  @has_the_layers_of(before) and every other_layer: Layer {
+    every other_key: Text {
+      identical(
+        @own_answer(other_layer, other_key),
+        if other_layer == layer and other_key == key {
+          answer
+        } else {
+          before.own_answer(other_layer, other_key)
+        },
+      )
+    }
+  }
+}
 
 pub data Options {
   // The map rebalances by itself after this many counted lookups, or more if it's large. With none,
@@ -55,6 +141,11 @@ pub fn LayeredMap.new(
 ) -> LayeredMap<V> {
   claim result.allowance() == allowance
   claim Hasher.new.calls.size == 1 and Hasher.new(options.seed) called
+  claim every layer: Layer {
+    result.has_layer(layer) == (layer == result.root())
+      and result.parent_of(layer) is none
+      and every key: Text { result.own_answer(layer, key) is :missing }
+  }
 
   hasher = Hasher.new(options.seed)
   LayeredMap {
@@ -64,22 +155,35 @@ pub fn LayeredMap.new(
   }
 }
 
-pub fn LayeredMap.root(self) -> Layer { Layer { index: 0 } }
+pub fn LayeredMap.root(self) -> Layer { root_layer }
 
 // Adds a layer that inherits everything from its parent. The name is only a label.
 pub fn LayeredMap.add_layer(edit self, parent: Layer, take name: Text) -> Layer {
+  claim (old self).has_layer(parent)
+    and not (old self).has_layer(result)
+    and @has_the_mentions_of(old self)
+  claim every layer: Layer {
+    @has_layer(layer) == (layer == result or (old self).has_layer(layer))
+      and @parent_of(layer) == if layer == result { parent } else { (old self).parent_of(layer) }
+  }
+
   @layers.add(parent, name)
 }
 
 pub fn LayeredMap.name(self, layer: Layer) -> Str { @layers.node(layer).name }
 
 // Returns none for the root.
-pub fn LayeredMap.parent(self, layer: Layer) -> Layer? { @layers.node(layer).parent }
+pub fn LayeredMap.parent(self, layer: Layer) -> Layer? {
+  claim result == @parent_of(layer)
+
+  @layers.node(layer).parent
+}
 
 // Looks a key up as a layer sees it, and counts the lookup toward a merged table for that layer.
 // The answer has its own copy of the value, so it outlives later changes. Inlining lets the
 // compiler skip that copy for a caller that only reads it.
 pub inline fn LayeredMap.get<V: Owned + Copy>(edit self, layer: Layer, key: Str) -> Answer<V> {
+  claim identical(result, @nearest_answer(layer, key))
   claim Hasher.hash.calls.size == 1
 
   // A rebalance may be due, but the lookup itself is one `peek`.
@@ -97,6 +201,7 @@ pub inline fn LayeredMap.get<V: Owned + Copy>(edit self, layer: Layer, key: Str)
 // edits the map can't return a borrow, so counting is left to `count_lookups`.
 pub inline fn LayeredMap.peek(self, layer: Layer, key: Str) -> Answer<read V> {
   from self
+  claim is_borrow_of(result, @nearest_answer(layer, key))
   claim never allocates
 
   // However long the chain is, the key's text is hashed once. Its id is scattered once for all the
@@ -108,6 +213,7 @@ pub inline fn LayeredMap.peek(self, layer: Layer, key: Str) -> Answer<read V> {
 
   // This comes first, so that a layer that's out of range panics whatever the key is.
   filter = @layers.merged.filter_of(layer.index)
+  proof decider_is_nearest(self, layer, key)
   found = @keys.look_up(key) else return :missing
   if filter.rules_out(found.id) and found.record.root_value is some(value) {
     return :found(value, @root())
@@ -138,39 +244,73 @@ pub fn LayeredMap.each<V: Owned, E>(self, layer: Layer, visit: fn(Str, Answer<re
 // Gives a key a value in this layer, and in those below that inherit it. Returns the value that the
 // layer itself had, if any, as `hide` and `inherit` do.
 pub fn LayeredMap.set(edit self, layer: Layer, key: Str, take value: V) -> ignorable V? {
+  claim @is_changed_from(old self, layer, key, :found(old value, layer))
+  claim identical(result, value_in((old self).own_answer(layer, key)))
+
   @mention(layer, key, some(value))
 }
 
 // Hides a key in this layer, and in those below until one sets it again. It stays hidden even if a
 // layer above sets it later.
 pub fn LayeredMap.hide(edit self, layer: Layer, key: Str) -> ignorable V? {
+  claim @is_changed_from(old self, layer, key, :hidden(layer))
+  claim identical(result, value_in((old self).own_answer(layer, key)))
+
   @mention(layer, key, none)
 }
 
 // Undoes this layer's `set` or `hide` of a key, so that it inherits the key again.
 pub fn LayeredMap.inherit(edit self, layer: Layer, key: Str) -> ignorable V? {
-  if layer == @root() { return @keys.remove_from_root(try @keys.find(key)) }
+  claim @is_changed_from(old self, layer, key, :missing)
+  claim identical(result, value_in((old self).own_answer(layer, key)))
+
+  proof keys.ids_are_distinct(@keys)
+  proof if @keys.ids.get(key) is some(id) { unmentioned_is_missing(@layers, id) }
+  if layer == root_layer { return @keys.remove_from_root(try @keys.find(key)) }
 
   own = @layers.node(layer).own
   probe = @layers.entries.probe(try @keys.find(key))
   value = @layers.remove_entry(layer, probe, try @layers.entries.find_in(own, probe))
   @keys.remove_override(probe.key)
+  proof unmentioned_is_missing(@layers, probe.key)
+  prove every id: KeyId {
+    identical(root_answer_in(@keys, id), root_answer_in(old @keys, id))
+  }
+
+  prove @has_the_layers_of(old self)
   value
 }
 
 fn LayeredMap.mention(edit self, layer: Layer, key: Str, take value: V?) -> V? {
+  claim @is_changed_from(old self, layer, key, answer_from(layer, old value))
+  claim @allowance() == (old self).allowance()
+  claim identical(result, value_in((old self).own_answer(layer, key)))
+
+  proof keys.ids_are_distinct(@keys)
+  key_id = @keys.find_or_add(key)
+  proof keys.ids_are_distinct(@keys)
+  proof unmentioned_is_missing(@layers, key_id)
+
   // No merged table has the root's entries, so none has to be told.
-  if layer == @root() { return @keys.mention_in_root(@keys.find_or_add(key), value) }
+  if layer == root_layer { return @keys.mention_in_root(key_id, value) }
 
-  probe = @layers.entries.probe(@keys.find_or_add(key))
-  if @layers.own_entry(layer, probe) is some(id) { return @layers.replace_value(id, value) }
+  probe = @layers.entries.probe(key_id)
+  if @layers.own_entry(layer, probe) is some(id) {
+    return @layers.replace_value(layer, probe, id, value)
+  }
 
-  @keys.add_override(probe.key)
+  @keys.add_override(key_id)
   @layers.add_entry(layer, probe, value)
   none
 }
 
 fn LayeredMap.answer(self, layer: Layer, key: KeyId) -> Answer<read V> {
+  proved require @has_layer(layer) and @keys.usage(key) is not none
+  claim is_borrow_of(result, @decided_answer(layer, key))
+  claim Hasher.scatter.calls.size <= 2
+  claim if @is_merged(layer) { Entries.find_in.calls.size <= 1 }
+
+  proof decider_is_a_mention(@layers, layer.index, key)
   if @overriding_entry(layer, key) is some(id) {
     @layers.entry_answer(id)
   } else {
@@ -179,11 +319,19 @@ fn LayeredMap.answer(self, layer: Layer, key: KeyId) -> Answer<read V> {
 }
 
 inline fn LayeredMap.root_answer(self, key: KeyId) -> Answer<read V> {
+  claim if @keys.usage(key) is not none { is_borrow_of(result, root_answer_in(@keys, key)) }
+
   if @keys.root_value(key) is some(value) { return :found(value, @root()) }
   if @keys.is_in_root(key) { :hidden(@root()) } else { :missing }
 }
 
 inline fn LayeredMap.overriding_entry(self, layer: Layer, key: KeyId) -> Id? {
+  claim if @has_layer(layer) and @keys.usage(key) is not none {
+    result == @layers.deciders[layer.index].get(key)
+  }
+
+  proof if @has_layer(layer) { decider_is_a_mention(@layers, layer.index, key) }
+  proof mentions_are_counted(@layers.nodes, key)
   if not @keys.is_overridden(key) { return none }
   @layers.deciding_entry(layer, @layers.entries.probe(key))
 }

@@ -7,17 +7,26 @@ type Node {
   children: List<Layer> = [],
   // The root's is empty, since its table is in Keys.
   own: HashTable = HashTable.new(0),
+  // What `own` holds, by key.
+  mentions: ProofOnly<SpecMap<KeyId, Id>> = proof_only(SpecMap()),
 }
+
+// A key's id is a u32.
+type KeyCount = Int where 0 <= it <= 1 << 32
+
+// This leaves room to work out a layer's priority, which is up to five times as large.
+type LookupCount = Int where 0 <= it <= 1 << 60
 
 // What a rebalance needs to know of a layer. It's apart from Node, so that counting a lookup and
 // ranking the layers push less out of the processor's cache.
 type Demand {
   // How many keys its chain mentions below the root, which is the size of its merged table.
-  key_count: Size = 0,
-  lookups: Int = 0,
+  key_count: KeyCount = 0,
+  lookups: LookupCount = 0,
   // The part of `lookups` that's too old to count toward a merged table.
-  faded_lookups: Int = 0,
+  faded_lookups: LookupCount = 0,
 }
+  claim @faded_lookups <= @lookups
 
 // This is apart from LayeredMap, so that a helper can do part of a change without having to restore
 // that type's claims.
@@ -26,9 +35,15 @@ type Layers<V: Owned> {
   demands: List<Demand>,
   entries: Entries<V>,
   merged: MergedTables,
+  // For each layer, the entry that decides each key that it doesn't take from the root.
+  deciders: ProofOnly<List<SpecMap<KeyId, Id>>>,
 }
 
 fn Layers.new(take root_name: Text, allowance: Size, hasher: Hasher) -> Layers<V> {
+  claim result.is_sound() and result.nodes.size == 1
+  claim result.entries.hasher == hasher and result.merged.allowance == allowance
+  claim every key: KeyId { mention_count(result.nodes, key) == 0 }
+
   var merged = MergedTables.new(allowance)
   merged.add_layer()
   Layers {
@@ -36,51 +51,111 @@ fn Layers.new(take root_name: Text, allowance: Size, hasher: Hasher) -> Layers<V
     demands: [Demand {}],
     entries: Entries.new(hasher),
     merged,
+    deciders: proof_only([SpecMap<KeyId, Id>()]),
   }
 }
 
 fn Layers.add(edit self, parent: Layer, take name: Text) -> Layer {
+  proved require @is_sound()
+  claim @is_sound()
+    and identical(@entries, old @entries)
+    and @merged.allowance == old @merged.allowance
+  claim parent.index < result.index == old @nodes.size and @nodes.size == old @nodes.size + 1
+  claim every at, node in @nodes {
+    node.parent == if at == result.index { parent } else { (old @nodes)[at].parent }
+  }
+
+  claim every key: KeyId { mention_count(@nodes, key) == mention_count(old @nodes, key) }
+  claim every layer: Layer {
+    every key: KeyId {
+      identical(@own_answer(layer, key), (old self).own_answer(layer, key))
+    }
+  }
+
   index = u32.of(@nodes.size) else panic("a layered map holds at most 2^32 layers")
   @node(parent).children.push(Layer { index })
   @nodes.push(Node { name, parent })
   @demands.push(Demand { key_count: @demand(parent).key_count })
   @merged.add_layer()
+  @deciders = proof_only(@deciders + [@deciders[parent.index]])
   Layer { index }
 }
 
 // The merged tables share the entry, so they see the change too.
-fn Layers.replace_value(edit self, id: Id, take value: V?) -> V? {
+fn Layers.replace_value(edit self, layer: Layer, probe: Probe, id: Id, take value: V?) -> V? {
+  proved require @is_sound() and @nodes.get(layer.index)?.mentions.get(probe.key) == id
+  claim @is_sound()
+    and @differs_only_in(old self, layer, probe.key)
+    and identical(@nodes, old @nodes)
+  claim identical(@own_answer(layer, probe.key), answer_from(layer, old value))
+  claim identical((old self).own_answer(layer, probe.key), answer_from(layer, result))
+
   @entries.replace_value(id, value)
 }
 
 // Gives a layer an entry for a key that it doesn't mention yet.
 fn Layers.add_entry(edit self, layer: Layer, probe: Probe, take value: V?) {
+  proved require @is_sound() and @entries.is_probe(probe)
+  proved require 0 < layer.index < @nodes.size and not @nodes[layer.index].mentions.has(probe.key)
+  claim @is_sound() and @differs_only_in(old self, layer, probe.key)
+  claim identical(@own_answer(layer, probe.key), answer_from(layer, old value))
+  claim every key: KeyId {
+    mention_count(@nodes, key) == mention_count(old @nodes, key) + Int(key == probe.key)
+  }
+
   inherited = @inherited_entry(layer, probe)
-  entry = Entry { key: probe.key, layer: layer.index, value }
-  id = @entries.add(edit @nodes[layer.index].own, entry)
+  edit node = @nodes[layer.index]
+  id = @entries.add(edit node.own, Entry { key: probe.key, layer: layer.index, value })
+  node.mentions = proof_only(node.mentions.with_entry(probe.key, id))
   @pass_down(layer, probe, inherited, id)
 }
 
 // Removes one of a layer's own entries, and returns its value.
 fn Layers.remove_entry(edit self, layer: Layer, probe: Probe, id: Id) -> V? {
+  proved require @is_sound() and @entries.is_probe(probe)
+  proved require @nodes.get(layer.index)?.mentions.get(probe.key) == id
+  claim @is_sound() and @differs_only_in(old self, layer, probe.key)
+  claim @own_answer(layer, probe.key) is :missing
+  claim identical((old self).own_answer(layer, probe.key), answer_from(layer, result))
+  claim every key: KeyId {
+    mention_count(@nodes, key) == mention_count(old @nodes, key) - Int(key == probe.key)
+  }
+
   inherited = @inherited_entry(layer, probe)
-  value = @entries.remove(edit @nodes[layer.index].own, id)
+  edit node = @nodes[layer.index]
+  value = @entries.remove(edit node.own, id)
+  node.mentions = proof_only(node.mentions.without(probe.key))
   @pass_down(layer, probe, id, inherited)
   value
 }
 
 inline fn Layers.own_entry(self, layer: Layer, probe: Probe) -> Id? {
+  proved require entries_are_owned(@nodes, @entries) and @entries.is_probe(probe)
+  claim layer.index < @nodes.size and result == @nodes[layer.index].mentions.get(probe.key)
+  claim Entries.find_in.calls.size == 1 and Hasher.scatter never called
+
   @entries.find_in(@node(layer).own, probe)
 }
 
 // Returns the entry of the nearest layer below the root that mentions a key.
 inline fn Layers.deciding_entry(self, start: Layer, probe: Probe) -> Id? {
+  proved require @is_sound() and @entries.is_probe(probe)
+  claim start.index < @nodes.size and result == @deciders[start.index].get(probe.key)
   claim Hasher.scatter never called
   claim if @is_merged(start) { Entries.find_in.calls.size == 1 }
 
   var layer = start
   loop {
-    if @is_merged(layer) { return @entries.find_in(@merged.of(layer.index), probe) }
+    invariant layer == start or (layer.index < start.index < @nodes.size and not @is_merged(start))
+    invariant layer == start
+      or @deciders[layer.index].get(probe.key) == @deciders[start.index].get(probe.key)
+    invariant layer != start or Entries.find_in never called
+
+    if @is_merged(layer) {
+      proof deciders_are_mentions(self, layer.index, none)
+      return @entries.find_in(@merged.of(layer.index), probe)
+    }
+
     if @own_entry(layer, probe) is some(id) { return id }
     layer = try @node(layer).parent
   }
@@ -88,10 +163,26 @@ inline fn Layers.deciding_entry(self, start: Layer, probe: Probe) -> Id? {
 
 // Returns the entry that would decide a key if this layer didn't mention it.
 fn Layers.inherited_entry(self, layer: Layer, probe: Probe) -> Id? {
+  proved require @is_sound() and @entries.is_probe(probe) and 0 < layer.index < @nodes.size
+  claim @nodes[layer.index].parent is some(parent)
+    and parent.index < layer.index
+    and result == @deciders[parent.index].get(probe.key)
+  claim if result is some(id) {
+    @entries.entry(id) is some(entry) and entry.key == probe.key and entry.layer < layer.index
+  }
+
+  proof if @nodes[layer.index].parent is some(parent) {
+    decider_is_a_mention(self, parent.index, probe.key)
+  }
+
   @deciding_entry(try @node(layer).parent, probe)
 }
 
 inline fn Layers.entry_answer(self, id: Id) -> Answer<read V> {
+  claim if @entries.entry(id) is some(entry) {
+    is_borrow_of(result, answer_from(Layer { index: entry.layer }, entry.value))
+  }
+
   entry = @entries.at(id)
   supplier = Layer { index: entry.layer }
   if entry.value is some(value) { :found(value, supplier) } else { :hidden(supplier) }

@@ -43,6 +43,7 @@ pub spec fn Table.holds(self, ids: SpecMap<KeyId, Id>, hasher: Hasher) -> Bool {
 // Whether it's `before`, less an id that has gone, and plus one that's added for the probe's key.
 pub spec fn Table.differs_by(self, before: Table, gone: Id?, added: Id?, probe: Probe) -> Bool {
   @bytes() == before.bytes()
+    and @ids.bytes() == before.ids.bytes()
     and @ids.size == before.ids.size + Int(added is not none) - Int(gone is not none)
     and every id: Id {
       if id == added {
@@ -56,13 +57,15 @@ pub spec fn Table.differs_by(self, before: Table, gone: Id?, added: Id?, probe: 
 }
 
 fn Table.new(count: Size) -> Table {
-  claim result.bytes() == bytes_for(count) and result.is_empty()
+  claim result.bytes() == bytes_for(count) and result.is_new(count)
 
   Table { filter: KeyFilter.new(count), ids: HashTable.new(count) }
 }
 
-pub spec fn Table.is_empty(self) -> Bool {
-  @ids.size == 0 and every id: Id { not @keys.has(id) }
+pub spec fn Table.is_new(self, count: Size) -> Bool {
+  @ids.bytes() == hash_table.bytes_for(count)
+    and @ids.size == 0
+    and every id: Id { not @keys.has(id) }
 }
 
 pub fn Table.bytes(self) -> Int { @filter.bytes() + @ids.bytes() }
@@ -128,7 +131,7 @@ pub fn MergedTables.open(edit self, layer: u32, count: Size) -> Bool {
   claim result == (old @used + bytes_for(count) <= @allowance)
   claim result == @has(layer) and @differs_only_at(old self, layer)
   claim if result {
-    @tables[layer].is_empty()
+    @tables[layer].is_new(count)
       and @tables[layer].bytes() == bytes_for(count)
       and @used == old @used + bytes_for(count)
   }

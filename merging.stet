@@ -33,26 +33,48 @@ pub fn LayeredMap.set_allowance(edit self, allowance: Size) {
 pub fn LayeredMap.rebalance(edit self) { @rebalance_within(Int.max_value()) }
 
 fn LayeredMap.rebalance_within(edit self, work_limit: Int) {
+  claim @layers.has_entries_of((old self).layers) and identical(@keys, old @keys)
+  claim @allowance() == (old self).allowance()
+
   work = @layers.rebalance(work_limit)
   @schedule.restart(@layers.nodes.size, work)
 }
 
 fn Layers.set_allowance(edit self, allowance: Size) {
+  proved require @is_sound()
+  claim @is_sound() and @has_entries_of(old self) and @merged.allowance == allowance
+
   chosen = @keep_only_busiest(allowance)
   @merged.set_allowance(allowance)
-  for layer in chosen { _ = @merge(layer) }
+  _ = @merge_in_turn(chosen, Int.max_value())
 }
 
-// Returns the work that it did. It starts no more tables once that passes the limit, and leaves
-// them to a later rebalance.
+// Returns the work that it did.
 fn Layers.rebalance(edit self, work_limit: Int) -> Int {
+  proved require @is_sound()
+  claim @is_sound() and @has_entries_of(old self) and @merged.allowance == old @merged.allowance
+
+  chosen = @keep_only_busiest(@merged.allowance)
+  work = @merge_in_turn(chosen, work_limit)
+  for edit demand in @demands { demand.faded_lookups += demand.recent_lookups().ceil_div(2) }
+  work
+}
+
+// Starts no more tables once the work passes the limit, and leaves them to a later rebalance.
+fn Layers.merge_in_turn(edit self, layers: [Layer], work_limit: Int) -> Int {
+  proved require @is_sound() and @has_room_for(layers, @merged.allowance)
+  claim @is_sound() and @differs_only_in_tables(old self)
+
   var work = 0
-  for layer in @keep_only_busiest(@merged.allowance) {
-    work += @merge(layer)
+  for at, layer in layers {
+    invariant @is_sound() and @differs_only_in_tables(old self)
+    invariant every later in at..layers.size { held_bytes(@merged, layers[later]) == 0 }
+    invariant @merged.used + total_fresh(@demands, layers[at..]) <= @merged.allowance
+
+    work = work.saturating_add(@merge(layer))
     if work > work_limit { break }
   }
 
-  for edit demand in @demands { demand.faded_lookups += demand.recent_lookups().ceil_div(2) }
   work
 }
 
@@ -64,10 +86,29 @@ fn Demand.table_size(self) -> Size { max(@key_count, 1) }
 // Chooses the layers to merge, and closes the tables of the rest. Returns the chosen layers that
 // still need a table, with the busiest first.
 fn Layers.keep_only_busiest(edit self, allowance: Size) -> List<Layer> {
+  proved require @is_sound()
+  claim @is_sound() and @differs_only_in_tables(old self) and @has_room_for(result, allowance)
+
   ranked = @ranked_layers(allowance)
   sizes = ranked.map(layer => @wanted_bytes(layer))
   var waiting = List<Layer>()
-  for rank, grant in merged_tables.share(sizes, allowance) {
+  grants = merged_tables.share(sizes, allowance)
+  prove grants.sum() <= total_due(@merged, @demands, ranked)
+  for rank, grant in grants {
+    invariant @is_sound()
+      and @differs_only_in_tables(old self)
+      and are_offices(waiting, @nodes.size)
+    invariant every other in waiting {
+      ranked[..rank].has(other) and held_bytes(@merged, other) == 0
+    }
+
+    invariant every later in rank..ranked.size {
+      held_bytes(@merged, ranked[later]) == held_bytes(old @merged, ranked[later])
+    }
+
+    invariant @merged.used + total_fresh(@demands, waiting)
+      <= old @merged.used - total_held(old @merged, ranked[..rank]) + grants[..rank].sum()
+
     layer = ranked[rank]
 
     // This also closes a table that has lost many keys, so that it's rebuilt smaller.
@@ -81,6 +122,8 @@ fn Layers.keep_only_busiest(edit self, allowance: Size) -> List<Layer> {
 // A table that exists is left as it is, unless it's over a quarter larger than a new one would be.
 // Otherwise, removing one key from a region could have all its offices' tables rebuilt.
 fn Layers.wanted_bytes(self, layer: Layer) -> Size {
+  claim result == due_bytes(@merged, @demands, layer)
+
   current = @merged.bytes_of(layer.index)
   fresh = merged_tables.bytes_for(@demand(layer).table_size())
   if 0 < current <= fresh + fresh / 4 { current } else { fresh }
@@ -89,8 +132,20 @@ fn Layers.wanted_bytes(self, layer: Layer) -> Size {
 // Returns the layers that have a table or could use one, with the busiest first. The root's own
 // table already has all that it sees, so it's left out.
 fn Layers.ranked_layers(self, allowance: Size) -> List<Layer> {
-  var layers = List<Layer>(), wanted = 0
+  proved require @is_sound()
+  claim are_offices(result, @nodes.size)
+
+  // It leaves out a layer that has a table only if there's room for all.
+  claim total_held(@merged, result) == @merged.used
+    or @merged.used - total_held(@merged, result) + total_due(@merged, @demands, result)
+      <= allowance
+
+  var layers = List<Layer>(), wanted: i128 = 0
   for index in 1..@nodes.size {
+    invariant are_offices(layers, index) and 0 <= wanted <= index << 41
+    invariant wanted == total_due(@merged, @demands, layers)
+    invariant total_held(@merged, layers) == @merged.tables[..index].sum(table => table.bytes())
+
     layer = Layer { index: u32(index) }
     if @priority(layer) > 0 {
       layers.push(layer)
@@ -99,68 +154,210 @@ fn Layers.ranked_layers(self, allowance: Size) -> List<Layer> {
   }
 
   // If there's room for all, a table that can stay as it is needs no rank.
+  prove total_held(@merged, layers) == @merged.used
   if wanted <= allowance {
+    spec all = layers
+    proof growth_of_changed(@merged, @demands, layers)
     layers.retain(layer => @wanted_bytes(layer) != @merged.bytes_of(layer.index))
+    prove layers
+      == all.filter(layer => due_bytes(@merged, @demands, layer) != held_bytes(@merged, layer))
   }
 
+  spec unsorted = layers
   layers.sort_by_int(layer => -@priority(layer))
+  prove total_held(@merged, layers) == total_held(@merged, unsorted)
+  prove total_due(@merged, @demands, layers) == total_due(@merged, @demands, unsorted)
   layers
 }
 
 // A layer keeps its table until another has over a quarter more lookups. Otherwise two that are
 // about as busy would keep taking it from each other. The 1 settles a tie, even at no lookups.
 fn Layers.priority(self, layer: Layer) -> Int {
+  claim 0 <= result and (result > 0 or held_bytes(@merged, layer) == 0)
+
   recent = @demand(layer).recent_lookups()
   if @is_merged(layer) { 5 * recent + 1 } else { 4 * recent }
 }
 
 // Builds a layer's table. Returns the work that took, which is the layers and entries that it read.
 fn Layers.merge(edit self, layer: Layer) -> Int {
+  proved require @is_sound() and 0 < layer.index < @nodes.size and held_bytes(@merged, layer) == 0
+  proved require @merged.used + fresh_bytes(@demands, layer) <= @merged.allowance
+  claim @is_sound()
+    and @differs_only_in_tables(old self)
+    and @merged.differs_only_at(old @merged, layer.index)
+  claim held_bytes(@merged, layer) == fresh_bytes(@demands, layer)
+  claim @merged.used == old @merged.used + fresh_bytes(@demands, layer)
+
+  proof deciders_are_mentions(self, layer.index, none)
   if not @merged.open(layer.index, @demand(layer).table_size()) {
     panic("a chosen table was granted its room")
   }
 
   // The chain is read from the bottom up, so the first entry for each key is the one that decides.
-  var next: Layer? = layer, work = 0
-  while next is some(source) {
-    for id in @nodes[source.index].own.ids() {
-      probe = @entries.probe(@entries.at(id).key)
-      if @entries.find_in(@merged.of(layer.index), probe) is none {
-        @merged.insert(layer.index, probe, id)
+  var source = layer, work = 0
+  var left: ProofOnly<SpecMap<KeyId, Id>> = proof_only(@deciders[layer.index])
+  loop {
+    invariant @differs_only_in_tables(old self)
+      and @merged.differs_only_at(old @merged, layer.index)
+    invariant @merged.used == old @merged.used + fresh_bytes(@demands, layer)
+    invariant @is_building(layer, left) and source.index < @nodes.size
+    invariant every key: KeyId {
+      if left.has(key) {
+        left.get(key) == @deciders[source.index].get(key)
+      } else {
+        @deciders[layer.index].has(key) or not @deciders[source.index].has(key)
       }
     }
 
-    work += 1 + @node(source).own.size
-    next = @node(source).parent
+    proof is_settled_for_all(old self, source.index)
+    @merge_from(source, layer, edit left)
+    work = work.saturating_add(1 + @node(source).own.size)
+    source = @node(source).parent else return work
+  }
+}
+
+// Adds a layer's own entries to the table of one below it, apart from the keys that it already has.
+inline fn Layers.merge_from(
+  edit self,
+  source: Layer,
+  layer: Layer,
+  edit left: ProofOnly<SpecMap<KeyId, Id>>,
+) {
+  proved require entries_are_owned(@nodes, @entries)
+    and source.index < @nodes.size
+    and @is_building(layer, left)
+  proved require @demands.get(layer.index)?.key_count == @deciders[layer.index].size()
+  proved require every key: KeyId {
+    if @deciders[layer.index].get(key) is some(id) { @entries.entry(id)?.key == key }
   }
 
-  work
+  proved require every key: KeyId {
+    if @nodes[source.index].mentions.get(key) is some(id) {
+      if left.has(key) { left.get(key) == id } else { @deciders[layer.index].has(key) }
+    }
+  }
+
+  claim @differs_only_in_tables(old self) and @merged.differs_only_at(old @merged, layer.index)
+  claim @merged.used == old @merged.used and @is_building(layer, left)
+  claim every key: KeyId {
+    left.has(key) == ((old left).has(key) and not @nodes[source.index].mentions.has(key))
+  }
+
+  for id in @nodes[source.index].own.ids() {
+    invariant identical(_rest.table, @nodes[source.index].own)
+    invariant @differs_only_in_tables(old self)
+      and @merged.differs_only_at(old @merged, layer.index)
+    invariant @merged.used == old @merged.used and @is_building(layer, left)
+    invariant every key: KeyId {
+      left.has(key)
+        == ((old left).has(key)
+          and if @nodes[source.index].mentions.get(key) is some(own) { _rest.is_to_come(own) })
+    }
+
+    probe = @entries.probe(@entries.at(id).key)
+    if @entries.find_in(@merged.of(layer.index), probe) is none {
+      prove left.has(probe.key)
+      proof is_not_empty(left, probe.key)
+      prove not @merged.tables[layer.index].ids.is_full()
+      @merged.insert(layer.index, probe, id)
+      left = proof_only(left.without(probe.key))
+    }
+  }
 }
 
 // Records that the entry that decides a key has changed, for `top` and for each layer that inherits
 // the key from it.
 fn Layers.pass_down(edit self, top: Layer, probe: Probe, before: Id?, after: Id?) {
-  key_count_change = Int(after is not none) - Int(before is not none)
+  proved require @is_changing(probe, before, after)
+    and @is_stale(top.index, probe.key, before, after)
+  proved require every at in 0..@nodes.size { at == top.index or @is_settled_at(at, probe.key) }
+  claim @is_sound() and identical(@nodes, old @nodes) and identical(@entries, old @entries)
+  claim @merged.allowance == old @merged.allowance
+
   var layer = top, waiting = List<Layer>()
   loop {
-    @demand(layer).key_count += key_count_change
-    if @is_merged(layer) { @redirect(layer, probe, before, after) }
-
-    // A layer that mentions the key shields all those below it too.
-    for child in @node(layer).children {
-      if @own_entry(child, probe) is none { waiting.push(child) }
+    invariant identical(@nodes, old @nodes) and identical(@entries, old @entries)
+    invariant @merged.allowance == old @merged.allowance and @is_changing(probe, before, after)
+    invariant @is_stale(layer.index, probe.key, before, after) and has_no_repeats(waiting)
+    invariant every other in waiting {
+      other != layer and @is_stale(other.index, probe.key, before, after)
     }
 
+    invariant every at in 0..@nodes.size {
+      at == layer.index
+        or @is_settled_at(at, probe.key)
+        or any other in waiting { other.index == at }
+    }
+
+    @redirect(layer, probe, before, after)
+    @push_heirs(layer, probe, edit waiting)
     layer = waiting.pop() else return
   }
 }
 
-// Changes the entry that a layer's merged table has for one key.
-fn Layers.redirect(edit self, layer: Layer, probe: Probe, before: Id?, after: Id?) {
-  match (before, after) {
-    (some(id), some(replacement)) => @merged.replace(layer.index, probe, id, replacement)
-    (some(id), none) => @merged.remove(layer.index, probe, id, other => @entries.at(other).key)
-    (none, some(id)) => @merged.insert(layer.index, probe, id)
-    (none, none) => {}
+// Adds the children that inherit a key. One that mentions it shields all those below it too.
+inline fn Layers.push_heirs(self, layer: Layer, probe: Probe, edit waiting: List<Layer>) {
+  proved require is_tree(@nodes)
+    and entries_are_owned(@nodes, @entries)
+    and @entries.is_probe(probe)
+  proved require has_no_repeats(waiting)
+    and every other in waiting { not is_heir(@nodes, other.index, layer, probe.key) }
+  claim has_no_repeats(waiting)
+  claim every other in waiting {
+    (old waiting).has(other) or is_heir(@nodes, other.index, layer, probe.key)
   }
+
+  claim every other in old waiting { waiting.has(other) }
+  claim every at in 0..@nodes.size {
+    if is_heir(@nodes, at, layer, probe.key) {
+      any other in waiting { other.index == at }
+    }
+  }
+
+  children = @node(layer).children
+  for n, child in children {
+    invariant has_no_repeats(waiting) and (old waiting).is_prefix_of(waiting)
+    invariant every other in waiting {
+      (old waiting).has(other)
+        or (children[..n].has(other) and is_heir(@nodes, other.index, layer, probe.key))
+    }
+
+    invariant every done in 0..n {
+      if is_heir(@nodes, children[done].index, layer, probe.key) { waiting.has(children[done]) }
+    }
+
+    if @own_entry(child, probe) is none { waiting.push(child) }
+  }
+}
+
+// Changes the entry that decides one key for one layer.
+inline fn Layers.redirect(edit self, layer: Layer, probe: Probe, before: Id?, after: Id?) {
+  proved require @is_changing(probe, before, after)
+    and @is_stale(layer.index, probe.key, before, after)
+  claim identical(@nodes, old @nodes) and identical(@entries, old @entries)
+  claim @merged.allowance == old @merged.allowance and @is_changing(probe, before, after)
+  claim every at, ids in @deciders {
+    ids.get(probe.key) == if at == layer.index { after } else { (old @deciders)[at].get(probe.key) }
+  }
+
+  proof deciders_are_mentions(self, layer.index, probe.key)
+  @demand(layer).key_count += Int(after is not none) - Int(before is not none)
+  if @is_merged(layer) {
+    match (before, after) {
+      (some(id), some(replacement)) => @merged.replace(layer.index, probe, id, replacement)
+      (some(id), none) => @merged.remove(layer.index, probe, id, other => @entries.at(other).key)
+      (none, some(id)) => @merged.insert(layer.index, probe, id)
+      (none, none) => {}
+    }
+  }
+
+  spec ids = @deciders[layer.index]
+  spec redirected = if after is some(id) {
+    ids.with_entry(probe.key, id)
+  } else {
+    ids.without(probe.key)
+  }
+
+  @deciders = proof_only(@deciders.with_item_at(layer.index, redirected))
 }

@@ -28,7 +28,7 @@ pub fn Schedule.work_limit(self, layer_count: Size) -> Int {
 
 // Starts the next wait, after a rebalance that did this much work.
 pub fn Schedule.restart(edit self, layer_count: Size, work: Int) {
-  @lookups_left = max(@shortest_wait(layer_count), work * lookups_per_unit_of_work)
+  @lookups_left = max(@shortest_wait(layer_count), work.saturating_mul(lookups_per_unit_of_work))
 }
 
 fn Schedule.shortest_wait(self, layer_count: Size) -> Int {

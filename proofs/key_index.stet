@@ -56,7 +56,7 @@ spec fn are_apart(hashes: [u64], count: Int, multiplier: u16) -> Bool {
 
 spec fn agrees(hash_of: pure fn(Id) -> u64, hashes: SpecMap<Id, u64>) -> Bool {
   every id: Id {
-    if hashes.get(id) is some(hash) { hash_of(id) == hash }
+    if hashes.get(id) is some(hash) { hash_table.known_hash(hash_of, id) == hash }
   }
 }
 

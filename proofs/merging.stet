@@ -1,0 +1,83 @@
+// The sums which show that the tables that a rebalance chooses all fit.
+part of layered
+
+spec fn held_bytes(merged: MergedTables, layer: Layer) -> Int {
+  claim result >= 0
+
+  merged.tables.get(layer.index)?.bytes() else 0
+}
+
+spec fn fresh_bytes(demands: [Demand], layer: Layer) -> Int {
+  claim 0 < result < 1 << 40
+
+  merged_tables.bytes_for(max(demands.get(layer.index)?.key_count else 0, 1))
+}
+
+spec fn due_bytes(merged: MergedTables, demands: [Demand], layer: Layer) -> Int {
+  (current, fresh) = (held_bytes(merged, layer), fresh_bytes(demands, layer))
+  if 0 < current <= fresh + fresh / 4 { current } else { fresh }
+}
+
+spec fn total_held(merged: MergedTables, layers: [Layer]) -> Int {
+  layers.sum(layer => held_bytes(merged, layer))
+}
+
+spec fn total_fresh(demands: [Demand], layers: [Layer]) -> Int {
+  claim result >= 0
+
+  layers.sum(layer => fresh_bytes(demands, layer))
+}
+
+spec fn total_due(merged: MergedTables, demands: [Demand], layers: [Layer]) -> Int {
+  layers.sum(layer => due_bytes(merged, demands, layer))
+}
+
+// Whether these are different layers, all below the root.
+spec fn are_offices(layers: [Layer], layer_count: Int) -> Bool {
+  has_no_repeats(layers) and every layer in layers { 0 < layer.index < layer_count }
+}
+
+// Whether these layers have no tables, and there's room to give them all one.
+spec fn Layers.has_room_for(self, layers: [Layer], allowance: Int) -> Bool {
+  are_offices(layers, @nodes.size)
+    and (every layer in layers { held_bytes(@merged, layer) == 0 })
+    and @merged.used + total_fresh(@demands, layers) <= allowance
+}
+
+// Whether a table that's being built has all of a layer's deciders but those that are left.
+spec fn Layers.is_building(self, layer: Layer, left: SpecMap<KeyId, Id>) -> Bool {
+  table = @merged.tables.get(layer.index) else return false
+  ids = @deciders.get(layer.index) else return false
+  table.bytes() == fresh_bytes(@demands, layer)
+    and ids.size() <= 1 << 32
+    and table.ids.bytes() == hash_table.bytes_for(max(ids.size(), 1))
+    and table.ids.size + left.size() == ids.size()
+    and (every key: KeyId {
+      if left.has(key) {
+        left.get(key) == ids.get(key)
+      } else if ids.get(key) is some(id) {
+        table.keys.get(id) == key and table.ids.stored_hash(id) == @entries.hasher.scatter_of(key)
+      }
+    })
+    and every id: Id {
+      if table.keys.get(id) is some(key) {
+        ids.get(key) == id and not left.has(key)
+      } else {
+        table.ids.stored_hash(id) is none
+      }
+    }
+}
+
+proof fn is_not_empty(ids: SpecMap<KeyId, Id>, key: KeyId) {
+  claim if ids.has(key) { ids.size() > 0 }
+
+  prove ids.without(key).size() >= 0
+}
+
+// Leaving out the tables that stay as they are doesn't change how much more room is due.
+proof fn growth_of_changed(merged: MergedTables, demands: [Demand], layers: [Layer]) {
+  spec changed =
+    layers.filter(layer => due_bytes(merged, demands, layer) != held_bytes(merged, layer))
+  claim total_due(merged, demands, changed) - total_held(merged, changed)
+    == total_due(merged, demands, layers) - total_held(merged, layers)
+}
