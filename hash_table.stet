@@ -88,6 +88,7 @@ pub fn HashTable.has(self, hash: u64, id: Id) -> Bool {
 internal fn HashTable.insert(edit self, hash: u64, id: Id) {
   require not @is_full()
   proved require @stored_hash(id) is none
+  claim never panics except [too_many_collisions]
   claim @bytes() == (old self).bytes() and @size == old @size + 1
   claim every other: Id {
     @stored_hash(other) == if other == id { hash } else { (old self).stored_hash(other) }
@@ -114,10 +115,13 @@ internal fn HashTable.insert(edit self, hash: u64, id: Id) {
       return
     }
 
-    bucket.overflow += 1
+    bucket.overflow = bucket.overflow.checked_add(1) else too_many_collisions()
     at = after(at, @buckets.size)
   }
 }
+
+// This takes 2^32 ids that have all found the same bucket full.
+pub fn too_many_collisions() -> never { panic("a bucket's count of overflows is full") }
 
 // Puts another id with the same hash in the place of one that's in the table.
 internal fn HashTable.replace(edit self, hash: u64, id: Id, replacement: Id) {

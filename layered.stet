@@ -8,7 +8,7 @@ pub module
 part layers, merging, proofs/layered, proofs/layers, proofs/merging
 
 import ./entries { Entries, Entry, Probe }
-import ./hash_table { HashTable, Id }
+import ./hash_table { HashTable, Id, too_many_collisions }
 import ./key_hash { Hasher }
 import ./keys { KeyId, Keys }
 import ./merged_tables { MergedTables }

@@ -1,5 +1,5 @@
 // The memory of the merged tables. Only this module can make one, so its claims cover them all.
-import ./hash_table { HashTable, Id }
+import ./hash_table { HashTable, Id, too_many_collisions }
 import ./entries { Probe }
 import ./key_hash { Hasher }
 import ./key_filter { KeyFilter }
@@ -154,6 +154,7 @@ pub fn MergedTables.close(edit self, layer: u32) {
 // it could no longer give every answer.
 internal fn MergedTables.insert(edit self, layer: u32, probe: Probe, id: Id) {
   proved require layer < @tables.size and not @tables[layer].keys.has(id)
+  claim never panics except [too_many_collisions]
   claim @differs_only_at(old self, layer)
   claim if (old @tables)[layer].ids.is_full() {
     not @has(layer)

@@ -24,15 +24,21 @@ pub fn LayeredMap.merged_bytes(self) -> Int {
 // Changes the allowance, and shares it out again at once.
 pub fn LayeredMap.set_allowance(edit self, allowance: Size) {
   claim @allowance() == allowance
+  claim never panics except [too_many_collisions]
 
   @layers.set_allowance(allowance)
 }
 
 // Spends the allowance on the layers that are busiest now. The lookups so far then count for half
 // as much, so that a layer that was once busy gives way in time.
-pub fn LayeredMap.rebalance(edit self) { @rebalance_within(Int.max_value()) }
+pub fn LayeredMap.rebalance(edit self) {
+  claim never panics except [too_many_collisions]
+
+  @rebalance_within(Int.max_value())
+}
 
 fn LayeredMap.rebalance_within(edit self, work_limit: Int) {
+  claim never panics except [too_many_collisions]
   claim @layers.has_entries_of((old self).layers) and identical(@keys, old @keys)
   claim @allowance() == (old self).allowance()
 
@@ -63,6 +69,7 @@ fn Layers.rebalance(edit self, work_limit: Int) -> Int {
 // Starts no more tables once the work passes the limit, and leaves them to a later rebalance.
 fn Layers.merge_in_turn(edit self, layers: [Layer], work_limit: Int) -> Int {
   proved require @is_sound() and @has_room_for(layers, @merged.allowance)
+  claim never panics except [too_many_collisions]
   claim @is_sound() and @differs_only_in_tables(old self)
 
   var work = 0
@@ -87,6 +94,7 @@ fn Demand.table_size(self) -> Size { max(@key_count, 1) }
 // still need a table, with the busiest first.
 fn Layers.keep_only_busiest(edit self, allowance: Size) -> List<Layer> {
   proved require @is_sound()
+  claim never panics
   claim @is_sound() and @differs_only_in_tables(old self) and @has_room_for(result, allowance)
 
   ranked = @ranked_layers(allowance)
@@ -133,6 +141,7 @@ fn Layers.wanted_bytes(self, layer: Layer) -> Size {
 // table already has all that it sees, so it's left out.
 fn Layers.ranked_layers(self, allowance: Size) -> List<Layer> {
   proved require @is_sound()
+  claim never panics
   claim are_offices(result, @nodes.size)
 
   // It leaves out a layer that has a table only if there's room for all.
@@ -183,6 +192,7 @@ fn Layers.priority(self, layer: Layer) -> Int {
 fn Layers.merge(edit self, layer: Layer) -> Int {
   proved require @is_sound() and 0 < layer.index < @nodes.size and held_bytes(@merged, layer) == 0
   proved require @merged.used + fresh_bytes(@demands, layer) <= @merged.allowance
+  claim never panics except [too_many_collisions]
   claim @is_sound()
     and @differs_only_in_tables(old self)
     and @merged.differs_only_at(old @merged, layer.index)
@@ -238,6 +248,7 @@ inline fn Layers.merge_from(
     }
   }
 
+  claim never panics except [too_many_collisions]
   claim @differs_only_in_tables(old self) and @merged.differs_only_at(old @merged, layer.index)
   claim @merged.used == old @merged.used and @is_building(layer, left)
   claim every key: KeyId {
