@@ -52,10 +52,13 @@ pub spec fn LayeredMap.own_answer(self, layer: Layer, key: Text) -> Answer<V> {
   if layer == root_layer { root_answer_in(@keys, id) } else { @layers.own_answer(layer, id) }
 }
 
+// A layer always comes after its parent.
+pub spec fn Layer.position(self) -> Int { @index }
+
 pub spec fn LayeredMap.has_layer(self, layer: Layer) -> Bool { layer.index < @layers.nodes.size }
 
 pub spec fn LayeredMap.parent_of(self, layer: Layer) -> Layer? {
-  claim if result is some(parent) { parent.index < layer.index }
+  claim if result is some(parent) { parent.position() < layer.position() and @has_layer(parent) }
 
   (try @layers.nodes.get(layer.index)).parent
 }
