@@ -41,6 +41,10 @@ pub type LayeredMap<V: Owned> { keys: Keys<V>, layers: Layers<V>, schedule: Sche
   claim every pub method except [set_allowance] { @allowance() == (old self).allowance() }
   claim @layers.is_sound() and keys_are_counted(@keys, @layers.nodes)
 
+  // Every table is hashed by the seed that the map was made with.
+  claim @layers.entries.hasher == @keys.hasher
+  claim every method { @keys.hasher == old @keys.hasher }
+
   // Counting lookups and merging change no answer.
   claim every pub method except [add_layer, set, hide, inherit] { @says_the_same_as(old self) }
 
@@ -143,7 +147,7 @@ pub fn LayeredMap.new(
   options: Options = Options {},
 ) -> LayeredMap<V> {
   claim result.allowance() == allowance
-  claim Hasher.new.calls.size == 1 and Hasher.new(options.seed) called
+  claim result.keys.hasher == Hasher.new(options.seed)
   claim every layer: Layer {
     result.has_layer(layer) == (layer == result.root())
       and result.parent_of(layer) is none

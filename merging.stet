@@ -143,6 +143,9 @@ fn Layers.ranked_layers(self, allowance: Size) -> List<Layer> {
   proved require @is_sound()
   claim never panics
   claim are_offices(result, @nodes.size)
+  claim every later in 0..result.size {
+    every at in 0..later { @priority(result[at]) >= @priority(result[later]) }
+  }
 
   // It leaves out a layer that has a table only if there's room for all.
   claim total_held(@merged, result) == @merged.used
