@@ -5,7 +5,7 @@
 
 pub module
 
-part layers, merging, proofs/layered, proofs/layers, proofs/merging
+part layers, meaning, merging, proofs/layered, proofs/layers, proofs/merging
 
 import ./entries { Entries, Entry, Probe }
 import ./hash_table { HashTable, Id, too_many_collisions }
@@ -38,7 +38,10 @@ pub fn Answer.supplier(self) -> Layer? {
 }
 
 pub type LayeredMap<V: Owned> { keys: Keys<V>, layers: Layers<V>, schedule: Schedule }
+  // Only `set_allowance` changes the allowance.
   claim every pub method except [set_allowance] { @allowance() == (old self).allowance() }
+
+  // The tables, filters and counts all agree with what the layers mention.
   claim @layers.is_sound() and keys_are_counted(@keys, @layers.nodes)
 
   // Every table is hashed by the seed that the map was made with.
@@ -47,89 +50,6 @@ pub type LayeredMap<V: Owned> { keys: Keys<V>, layers: Layers<V>, schedule: Sche
 
   // Counting lookups and merging change no answer.
   claim every pub method except [add_layer, set, hide, inherit] { @says_the_same_as(old self) }
-
-// The claims are written in terms of the next few functions, which are never compiled.
-
-// Returns what a layer says of a key by itself, which is `missing` unless it sets or hides it.
-pub spec fn LayeredMap.own_answer(self, layer: Layer, key: Text) -> Answer<V> {
-  id = @keys.ids.get(key) else return :missing
-  if layer == root_layer { root_answer_in(@keys, id) } else { @layers.own_answer(layer, id) }
-}
-
-// A layer always comes after its parent.
-pub spec fn Layer.position(self) -> Int { @index }
-
-pub spec fn LayeredMap.has_layer(self, layer: Layer) -> Bool { layer.index < @layers.nodes.size }
-
-pub spec fn LayeredMap.parent_of(self, layer: Layer) -> Layer? {
-  claim if result is some(parent) { parent.position() < layer.position() and @has_layer(parent) }
-
-  (try @layers.nodes.get(layer.index)).parent
-}
-
-// The nearest layer that mentions a key decides its value.
-pub spec fn LayeredMap.nearest_answer(self, layer: Layer, key: Text) -> Answer<V> {
-  decreases layer.index
-
-  own = @own_answer(layer, key)
-  if own is :missing and @parent_of(layer) is some(parent) {
-    @nearest_answer(parent, key)
-  } else {
-    own
-  }
-}
-
-pub spec fn is_borrow_of<V: Owned>(borrowed: Answer<read V>, answer: Answer<V>) -> Bool {
-  match borrowed {
-    :found(value, supplier) => identical(answer, :found(value, supplier))
-    :hidden(supplier) => answer is :hidden(layer) and layer == supplier
-    :missing => answer is :missing
-  }
-}
-
-pub spec fn value_in<V: Owned>(answer: Answer<V>) -> V? {
-  if answer is :found(value, _) { value } else { none }
-}
-
-pub spec fn LayeredMap.has_the_layers_of(self, before: LayeredMap<V>) -> Bool {
-  every layer: Layer {
-    @has_layer(layer) == before.has_layer(layer) and @parent_of(layer) == before.parent_of(layer)
-  }
-}
-
-pub spec fn LayeredMap.has_the_mentions_of(self, before: LayeredMap<V>) -> Bool {
-  every layer: Layer {
-    every key: Text {
-      identical(@own_answer(layer, key), before.own_answer(layer, key))
-    }
-  }
-}
-
-pub spec fn LayeredMap.says_the_same_as(self, before: LayeredMap<V>) -> Bool {
-  @has_the_layers_of(before) and @has_the_mentions_of(before)
-}
-
-// Whether one layer now has this answer of its own for one key, and nothing else has changed.
-pub spec fn LayeredMap.is_changed_from(
-  self,
-  before: LayeredMap<V>,
-  layer: Layer,
-  key: Text,
-  answer: Answer<V>,
-) -> Bool {
-  @has_the_layers_of(before) and every other_layer: Layer {
-    every other_key: Text {
-      identical(
-        @own_answer(other_layer, other_key),
-        if other_layer == layer and other_key == key {
-          answer
-        } else {
-          before.own_answer(other_layer, other_key)
-        },
-      )
-    }
-  }
-}
 
 pub data Options {
   // The map rebalances by itself after this many counted lookups, or more if it's large. With none,

@@ -1,6 +1,7 @@
 #!/bin/sh
-# Adds the package to a new project, as a user would, and proves a program that makes every call.
-# The user mustn't be warned of guards in this package, or be left any of its proofs to do.
+# Adds the package to a new project, as a user would, and releases a program that makes every
+# call. The user mustn't be warned of guards in this package, or be left any of its proofs to do.
+# They would be if a function with a `proved require` were `pub`, so those are all `internal`.
 set -e
 package=$PWD
 project=$(mktemp -d)
@@ -37,6 +38,11 @@ fn main() {
 END
 
 if ! stet prove -v >report 2>&1 || grep -q unproved report; then
+  cat report
+  exit 1
+fi
+
+if ! stet release -v >report 2>&1 || grep -q -E "^Proved +[0-9]+ claim" report; then
   cat report
   exit 1
 fi
