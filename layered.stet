@@ -138,10 +138,15 @@ pub inline fn LayeredMap.peek(self, layer: Layer, key: Str) -> Answer<read V> {
   // A merged layer skips its chain.
   claim if @is_merged(layer) { Entries.find_in.calls.size <= 1 }
 
-  // This comes first, so that a layer that's out of range panics whatever the key is.
+  proof if @has_layer(layer) { decider_is_nearest(self, layer, key) }
+  found = @keys.look_up(key) else {
+    // A layer that's out of range panics whatever the key is. Testing it before the search is
+    // slower.
+    _ = @layers.merged.filter_of(layer.index)
+    return :missing
+  }
+
   filter = @layers.merged.filter_of(layer.index)
-  proof decider_is_nearest(self, layer, key)
-  found = @keys.look_up(key) else return :missing
   if filter.rules_out(found.id) and found.record.root_value is some(value) {
     return :found(value, @root())
   }
