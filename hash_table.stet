@@ -203,8 +203,6 @@ fn HashTable.resized(self, hash_of: pure fn(Id) -> u64) -> HashTable {
       resized.stored_hash(other) == if _rest.is_to_come(other) { none } else { @stored_hash(other) }
     }
 
-    invariant identical(_rest.table, self)
-
     resized.insert(hash_of(id), id)
   }
 
@@ -286,7 +284,6 @@ inline fn HashTable.position(self, hash: u64, matches: pure fn(Id) -> Bool) -> P
     bucket = @buckets[at]
     var candidates = slots_tagged(bucket.tags, tag)
     while candidates != 0 {
-      invariant is_slot_set(candidates)
       invariant every n in 0..slots_per_bucket {
         if has_slot(candidates, n) {
           tag_at(bucket.tags, n) == tag

@@ -54,9 +54,7 @@ pub inline fn KeyIndex.candidate(self, hash: u64) -> Id {
   }
 
   bucket = @bucket(hash)
-  prove every id: Id { not bucket.spilled_ids.has(id) or bucket.spilled > 0 } by {
-    not_empty(bucket.spilled_ids, id)
-  }
+  prove every id: Id { not bucket.spilled_ids.has(id) or bucket.spilled > 0 }
 
   bucket.ids[slot_for(hash, bucket.multiplier)]
 }
@@ -72,9 +70,7 @@ pub inline fn KeyIndex.find(self, hash: u64, matches: pure fn(Id) -> Bool) -> Id
   }
 
   bucket = @bucket(hash)
-  prove every id: Id { not bucket.spilled_ids.has(id) or bucket.spilled > 0 } by {
-    not_empty(bucket.spilled_ids, id)
-  }
+  prove every id: Id { not bucket.spilled_ids.has(id) or bucket.spilled > 0 }
 
   slot = slot_for(hash, bucket.multiplier)
   if has_slot(bucket.used, slot) and matches(bucket.ids[slot]) { return bucket.ids[slot] }
@@ -143,8 +139,6 @@ fn KeyIndex.resized(self, hash_of: pure fn(Id) -> u64) -> KeyIndex {
 
   var resized = KeyIndex.new(@size)
   for at, bucket in @buckets {
-    invariant every id: Id { resized.hashes.get(id) == @hash_if_before(id, at, 0xff) }
-
     var left = bucket.used
     while left != 0 {
       invariant every slot in 0..slots_per_bucket {
@@ -158,7 +152,6 @@ fn KeyIndex.resized(self, hash_of: pure fn(Id) -> u64) -> KeyIndex {
   }
 
   for id in @spill.ids() {
-    invariant identical(_rest.table, @spill)
     invariant every other: Id {
       resized.hashes.get(other) == if _rest.is_to_come(other) { none } else { @hashes.get(other) }
     }
@@ -226,8 +219,6 @@ fn Bucket.rearrange_for(
   }
 
   for _ in 0..max_tries {
-    invariant identical(self, old self)
-
     // This is a linear congruential generator, which goes through every u16.
     multiplier = multiplier *% 25_173 +% 13_849
     used = slots_for(hashes[..count], multiplier)
@@ -260,11 +251,6 @@ inline fn slots_for(hashes: [u64], multiplier: u16) -> u8 {
   var used: u8 = 0
   for at, hash in hashes {
     invariant every n in 0..at { has_bit(used, slot_of(hashes[n], multiplier)) }
-    invariant every slot in 0..slots_per_bucket {
-      if has_bit(used, slot) {
-        any n in 0..at { slot_of(hashes[n], multiplier) == slot }
-      }
-    }
 
     invariant used.count_ones() <= at
     invariant used.count_ones() < at or are_apart(hashes, at, multiplier)
@@ -308,11 +294,6 @@ inline fn take_first(edit slots: u8) -> Slot {
   }
 
   first = slots.trailing_zeros()
-  prove first < slots_per_bucket and (slots >> first) & 1 == 1 by bits
-  prove every other in 0..slots_per_bucket {
-    (((slots & (slots - 1)) >> other) & 1 == 1) == ((slots >> other) & 1 == 1 and other != first)
-  } by bits
-
   slots &= slots - 1
   first
 }

@@ -229,7 +229,6 @@ fn refill(
 
   filter.clear()
   for id in ids.ids() {
-    invariant identical(_rest.table, ids) and filter.bytes() == (old filter).bytes()
     invariant every other: Id {
       if keys.get(other) is some(key) { _rest.is_to_come(other) or not filter.rules_out(key) }
     }

@@ -74,7 +74,6 @@ fn Layers.merge_in_turn(edit self, layers: [Layer], work_limit: Int) -> Int {
 
   var work = 0
   for at, layer in layers {
-    invariant @is_sound() and @differs_only_in_tables(old self)
     invariant every later in at..layers.size { held_bytes(@merged, layers[later]) == 0 }
     invariant @merged.used + total_fresh(@demands, layers[at..]) <= @merged.allowance
 
@@ -213,7 +212,9 @@ fn Layers.merge(edit self, layer: Layer) -> Int {
   loop {
     invariant @differs_only_in_tables(old self)
       and @merged.differs_only_at(old @merged, layer.index)
-    invariant @merged.used == old @merged.used + fresh_bytes(@demands, layer)
+
+    // The table has all the layer's keys but those that are left, and the rest of the chain has
+    // those.
     invariant @is_building(layer, left) and source.index < @nodes.size
     invariant every key: KeyId {
       if left.has(key) {
@@ -259,9 +260,6 @@ inline fn Layers.merge_from(
   }
 
   for id in @nodes[source.index].own.ids() {
-    invariant identical(_rest.table, @nodes[source.index].own)
-    invariant @differs_only_in_tables(old self)
-      and @merged.differs_only_at(old @merged, layer.index)
     invariant @merged.used == old @merged.used and @is_building(layer, left)
     invariant every key: KeyId {
       left.has(key)
@@ -272,7 +270,6 @@ inline fn Layers.merge_from(
     probe = @entries.probe(@entries.at(id).key)
     if @entries.find_in(@merged.of(layer.index), probe) is none {
       prove left.has(probe.key)
-      proof is_not_empty(left, probe.key)
       prove not @merged.tables[layer.index].ids.is_full()
       @merged.insert(layer.index, probe, id)
       left = proof_only(left.without(probe.key))
@@ -291,8 +288,8 @@ fn Layers.pass_down(edit self, top: Layer, probe: Probe, before: Id?, after: Id?
 
   var layer = top, waiting = List<Layer>()
   loop {
-    invariant identical(@nodes, old @nodes) and identical(@entries, old @entries)
-    invariant @merged.allowance == old @merged.allowance and @is_changing(probe, before, after)
+    // The layers that still have the old entry, though the new one is due, are this one and those
+    // that are waiting. None is visited twice.
     invariant @is_stale(layer.index, probe.key, before, after) and has_no_repeats(waiting)
     invariant every other in waiting {
       other != layer and @is_stale(other.index, probe.key, before, after)
@@ -331,7 +328,6 @@ inline fn Layers.push_heirs(self, layer: Layer, probe: Probe, edit waiting: List
 
   children = @node(layer).children
   for n, child in children {
-    invariant has_no_repeats(waiting) and (old waiting).is_prefix_of(waiting)
     invariant every other in waiting {
       (old waiting).has(other)
         or (children[..n].has(other) and is_heir(@nodes, other.index, layer, probe.key))

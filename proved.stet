@@ -54,9 +54,7 @@ pub fn set_then_get(
 
   map.set(top, key, value)
   proof change_is_inherited(old map, map, top, key, :found(value, top), office, wanted)
-  spec changed = map
   answer = map.get(office, wanted)
-  proof answers_are_the_same(changed, map, office, wanted)
   answer
 }
 
@@ -157,17 +155,7 @@ fn apply_all(edit map: Settings, steps: [Step]) {
     }
   }
 
-  for at, step in steps {
-    invariant keeps_layers(old map, map)
-    invariant every layer: Layer {
-      every key: Text {
-        (any done in steps[..at] { done.changes(layer, key) })
-          or map.own_answer(layer, key) == (old map).own_answer(layer, key)
-      }
-    }
-
-    apply(edit map, step)
-  }
+  for step in steps { apply(edit map, step) }
 }
 
 // A lookup in one of the map's own layers always comes back with an answer.
@@ -225,14 +213,6 @@ proof fn change_is_inherited(
   }
 }
 
-proof fn answers_are_the_same(before: Settings, now: Settings, office: Layer, key: Text) {
-  require now.says_the_same_as(before)
-  decreases office.position()
-  claim now.nearest_answer(office, key) == before.nearest_answer(office, key)
-
-  if before.parent_of(office) is some(parent) { answers_are_the_same(before, now, parent, key) }
-}
-
 proof fn chain_decides(before: Settings, now: Settings, office: Layer, key: Text) {
   require keeps_layers(before, now) and before.has_layer(office)
   decreases office.position()
@@ -243,15 +223,7 @@ proof fn chain_decides(before: Settings, now: Settings, office: Layer, key: Text
     now.nearest_answer(office, key) == before.nearest_answer(office, key)
   }
 
-  prove is_within(before, office, office)
-
-  if before.parent_of(office) is some(parent) {
-    prove every layer: Layer {
-      is_within(before, office, layer) or not is_within(before, parent, layer)
-    }
-
-    chain_decides(before, now, parent, key)
-  }
+  if before.parent_of(office) is some(parent) { chain_decides(before, now, parent, key) }
 }
 
 proof fn top_decides(before: Settings, now: Settings, office: Layer, top: Layer, key: Text) {
@@ -271,13 +243,5 @@ proof fn top_decides(before: Settings, now: Settings, office: Layer, top: Layer,
     now.nearest_answer(office, key) == now.own_answer(top, key)
   }
 
-  prove is_within(before, office, office)
-
-  if before.parent_of(office) is some(parent) {
-    prove every layer: Layer {
-      is_within(before, office, layer) or not is_within(before, parent, layer)
-    }
-
-    top_decides(before, now, parent, top, key)
-  }
+  if before.parent_of(office) is some(parent) { top_decides(before, now, parent, top, key) }
 }

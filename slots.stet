@@ -34,13 +34,7 @@ pub inline fn slots_tagged(tags: u64, tag: u8) -> u64 {
   // The sum carries into the top bit of each byte that has one of its lower bits set.
   low_bits: u64 = 0x7f7f_7f7f_7f7f_7f7f
   differences = tags ^ (u64(tag) * 0x0101_0101_0101_0101)
-  slots = ~(((differences & low_bits) + low_bits) | differences) & all_slots
-  prove slots & ~all_slots == 0 by bits
-  prove every slot in 0..slots_per_bucket {
-    ((slots >> (8 * slot + 7)) & 1 == 1) == (u8.wrap(tags >> (8 * slot)) == tag)
-  } by bits
-
-  slots
+  ~(((differences & low_bits) + low_bits) | differences) & all_slots
 }
 
 pub inline fn used_slots(tags: u64) -> u64 {
@@ -49,12 +43,7 @@ pub inline fn used_slots(tags: u64) -> u64 {
     has_slot(result, slot) == (tag_at(tags, slot) != empty_tag)
   }
 
-  vacant = slots_tagged(tags, empty_tag)
-  prove every slot in 0..slots_per_bucket {
-    ((vacant ^ all_slots) >> (8 * slot + 7)) & 1 != (vacant >> (8 * slot + 7)) & 1
-  } by bits
-
-  vacant ^ all_slots
+  slots_tagged(tags, empty_tag) ^ all_slots
 }
 
 // Removes the first slot from a set, and returns it.
@@ -66,13 +55,6 @@ internal inline fn take_first(edit slots: u64) -> Int {
   }
 
   first = slots.trailing_zeros() / 8
-  prove slots & ~all_slots == 0
-  prove first < slots_per_bucket and (slots >> (8 * first + 7)) & 1 == 1 by bits
-  prove every slot in 0..slots_per_bucket {
-    (((slots & (slots - 1)) >> (8 * slot + 7)) & 1 == 1)
-      == ((slots >> (8 * slot + 7)) & 1 == 1 and slot != first)
-  } by bits
-
   slots &= slots - 1
   first
 }
@@ -84,13 +66,8 @@ internal inline fn with_tag(tags: u64, slot: Int, tag: u8) -> u64 {
     tag_at(result, other) == if other == slot { tag } else { tag_at(tags, other) }
   }
 
-  tagged = tags | (u64(tag) << (8 * slot))
   prove u8.wrap(tags >> (8 * slot)) == empty_tag
-  prove every other in 0..slots_per_bucket {
-    u8.wrap(tagged >> (8 * other)) == if other == slot { tag } else { u8.wrap(tags >> (8 * other)) }
-  } by bits
-
-  tagged
+  tags | (u64(tag) << (8 * slot))
 }
 
 internal inline fn without_tag(tags: u64, slot: Int) -> u64 {
@@ -99,10 +76,5 @@ internal inline fn without_tag(tags: u64, slot: Int) -> u64 {
     tag_at(result, other) == if other == slot { empty_tag } else { tag_at(tags, other) }
   }
 
-  cleared = tags & ~(u64(0xff) << (8 * slot))
-  prove every other in 0..slots_per_bucket {
-    u8.wrap(cleared >> (8 * other)) == if other == slot { 0 } else { u8.wrap(tags >> (8 * other)) }
-  } by bits
-
-  cleared
+  tags & ~(u64(0xff) << (8 * slot))
 }

@@ -94,16 +94,6 @@ pub inline fn StoredKey.equals_blocks(self, key: [u8]) -> Bool {
   // The three vectors cover every byte between them.
   prove if equal_lanes == 0xffff {
     every at in 0..key.size { key[at] == @bytes[at] }
-  } by {
-    prove every lane in 0..16 { (u64(equal_lanes) >> lane) & 1 == 1 }
-    prove every at in 0..16 { key[at] == @bytes[at] }
-    prove every at in middle..middle + 16 { key[at] == @bytes[at] } by {
-      prove (u64(equal_lanes) >> (at - middle)) & 1 == 1
-    }
-
-    prove every at in last..last + 16 { key[at] == @bytes[at] } by {
-      prove (u64(equal_lanes) >> (at - last)) & 1 == 1
-    }
   }
 
   equal_lanes == 0xffff

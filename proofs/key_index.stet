@@ -83,9 +83,3 @@ spec fn has_bit(bits: u8, slot: Int) -> Bool {
 
   0 <= slot < slots_per_bucket and (bits >> slot) & 1 == 1
 }
-
-proof fn not_empty(ids: SpecSet<Id>, id: Id) {
-  claim if ids.has(id) { ids.size() > 0 }
-
-  prove ids.without(id).size() >= 0
-}

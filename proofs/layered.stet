@@ -46,6 +46,4 @@ proof fn unmentioned_is_missing<V: Owned>(layers: Layers<V>, key: KeyId) {
   claim if mention_count(layers.nodes, key) == 0 {
     every layer: Layer { layers.own_answer(layer, key) is :missing }
   }
-
-  mentions_are_counted(layers.nodes, key)
 }

@@ -107,8 +107,6 @@ proof fn is_settled_for_all<V: Owned>(layers: Layers<V>, at: Int) {
   require layers.is_sound() and 0 <= at < layers.nodes.size
   claim every key: KeyId {
     layers.deciders[at].get(key) == due_decider(layers.nodes, layers.deciders, at, key)
-  } by {
-    prove is_settled(layers.nodes, layers.deciders, key)
   }
 }
 

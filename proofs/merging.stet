@@ -68,12 +68,6 @@ spec fn Layers.is_building(self, layer: Layer, left: SpecMap<KeyId, Id>) -> Bool
     }
 }
 
-proof fn is_not_empty(ids: SpecMap<KeyId, Id>, key: KeyId) {
-  claim if ids.has(key) { ids.size() > 0 }
-
-  prove ids.without(key).size() >= 0
-}
-
 // Leaving out the tables that stay as they are doesn't change how much more room is due.
 proof fn growth_of_changed(merged: MergedTables, demands: [Demand], layers: [Layer]) {
   spec changed =
