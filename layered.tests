@@ -208,6 +208,62 @@ test "no office goes without a table because a quieter one has its room" (seed: 
   }
 }
 
+test "the busiest offices keep getting the room, as keys, traffic and allowances change" (
+  seed: u32,
+) {
+  var trial = Trial.new(seed, 30, as_number)
+  trial.map = LayeredMap.new("root", 500, Options { rebalance_every: none })
+  for _ in 0..6 { trial.act(:add_layer) }
+
+  offices = List.filled_by(6, at => Layer { index: u32(at + 1) })
+  var faded = [0; max_trial_layers]
+  for _ in 0..12 {
+    for action in [Action.set, :inherit, :count_lookups] {
+      for _ in 0..trial.rng.below(if action is :count_lookups { 4 } else { 25 }) {
+        trial.act(action)
+      }
+    }
+
+    recent = List.filled_by(max_trial_layers, at => trial.model.layers[at].lookups - faded[at])
+    had_table = offices.filter(office => trial.map.is_merged(office))
+    if trial.rng.chance(0.5) {
+      trial.map.set_allowance(trial.rng.below(1500))
+    } else {
+      trial.map.rebalance()
+      for at, count in recent { faded[at] += count.ceil_div(2) }
+    }
+
+    // An office that has a table counts as a quarter busier, and may keep one a quarter too large.
+    weights = List.filled_by(max_trial_layers, at => {
+      recent[at] * if had_table.has(Layer { index: u32(at) }) { 5 } else { 4 }
+    })
+
+    map = trial.map
+    for office in offices {
+      fresh = 48 * max(trial.difference_count(office.index), 1).ceil_div(4)
+      largest = if had_table.has(office) { fresh + fresh / 4 } else { fresh }
+      if map.is_merged(office) {
+        expect map.layers.merged.bytes_of(office.index) <= largest
+        expect recent[office.index] > 0 or had_table.has(office)
+      } else if recent[office.index] > 0 {
+        busier = offices.filter(other => weights[other.index] >= weights[office.index])
+        spent = busier.sum(other => map.layers.merged.bytes_of(other.index))
+        expect spent + largest > map.allowance()
+      }
+    }
+  }
+}
+
+test "a rebalance can rank layers that have had the most lookups that are counted" {
+  var map = LayeredMap<Int>.new("root", 48)
+  (busy, quiet) = (map.add_layer(map.root(), "busy"), map.add_layer(map.root(), "quiet"))
+  map.count_lookups(busy)
+  map.rebalance()
+  for edit demand in map.layers.demands { demand.lookups = 1 << 59 }
+  map.rebalance()
+  expect map.is_merged(busy) and not map.is_merged(quiet)
+}
+
 // With this many keys, some spill from the index and some get through a filter by chance.
 test "it agrees with the model on a board with many dotted keys" {
   var trial = Trial.new(each(1, 2), 0, as_wording)

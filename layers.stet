@@ -14,8 +14,8 @@ type Node {
 // A key's id is a u32.
 type KeyCount = Int where 0 <= it <= 1 << 32
 
-// This leaves room to work out a layer's priority, which is up to five times as large.
-type LookupCount = Int where 0 <= it <= 1 << 60
+// This leaves room to work out a layer's priority, which is up to ten times as large.
+type LookupCount = Int where 0 <= it <= 1 << 59
 
 // What a rebalance needs to know of a layer. It's apart from Node, so that counting a lookup and
 // ranking the layers push less out of the processor's cache.

@@ -183,11 +183,30 @@ fn Layers.ranked_layers(self, allowance: Size) -> List<Layer> {
 
 // A layer keeps its table until another has over a quarter more lookups. Otherwise two that are
 // about as busy would keep taking it from each other. The 1 settles a tie, even at no lookups.
+// The factors are even so that it can't make a new one.
 fn Layers.priority(self, layer: Layer) -> Int {
   claim 0 <= result and (result > 0 or held_bytes(@merged, layer) == 0)
 
   recent = @demand(layer).recent_lookups()
-  if @is_merged(layer) { 5 * recent + 1 } else { 4 * recent }
+  if @is_merged(layer) { 10 * recent + 1 } else { 8 * recent }
+}
+
+// The busier of two layers ranks higher, but takes the other's table only with over a quarter more.
+pub proof fn priority_is_fair<V: Owned>(map: LayeredMap<V>, first: Layer, second: Layer) {
+  require map.has_layer(first) and map.has_layer(second)
+
+  spec layers = map.layers
+  spec (mine, theirs) =
+    (layers.demands[first.index].recent_lookups(), layers.demands[second.index].recent_lookups())
+  claim if layers.is_merged(first) == layers.is_merged(second) {
+    (layers.priority(first) > layers.priority(second)) == (mine > theirs)
+  } else if layers.is_merged(second) {
+    if 4 * mine > 5 * theirs {
+      layers.priority(first) > layers.priority(second)
+    } else {
+      layers.priority(first) < layers.priority(second)
+    }
+  }
 }
 
 // Builds a layer's table. Returns the work that took, which is the layers and entries that it read.

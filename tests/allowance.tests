@@ -76,6 +76,17 @@ test "a table changes hands only for over a quarter more recent lookups" {
   expect t.merged_names() == name and t.map.lookups(t.japan) == 80
 }
 
+test "just over a quarter more is enough, whichever office was added first" {
+  (rival_lookups, is_enough) = each((53, false), (54, true))
+  var t = Offices.new(one_table)
+  (holder, rival) = each((t.canada, t.japan), (t.japan, t.canada))
+  t.look_up(holder, 86)
+  t.map.rebalance()  // The holder's lookups now count as 43.
+  t.look_up(rival, rival_lookups)
+  t.map.rebalance()
+  expect t.map.is_merged(rival) == is_enough and t.map.is_merged(holder) != is_enough
+}
+
 test "an idle office keeps its table until the room is wanted" {
   var t = all_merged()
   for _ in 0..5 { t.map.rebalance() }
