@@ -17,6 +17,7 @@
 5. Making or dropping a merged table never changes an answer.
 6. The allowance goes to the busiest offices first.
 7. A lookup hashes its key once, however long the chain is.
+8. A merged layer answers without going through its chain.
 
 ## Other rules
 - Keys are compared byte for byte, and may be empty. A layer's name is a label, and needn't be unique.
@@ -33,3 +34,4 @@
   answers from the chain until a rebalance builds another.
 - A merged table that's over a quarter larger than it needs to be is rebuilt by a rebalance.
 - A map holds at most 2^32 each of layers, keys and entries below the root, and panics beyond that.
+- A layer counts at most 2^59 lookups, and counting more panics.

@@ -88,25 +88,59 @@ busiest office gets 1/n as many lookups as the first.
   root visits none.
 
 ## What's proved
+These hold for every call that returns, whatever the keys, the tree, the seed and the allowance are.
+They're proved for maps of Int and of Text, and the laws in proved.stet for Text. meaning.stet
+defines the terms that the claims use.
+
+**Answers**
+- `get` and `peek` give the answer of the nearest layer that mentions the key, and name that layer.
+  They say `missing` only if no layer on the chain mentions it.
+- `set`, `hide` and `inherit` change what one layer says of one key, and return the value that it had.
+  No other call changes what a layer says, so making or dropping a merged table changes no answer.
+- After a `set`, the next lookup sees the value in every office that inherits the key from there,
+  and every other answer is as it was.
+- A hidden key stays hidden below, through any calls, until the layer that hid it or one on the way
+  down changes that key.
+
+The proof goes all the way down, through the index of keys, the quick comparisons, the hash tables,
+the filters and the merged tables, and holds even if all the hashes collide. It also shows that a
+key is kept just as long as some layer mentions it.
+
+**Memory**
 - The merged tables' buckets and filters never total more than the allowance, `merged_bytes` is that
   total, and only `set_allowance` changes the allowance. That they take the bytes that they're
   counted as is only tested, and the allocator's own overhead isn't counted.
-- Given the tables' sizes in order of priority, one is refused only if it doesn't fit beside those
-  chosen before it. Ranking the layers, sizing their tables and building them are only tested.
-- `get` and `peek` hash the key's text exactly once, and `peek` never allocates.
-- In a layer's table, comparing a bucket's seven tags at once finds exactly the slots that have the tag.
+- A table is built for just as many keys as its layer has differences from the root, or for one if
+  it has none.
+- A rebalance ranks the busier of two layers higher, except that one with a table gives way only to
+  over a quarter more recent lookups. Given the sizes in that order, a table is refused only if it
+  doesn't fit beside those chosen before it. That every busy layer is considered, and that every
+  chosen table is then built, is only tested.
 
-The claims about `LayeredMap` are proved for Int values.
+**Work**
+- A lookup hashes its key's text once. It mixes the key's id at most twice, however long the chain
+  is. A merged layer searches at most one table of entries, and so skips its chain.
+- `peek` never allocates.
+- Every table is hashed by the seed in `Options`.
+
+**Panics**
+- `peek` on one of the map's own layers never panics, and always ends.
+- `rebalance` and `set_allowance` never panic, unless 2^32 keys all overflow one bucket of a table.
+
+Running out of memory is outside all of these.
 
 ## What's only tested
-The answers themselves aren't proved. That the nearest layer decides, that a hidden key stays hidden,
-that a change is seen at once and that merging changes no answer are tested against a plain model,
-with random changes, lookups and allowances. The hash table and the index of keys are compared with
-plain collections, with hashes that are made to collide. It's also only tested that the quick ways of
-comparing keys are exact, and that a filter never turns away a key that its table has.
+- That `set`, `hide`, `inherit` and `add_layer` return without a panic, and that they and a rebalance
+  come to an end. Their indexes and arithmetic are checked at run time, as is the count of lookups.
+- `each`, a layer's name, the counting and fading of lookups, and when the map rebalances by itself.
+- That the hash spreads keys evenly, that another seed scatters keys that were chosen to collide, and
+  that a filter turns most other keys away. These affect only speed. The hash isn't cryptographic.
 
-test/large.stet runs 500,000 keys, 100,000 offices and a chain of 200,000 layers. test/day.sh checks
-that the day of pages has the same checksum as it had before the package was tuned.
+The tests also compare the map with a plain model, with random changes, lookups and allowances, and
+with both numbers and text. test/large.stet runs 500,000 keys, 100,000 offices and a chain of 200,000
+layers. test/day.sh checks that the day of pages has the same checksum as it had before the package
+was tuned. test/caller.sh checks that a user's project isn't warned of unproved guards, and that its
+release doesn't have to repeat the proofs.
 
-Indexes and arithmetic are checked at run time. A `Layer` from another map panics if it's out of
-range, and otherwise names whichever layer has its position.
+A `Layer` from another map panics if it's out of range, and otherwise names whichever layer has its
+position.
