@@ -103,7 +103,7 @@ defines the terms that the claims use.
   down changes that key.
 
 The proof goes all the way down, through the index of keys, the quick comparisons, the hash tables,
-the filters and the merged tables, and holds even if all the hashes collide. It also shows that a
+the filters and the merged tables, and holds whichever hashes collide. It also shows that a
 key is kept just as long as some layer mentions it.
 
 **Memory**
@@ -119,7 +119,8 @@ key is kept just as long as some layer mentions it.
 
 **Work**
 - A lookup hashes its key's text once. It mixes the key's id at most twice, however long the chain
-  is. A merged layer searches at most one table of entries, and so skips its chain.
+  is. A merged layer searches at most one table of entries, and so skips its chain. This leaves out
+  the work of a rebalance that `get` sets off.
 - `peek` never allocates.
 - Every table is hashed by the seed in `Options`.
 
@@ -130,9 +131,10 @@ key is kept just as long as some layer mentions it.
 Running out of memory is outside all of these.
 
 ## What's only tested
-- That `set`, `hide`, `inherit` and `add_layer` return without a panic, and that they and a rebalance
-  come to an end. Their indexes and arithmetic are checked at run time, as is the count of lookups.
-- `each`, a layer's name, the counting and fading of lookups, and when the map rebalances by itself.
+- That the other calls, such as `get`, `set`, `hide` and `inherit`, return without a panic. Their
+  indexes and arithmetic are checked at run time. Only `peek` is proved to end.
+- `each`, an answer's `value()`, a layer's name, the counting and fading of lookups, and when the map
+  rebalances by itself.
 - That the hash spreads keys evenly, that another seed scatters keys that were chosen to collide, and
   that a filter turns most other keys away. These affect only speed. The hash isn't cryptographic.
 
