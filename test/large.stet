@@ -1,9 +1,17 @@
 // Runs maps far larger than the other tests can afford, in shapes whose answers are easy to
 // predict.
 import layered { Layer, LayeredMap }
+import tasks
 
 fn ensure(holds: Bool, what: Str) {
   if not holds { panic("expected that {what}") }
+}
+
+// The work takes well under a second, and would take far longer than this if it were quadratic.
+fn ensure_quick(what: Str, work: concurrent fn()) {
+  tasks.isolated(limits: tasks.Limits { cpu: :total(10s) }, () => work()) catch report {
+    panic("expected that {what} is quick, but: {report}")
+  }
 }
 
 fn many_keys() {
@@ -72,8 +80,20 @@ fn long_chain() {
   ensure(map.get(bottom, "phone") == :hidden(middle), "the middle hides it from the bottom")
 }
 
+fn list_a_long_chain() {
+  var map = LayeredMap<Int>.new("board", allowance: 0)
+  region = map.add_layer(map.root(), "region")
+  for number in 0..200_000 { map.set(region, "key {number}", number) }
+
+  var bottom = region, listed = 0
+  for _ in 0..200_000 { bottom = map.add_layer(bottom, "office") }
+  map.each(bottom, (_, answer) => { listed += Int(answer.supplier() == region) })
+  ensure(listed == 200_000, "the bottom lists all of the region's keys")
+}
+
 fn main() {
   many_keys()
   many_offices()
   long_chain()
+  ensure_quick("listing the bottom of a long chain", list_a_long_chain)
 }
