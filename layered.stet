@@ -158,6 +158,9 @@ pub inline fn LayeredMap.peek(self, layer: Layer, key: Str) -> Answer<read V> {
 // own differences are the answers that it supplies. It stops at the first call that fails.
 pub fn LayeredMap.each<V: Owned, E>(self, layer: Layer, visit: fn(Str, Answer<read V>) fails E)
     fails E {
+  // It searches no layer's table, so its time doesn't grow with the keys times the layers.
+  claim never uses Entries.find_in except [visit]
+
   var source = layer
   while @parent(source) is some(parent) {
     for id in @layers.node(source).own.ids() {
