@@ -161,18 +161,10 @@ pub fn LayeredMap.each<V: Owned, E>(self, layer: Layer, visit: fn(Str, Answer<re
   // It searches no layer's table, so its time doesn't grow with the keys times the layers.
   claim never uses Entries.find_in except [visit]
 
-  var source = layer
-  while @parent(source) is some(parent) {
-    for id in @layers.node(source).own.ids() {
-      key = @layers.entries.at(id).key
-      if @overriding_entry(layer, key) == id { visit(@keys.text(key), @layers.entry_answer(id)) }
-    }
-
-    source = parent
-  }
-
+  differences = @layers.differences(layer)
+  for key, id in differences { visit(@keys.text(key), @layers.entry_answer(id)) }
   @keys.each_in_root(key => {
-    if @overriding_entry(layer, key) is none { visit(@keys.text(key), @root_answer(key)) }
+    if not differences.has(key) { visit(@keys.text(key), @root_answer(key)) }
   })
 }
 

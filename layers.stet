@@ -161,6 +161,19 @@ inline fn Layers.deciding_entry(self, start: Layer, probe: Probe) -> Id? {
   }
 }
 
+// Returns the entry that decides each key that a layer doesn't take from the root.
+fn Layers.differences(self, layer: Layer) -> Map<KeyId, Id> {
+  var differences = Map<KeyId, Id>(), source = layer
+  loop {
+    for id in @node(source).own.ids() {
+      key = @entries.at(id).key
+      if not differences.has(key) { differences[key] = id }
+    }
+
+    source = @node(source).parent else return differences
+  }
+}
+
 // Returns the entry that would decide a key if this layer didn't mention it.
 fn Layers.inherited_entry(self, layer: Layer, probe: Probe) -> Id? {
   proved require @is_sound() and @entries.is_probe(probe) and 0 < layer.index < @nodes.size

@@ -31,7 +31,7 @@ fn main() {
 
   map.rebalance()
   map.set_allowance(map.allowance() / 2)
-  map.each(office, (key, _) => Console.print(key))
+  map.each(office, (key, _) => Console.print("{key} {map.peek(map.root(), key) is :missing}"))
   Console.print("{map.parent(office) == map.root()} {map.is_merged(office)}")
   Console.print("{map.lookups(office)} {map.merged_bytes()}")
 }
