@@ -7,7 +7,7 @@ fn ensure(holds: Bool, what: Str) {
   if not holds { panic("expected that {what}") }
 }
 
-// The work takes well under a second, and would take far longer than this if it were quadratic.
+// The work takes about a second at most, and would take far longer than this if it were quadratic.
 fn ensure_quick(what: Str, work: concurrent fn()) {
   tasks.isolated(limits: tasks.Limits { cpu: :total(10s) }, () => work()) catch report {
     panic("expected that {what} is quick, but: {report}")
@@ -91,9 +91,22 @@ fn list_a_long_chain() {
   ensure(listed == 200_000, "the bottom lists all of the region's keys")
 }
 
+fn translate_in_listed_order() {
+  var map = LayeredMap<Int>.new("board", allowance: 0), keys = List<Text>()
+  for number in 0..2_000_000 { map.set(map.root(), "key {number}", number) }
+  map.each(map.root(), (key, _) => keys.push(key))
+
+  office = map.add_layer(map.root(), "office")
+  for key in keys[..500_000] { map.set(office, key, -1) }
+  for key in keys[..500_000] {
+    ensure(map.get(office, key) == :found(-1, office), "the office has its translation")
+  }
+}
+
 fn main() {
   many_keys()
   many_offices()
   long_chain()
   ensure_quick("listing the bottom of a long chain", list_a_long_chain)
+  ensure_quick("translating keys in the order that they're listed", translate_in_listed_order)
 }
