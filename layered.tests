@@ -178,6 +178,29 @@ test "it agrees with the model while tables grow and then empty, with text" (see
   compare_while_growing_and_emptying(Trial.new(seed, 30, as_wording))
 }
 
+fn Trial.listings(self) -> List<List<Text>> {
+  List.filled_by(@model.layers.size, at => {
+    var keys = List<Text>()
+    @map.each(Layer { index: u32(at) }, (key, _) => keys.push(key))
+    keys
+  })
+}
+
+// A caller who could see the order of the hashes could pick keys that crowd a table, even by
+// accident.
+test "the order of a listing tells nothing of the hashes" (seed: u32, hash_seed: u64) {
+  var first = Trial.new(seed, 30, as_number), second = Trial.new(seed, 30, as_number)
+  second.map = LayeredMap.new("root", 1000, Options { rebalance_every: 0, seed: hash_seed })
+  for _ in 0..30 {
+    for action in Action.all {
+      first.act(action)
+      second.act(action)
+    }
+
+    expect first.listings() == second.listings()
+  }
+}
+
 test "a layer's table shrinks when its entries are removed" {
   var map = LayeredMap<Int>.new("root", 0)
   office = map.add_layer(map.root(), "office")
