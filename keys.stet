@@ -4,7 +4,7 @@
 
 part proofs/keys
 
-import ./hash_table { HashTable, Id }
+import ./hash_table { HashTable, Id, Ids }
 import ./key_hash { Hasher }
 import ./key_index { KeyIndex }
 import ./pool { Pool }
@@ -226,9 +226,7 @@ pub fn Keys.is_in_root(self, id: KeyId) -> Bool {
   @records.at(id).root_value is not none or @in_root.has(@hasher.scatter(id), id)
 }
 
-pub inline fn Keys.each_in_root<V: Owned, E>(self, visit: fn(KeyId) fails E) fails E {
-  for id in @in_root.ids() { visit(id) }
-}
+pub inline fn Keys.ids_in_root(self) -> Ids { @in_root.ids() }
 
 // Sets a key in the root, or hides it if the value is none. Returns the value that it had.
 internal fn Keys.mention_in_root(edit self, id: KeyId, take value: V?) -> V? {

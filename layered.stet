@@ -162,10 +162,27 @@ pub fn LayeredMap.each<V: Owned, E>(self, layer: Layer, visit: fn(Str, Answer<re
   claim never uses Entries.find_in except [visit]
 
   differences = @layers.differences(layer)
-  for key, id in differences { visit(@keys.text(key), @layers.entry_answer(id)) }
-  @keys.each_in_root(key => {
-    if not differences.has(key) { visit(@keys.text(key), @root_answer(key)) }
-  })
+  for key in @listed_keys(differences) {
+    answer = if differences.get(key) is some(id) {
+      @layers.entry_answer(id)
+    } else {
+      @root_answer(key)
+    }
+
+    visit(@keys.text(key), answer)
+  }
+}
+
+// These are sorted by id. A table has them in the order of their hashes, and if a caller set them
+// in that order, they would all crowd into one end of another table.
+fn LayeredMap.listed_keys(self, differences: Map<KeyId, Id>) -> List<KeyId> {
+  var listed = differences.keys()
+  for key in @keys.ids_in_root() {
+    if not differences.has(key) { listed.push(key) }
+  }
+
+  listed.sort_by_int(key => key)
+  listed
 }
 
 // Gives a key a value in this layer, and in those below that inherit it. Returns the value that the

@@ -201,6 +201,20 @@ test "the order of a listing tells nothing of the hashes" (seed: u32, hash_seed:
   }
 }
 
+fn table_order(seed: u64, is_in_root: Bool) -> List<Id> {
+  var map = LayeredMap<Int>.new("board", 0, Options { seed })
+  layer = if is_in_root { map.root() } else { map.add_layer(map.root(), "office") }
+  for number in 0..100 { map.set(layer, "{number}", number) }
+  if is_in_root { map.keys.ids_in_root().list() } else { map.layers.node(layer).own.ids().list() }
+}
+
+test "the seed decides where a key goes, in the root's table and in an office's" {
+  is_in_root = each(true, false)
+  seed: u64 = each(1, 2, 1 << 32, 1 << 63)
+  expect table_order(seed, is_in_root) == table_order(seed, is_in_root)
+  expect table_order(seed, is_in_root) != table_order(0, is_in_root)
+}
+
 test "a layer's table shrinks when its entries are removed" {
   var map = LayeredMap<Int>.new("root", 0)
   office = map.add_layer(map.root(), "office")
