@@ -165,3 +165,16 @@ test "gaining or losing a few keys doesn't cost an office its table" {
   t.map.rebalance()
   expect t.merged_names() == "japan"
 }
+
+test "the busiest office gets a smaller table if the one that it has no longer fits" {
+  var t = Offices.new(5 * one_table)
+  for number in 0..17 { t.map.set(t.japan, "{number}", "") }
+  t.look_up(t.japan, 100)
+  t.look_up(t.canada, 90)
+  t.map.rebalance()
+  expect t.merged_names() == "japan"
+
+  t.map.inherit(t.japan, "0")
+  t.map.set_allowance(4 * one_table)
+  expect t.merged_names() == "japan" and t.map.merged_bytes() == 4 * one_table
+}
