@@ -285,7 +285,7 @@ test "the busiest offices keep getting the room, as keys, traffic and allowances
       } else if recent[office.index] > 0 {
         busier = offices.filter(other => weights[other.index] >= weights[office.index])
         spent = busier.sum(other => map.layers.merged.bytes_of(other.index))
-        expect spent + largest > map.allowance()
+        expect spent + fresh > map.allowance()
       }
     }
   }

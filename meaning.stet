@@ -82,3 +82,16 @@ pub spec fn LayeredMap.is_changed_from(
     }
   }
 }
+
+// Whether each office that had recent lookups has a merged table, unless what's left of the
+// allowance is too little for a new one.
+pub spec fn LayeredMap.leaves_no_room_unspent(self, before: LayeredMap<V>) -> Bool {
+  every layer: Layer {
+    if layer != root_layer
+        and before.layers.demands.get(layer.index) is some(demand)
+        and demand.recent_lookups() > 0 {
+      held_bytes(@layers.merged, layer) > 0
+        or @layers.merged.used + fresh_bytes(@layers.demands, layer) > @allowance()
+    }
+  }
+}

@@ -23,7 +23,7 @@ pub fn LayeredMap.merged_bytes(self) -> Int {
 
 // Changes the allowance, and shares it out again at once.
 pub fn LayeredMap.set_allowance(edit self, allowance: Size) {
-  claim @allowance() == allowance
+  claim @allowance() == allowance and @leaves_no_room_unspent(old self)
   claim never panics except [too_many_collisions]
 
   @layers.set_allowance(allowance)
@@ -32,6 +32,7 @@ pub fn LayeredMap.set_allowance(edit self, allowance: Size) {
 // Spends the allowance on the layers that are busiest now. The lookups so far then count for half
 // as much, so that a layer that was once busy gives way in time.
 pub fn LayeredMap.rebalance(edit self) {
+  claim @leaves_no_room_unspent(old self)
   claim never panics except [too_many_collisions]
 
   @rebalance_within(Int.max_value())
