@@ -86,12 +86,18 @@ pub spec fn LayeredMap.is_changed_from(
 // Whether each office that had recent lookups has a merged table, unless what's left of the
 // allowance is too little for a new one.
 pub spec fn LayeredMap.leaves_no_room_unspent(self, before: LayeredMap<V>) -> Bool {
+  @layers.leaves_no_room_unspent(before.layers)
+}
+
+spec fn Layers.leaves_no_room_unspent(self, before: Layers<V>) -> Bool {
   every layer: Layer {
-    if layer != root_layer
-        and before.layers.demands.get(layer.index) is some(demand)
-        and demand.recent_lookups() > 0 {
-      held_bytes(@layers.merged, layer) > 0
-        or @layers.merged.used + fresh_bytes(@layers.demands, layer) > @allowance()
+    if before.is_read(layer) and held_bytes(@merged, layer) == 0 {
+      @merged.used + fresh_bytes(@demands, layer) > @merged.allowance
     }
   }
+}
+
+// Whether a layer is below the root, and has recent lookups.
+spec fn Layers.is_read(self, layer: Layer) -> Bool {
+  layer != root_layer and @demands.get(layer.index) is some(demand) and demand.recent_lookups() > 0
 }

@@ -245,21 +245,37 @@ pub fn MergedTables.set_allowance(edit self, allowance: Size) {
   @allowance = allowance
 }
 
-// Shares an allowance among tables of these sizes, which are listed with the busiest first. Returns
-// the bytes that each is granted, which are all that it needs or none.
-pub fn share(sizes: [Size], allowance: Size) -> List<Size> {
-  claim result.size == sizes.size and result.sum() <= allowance
+// The bytes of the table that a layer has, which are 0 if it has none, and those of a new one.
+pub data Request { held: Size, fresh: Size }
+
+// A table that exists is good enough, unless it's over a quarter larger than a new one would be.
+// Otherwise, removing one key from a region could have all its offices' tables rebuilt.
+pub fn Request.is_met(self) -> Bool { 0 < @held <= @fresh + @fresh / 4 }
+
+pub fn Request.grant(self, room: Int) -> Size {
+  if @is_met() and @held <= room { @held } else if @fresh <= room { @fresh } else { 0 }
+}
+
+// Shares an allowance among layers, which are listed with the busiest first. Returns the bytes that
+// each is granted, which are those of the table that it has, those of a new one, or none.
+pub fn share(requests: [Request], allowance: Size) -> List<Size> {
+  claim result.size == requests.size and result.sum() <= allowance
 
   // Only busier tables can keep one out.
-  claim every at, size in sizes {
-    result[at] == if result[..at].sum() + size <= allowance { size } else { 0 }
+  claim every at, request in requests {
+    result[at] == request.grant(allowance - result[..at].sum())
+  }
+
+  // One that's refused wouldn't fit in what's left over.
+  claim every at, request in requests {
+    if result[at] == 0 and request.fresh > 0 { result.sum() + request.fresh > allowance }
   }
 
   var grants = List<Size>(), left = allowance
-  for size in sizes {
+  for request in requests {
     invariant left >= 0 and left == allowance - grants.sum()
 
-    grant = if size <= left { size } else { 0 }
+    grant = request.grant(left)
     grants.push(grant)
     left -= grant
   }

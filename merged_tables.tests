@@ -47,7 +47,11 @@ test "a filter doesn't fill up with keys that have come and gone" {
   expect passed <= 10
 }
 
-test share {
+fn share_among_new(sizes: [Size], allowance: Size) -> List<Size> {
+  share(sizes.map(fresh => Request { held: 0, fresh }), allowance)
+}
+
+test share_among_new {
   [], 100            => []
   [40, 40], 0        => [0, 0]
   [40, 40, 40], 80   => [40, 40, 0]

@@ -42,6 +42,7 @@ fn LayeredMap.rebalance_within(edit self, work_limit: Int) {
   claim never panics except [too_many_collisions]
   claim @layers.has_entries_of((old self).layers) and identical(@keys, old @keys)
   claim @allowance() == (old self).allowance()
+  claim if work_limit == Int.max_value() { @leaves_no_room_unspent(old self) }
 
   work = @layers.rebalance(work_limit)
   @schedule.restart(@layers.nodes.size, work)
@@ -50,6 +51,7 @@ fn LayeredMap.rebalance_within(edit self, work_limit: Int) {
 fn Layers.set_allowance(edit self, allowance: Size) {
   proved require @is_sound()
   claim @is_sound() and @has_entries_of(old self) and @merged.allowance == allowance
+  claim @leaves_no_room_unspent(old self)
 
   chosen = @keep_only_busiest(allowance)
   @merged.set_allowance(allowance)
@@ -60,6 +62,7 @@ fn Layers.set_allowance(edit self, allowance: Size) {
 fn Layers.rebalance(edit self, work_limit: Int) -> Int {
   proved require @is_sound()
   claim @is_sound() and @has_entries_of(old self) and @merged.allowance == old @merged.allowance
+  claim if result <= work_limit { @leaves_no_room_unspent(old self) }
 
   chosen = @keep_only_busiest(@merged.allowance)
   work = @merge_in_turn(chosen, work_limit)
@@ -72,9 +75,11 @@ fn Layers.merge_in_turn(edit self, layers: [Layer], work_limit: Int) -> Int {
   proved require @is_sound() and @has_room_for(layers, @merged.allowance)
   claim never panics except [too_many_collisions]
   claim @is_sound() and @differs_only_in_tables(old self)
+  claim if result <= work_limit { @has_built(layers, old self) }
 
   var work = 0
   for at, layer in layers {
+    invariant @has_built(layers[..at], old self)
     invariant every later in at..layers.size { held_bytes(@merged, layers[later]) == 0 }
     invariant @merged.used + total_fresh(@demands, layers[at..]) <= @merged.allowance
 
@@ -96,11 +101,16 @@ fn Layers.keep_only_busiest(edit self, allowance: Size) -> List<Layer> {
   proved require @is_sound()
   claim never panics
   claim @is_sound() and @differs_only_in_tables(old self) and @has_room_for(result, allowance)
+  claim every layer: Layer {
+    if (old self).is_read(layer) and held_bytes(@merged, layer) == 0 and not result.has(layer) {
+      @merged.used + total_fresh(@demands, result) + fresh_bytes(@demands, layer) > allowance
+    }
+  }
 
   ranked = @ranked_layers(allowance)
-  sizes = ranked.map(layer => @wanted_bytes(layer))
+  requests = ranked.map(layer => @request(layer))
   var waiting = List<Layer>()
-  grants = merged_tables.share(sizes, allowance)
+  grants = merged_tables.share(requests, allowance)
   prove grants.sum() <= total_due(@merged, @demands, ranked)
   for rank, grant in grants {
     invariant @is_sound()
@@ -110,12 +120,15 @@ fn Layers.keep_only_busiest(edit self, allowance: Size) -> List<Layer> {
       ranked[..rank].has(other) and held_bytes(@merged, other) == 0
     }
 
-    invariant every later in rank..ranked.size {
-      held_bytes(@merged, ranked[later]) == held_bytes(old @merged, ranked[later])
+    invariant every other: Layer {
+      ranked[..rank].has(other) or held_bytes(@merged, other) == held_bytes(old @merged, other)
     }
 
     invariant @merged.used + total_fresh(@demands, waiting)
-      <= old @merged.used - total_held(old @merged, ranked[..rank]) + grants[..rank].sum()
+      == old @merged.used - total_held(old @merged, ranked[..rank]) + grants[..rank].sum()
+    invariant every done in 0..rank {
+      grants[done] == 0 or held_bytes(@merged, ranked[done]) > 0 or waiting.has(ranked[done])
+    }
 
     layer = ranked[rank]
 
@@ -124,17 +137,21 @@ fn Layers.keep_only_busiest(edit self, allowance: Size) -> List<Layer> {
     if grant > 0 and not @is_merged(layer) { waiting.push(layer) }
   }
 
+  prove @merged.used + total_fresh(@demands, waiting) >= grants.sum()
+  prove every rank, layer in ranked {
+    grants[rank] > 0 or grants.sum() + fresh_bytes(@demands, layer) > allowance
+  }
+
   waiting
 }
 
-// A table that exists is left as it is, unless it's over a quarter larger than a new one would be.
-// Otherwise, removing one key from a region could have all its offices' tables rebuilt.
-fn Layers.wanted_bytes(self, layer: Layer) -> Size {
-  claim result == due_bytes(@merged, @demands, layer)
+fn Layers.request(self, layer: Layer) -> Request {
+  claim result.held == held_bytes(@merged, layer) and result.fresh == fresh_bytes(@demands, layer)
 
-  current = @merged.bytes_of(layer.index)
-  fresh = merged_tables.bytes_for(@demand(layer).table_size())
-  if 0 < current <= fresh + fresh / 4 { current } else { fresh }
+  Request {
+    held: @merged.bytes_of(layer.index),
+    fresh: merged_tables.bytes_for(@demand(layer).table_size()),
+  }
 }
 
 // Returns the layers that have a table or could use one, with the busiest first. The root's own
@@ -147,6 +164,12 @@ fn Layers.ranked_layers(self, allowance: Size) -> List<Layer> {
     every at in 0..later { @priority(result[at]) >= @priority(result[later]) }
   }
 
+  claim every layer: Layer {
+    if @is_read(layer) { result.has(layer) or held_bytes(@merged, layer) > 0 }
+  }
+
+  claim total_held(@merged, result) <= @merged.used
+
   // It leaves out a layer that has a table only if there's room for all.
   claim total_held(@merged, result) == @merged.used
     or @merged.used - total_held(@merged, result) + total_due(@merged, @demands, result)
@@ -154,14 +177,15 @@ fn Layers.ranked_layers(self, allowance: Size) -> List<Layer> {
 
   var layers = List<Layer>(), wanted: i128 = 0
   for index in 1..@nodes.size {
-    invariant are_offices(layers, index) and 0 <= wanted <= index << 41
+    invariant are_offices(layers, index) and 0 <= wanted <= index << 56
     invariant wanted == total_due(@merged, @demands, layers)
     invariant total_held(@merged, layers) == @merged.tables[..index].sum(table => table.bytes())
 
     layer = Layer { index: u32(index) }
     if @priority(layer) > 0 {
       layers.push(layer)
-      wanted += @wanted_bytes(layer)
+      Request { held, fresh } = @request(layer)
+      wanted += if held > 0 { held } else { fresh }
     }
   }
 
@@ -170,9 +194,8 @@ fn Layers.ranked_layers(self, allowance: Size) -> List<Layer> {
   if wanted <= allowance {
     spec all = layers
     proof growth_of_changed(@merged, @demands, layers)
-    layers.retain(layer => @wanted_bytes(layer) != @merged.bytes_of(layer.index))
-    prove layers
-      == all.filter(layer => due_bytes(@merged, @demands, layer) != held_bytes(@merged, layer))
+    layers.retain(layer => not @request(layer).is_met())
+    prove layers == all.filter(layer => needs_table(@merged, @demands, layer))
   }
 
   spec unsorted = layers

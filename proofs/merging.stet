@@ -13,9 +13,15 @@ spec fn fresh_bytes(demands: [Demand], layer: Layer) -> Int {
   merged_tables.bytes_for(max(demands.get(layer.index)?.key_count else 0, 1))
 }
 
+// The most that a layer can be granted.
 spec fn due_bytes(merged: MergedTables, demands: [Demand], layer: Layer) -> Int {
-  (current, fresh) = (held_bytes(merged, layer), fresh_bytes(demands, layer))
-  if 0 < current <= fresh + fresh / 4 { current } else { fresh }
+  held = held_bytes(merged, layer)
+  if held > 0 { held } else { fresh_bytes(demands, layer) }
+}
+
+spec fn needs_table(merged: MergedTables, demands: [Demand], layer: Layer) -> Bool {
+  (held, fresh) = (held_bytes(merged, layer), fresh_bytes(demands, layer))
+  held == 0 or held > fresh + fresh / 4
 }
 
 spec fn total_held(merged: MergedTables, layers: [Layer]) -> Int {
@@ -44,6 +50,18 @@ spec fn Layers.has_room_for(self, layers: [Layer], allowance: Int) -> Bool {
     and @merged.used + total_fresh(@demands, layers) <= allowance
 }
 
+// Whether these layers have been given new tables, and the others have what they had.
+spec fn Layers.has_built(self, layers: [Layer], before: Layers<V>) -> Bool {
+  @merged.used == before.merged.used + total_fresh(@demands, layers) and every layer: Layer {
+    held_bytes(@merged, layer)
+      == if layers.has(layer) {
+        fresh_bytes(@demands, layer)
+      } else {
+        held_bytes(before.merged, layer)
+      }
+  }
+}
+
 // Whether a table that's being built has all of a layer's deciders but those that are left.
 spec fn Layers.is_building(self, layer: Layer, left: SpecMap<KeyId, Id>) -> Bool {
   table = @merged.tables.get(layer.index) else return false
@@ -70,8 +88,8 @@ spec fn Layers.is_building(self, layer: Layer, left: SpecMap<KeyId, Id>) -> Bool
 
 // Leaving out the tables that stay as they are doesn't change how much more room is due.
 proof fn growth_of_changed(merged: MergedTables, demands: [Demand], layers: [Layer]) {
-  spec changed =
-    layers.filter(layer => due_bytes(merged, demands, layer) != held_bytes(merged, layer))
+  spec changed = layers.filter(layer => needs_table(merged, demands, layer))
+  claim total_held(merged, changed) <= total_held(merged, layers)
   claim total_due(merged, demands, changed) - total_held(merged, changed)
     == total_due(merged, demands, layers) - total_held(merged, layers)
 }
