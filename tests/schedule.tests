@@ -1,4 +1,5 @@
-import layered { Options }
+import layered { LayeredMap, Options }
+import random
 import ./offices { Offices }
 
 test "the map rebalances by itself, and follows the traffic" {
@@ -39,4 +40,31 @@ test "large tables are built one at a time, with a longer wait after each" {
   expect t.merged_names() == "japan"
   t.map.count_lookups(t.quebec, 500)
   expect t.merged_names() == "quebec japan"
+}
+
+test "a table that's too large is kept until there's time to rebuild it" {
+  var t = Offices.new(100_000, Options { rebalance_every: 500 })
+  for number in 0..200 { t.map.set(t.canada, "{number}", "") }
+  for layer in [t.canada, t.quebec] { t.look_up(layer, 1) }
+  t.map.rebalance()
+  for number in 100..200 { t.map.inherit(t.canada, "{number}") }
+
+  for bytes in [1200 + 2400, 1200 + 1200] {
+    t.map.count_lookups(t.quebec, 10_000)
+    expect t.merged_names() == "canada quebec" and t.map.merged_bytes() == bytes
+  }
+}
+
+test "the allowance stays spent while equally busy offices serve pages at random" {
+  allowance = 20 * 1200  // Half of the offices fit.
+  var map = LayeredMap<Int>.new("board", allowance, Options { rebalance_every: 0 })
+  region = map.add_layer(map.root(), "region")
+  for number in 0..100 { map.set(region, "{number}", number) }
+  offices = List.filled_by(40, _ => map.add_layer(region, "office"))
+
+  var rng = random.new(1)
+  for page in 0..4000 {
+    map.count_lookups(offices[rng.below(offices.size)], 40)
+    if page >= 2000 { expect map.merged_bytes() == allowance }
+  }
 }
