@@ -51,6 +51,9 @@ pub type LayeredMap<V: Owned> { keys: Keys<V>, layers: Layers<V>, schedule: Sche
   // Counting lookups and merging change no answer.
   claim every pub method except [add_layer, set, hide, inherit] { @says_the_same_as(old self) }
 
+  // Nor do they drop a table without spending its room.
+  claim every pub method except [add_layer, set, hide, inherit] { @keeps_tables_that_fit(old self) }
+
 pub data Options {
   // The map rebalances by itself after this many counted lookups, or more if it's large. With none,
   // that's left to your own calls of `rebalance`, and no lookup ever pauses to build a table.

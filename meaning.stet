@@ -97,6 +97,20 @@ spec fn Layers.leaves_no_room_unspent(self, before: Layers<V>) -> Bool {
   }
 }
 
+// Whether each layer that had a merged table still has one, unless what's left of the allowance is
+// too little for the one that it had.
+pub spec fn LayeredMap.keeps_tables_that_fit(self, before: LayeredMap<V>) -> Bool {
+  @layers.keeps_tables_that_fit(before.layers)
+}
+
+spec fn Layers.keeps_tables_that_fit(self, before: Layers<V>) -> Bool {
+  every layer: Layer {
+    if held_bytes(before.merged, layer) > 0 and held_bytes(@merged, layer) == 0 {
+      @merged.used + held_bytes(before.merged, layer) > @merged.allowance
+    }
+  }
+}
+
 // Whether a layer is below the root, and has recent lookups.
 spec fn Layers.is_read(self, layer: Layer) -> Bool {
   layer != root_layer and @demands.get(layer.index) is some(demand) and demand.recent_lookups() > 0
