@@ -11,7 +11,7 @@ import ./entries { Entries, Entry, Probe }
 import ./hash_table { HashTable, Id, too_many_collisions }
 import ./key_hash { Hasher }
 import ./keys { KeyId, Keys }
-import ./merged_tables { MergedTables, Request }
+import ./merged_tables { MergedTables, Request, Shares }
 import ./schedule { Schedule }
 
 // Refers to a layer. Nothing ties it to one map, so use it only with the map that it came from.

@@ -252,33 +252,64 @@ pub data Request { held: Size, fresh: Size }
 // Otherwise, removing one key from a region could have all its offices' tables rebuilt.
 pub fn Request.is_met(self) -> Bool { 0 < @held <= @fresh + @fresh / 4 }
 
-pub fn Request.grant(self, room: Int) -> Size {
-  if @is_met() and @held <= room { @held } else if @fresh <= room { @fresh } else { 0 }
-}
+// The bytes that each layer is granted, and the work of building the tables that are new.
+pub data Shares { grants: List<Size>, work: Int }
 
-// Shares an allowance among layers, which are listed with the busiest first. Returns the bytes that
-// each is granted, which are those of the table that it has, those of a new one, or none.
-pub fn share(requests: [Request], allowance: Size) -> List<Size> {
-  claim result.size == requests.size and result.sum() <= allowance
+// Shares an allowance among layers, which are listed with the busiest first. Each keeps its table,
+// gets a new one, or goes without. Once the work passes the limit, no more get a new one, so the
+// room stays with those that have it. `work_at` gives the work of building the table at a rank.
+pub fn share(
+  requests: [Request],
+  allowance: Size,
+  work_limit: Int,
+  work_at: pure fn(Int) -> Int,
+) -> Shares {
+  spec grants = result.grants
+  spec had_time = result.work <= work_limit
+  claim grants.size == requests.size and grants.sum() <= allowance
 
   // Only busier tables can keep one out.
   claim every at, request in requests {
-    result[at] == request.grant(allowance - result[..at].sum())
+    request.is_fair(grants[at], allowance - grants[..at].sum(), had_time)
   }
 
   // One that's refused wouldn't fit in what's left over.
   claim every at, request in requests {
-    if result[at] == 0 and request.fresh > 0 { result.sum() + request.fresh > allowance }
+    grants[at] > 0 or request.is_fair(0, allowance - grants.sum(), had_time)
   }
 
-  var grants = List<Size>(), left = allowance
-  for request in requests {
-    invariant left >= 0 and left == allowance - grants.sum()
+  var granted = List<Size>(), left = allowance, work = 0
+  for rank, request in requests {
+    invariant left >= 0 and left == allowance - granted.sum()
+    invariant every at, grant in granted {
+      requests[at].is_fair(grant, allowance - granted[..at].sum(), work <= work_limit)
+    }
 
-    grant = request.grant(left)
-    grants.push(grant)
+    invariant every at, grant in granted {
+      grant > 0 or requests[at].is_fair(0, left, work <= work_limit)
+    }
+
+    can_keep = request.held <= left
+    can_build = request.fresh <= left and work <= work_limit
+    var grant = if can_keep { request.held } else { 0 }
+    if can_build and not (can_keep and request.is_met()) {
+      grant = request.fresh
+      work = work.saturating_add(work_at(rank))
+    }
+
+    granted.push(grant)
     left -= grant
   }
 
-  grants
+  Shares { grants: granted, work }
+}
+
+// Whether a layer may be granted these bytes, out of the room that busier ones have left.
+pub spec fn Request.is_fair(self, grant: Int, room: Int, had_time: Bool) -> Bool {
+  kept = if @held <= room { @held } else { 0 }
+  if 0 < kept <= @fresh + @fresh / 4 or @fresh > room {
+    grant == kept
+  } else {
+    grant == @fresh or (not had_time and grant == kept)
+  }
 }

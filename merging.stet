@@ -41,7 +41,7 @@ pub fn LayeredMap.rebalance(edit self) {
 fn LayeredMap.rebalance_within(edit self, work_limit: Int) {
   claim never panics except [too_many_collisions]
   claim @layers.has_entries_of((old self).layers) and identical(@keys, old @keys)
-  claim @allowance() == (old self).allowance()
+  claim @allowance() == (old self).allowance() and @keeps_tables_that_fit(old self)
   claim if work_limit == Int.max_value() { @leaves_no_room_unspent(old self) }
 
   work = @layers.rebalance(work_limit)
@@ -51,43 +51,39 @@ fn LayeredMap.rebalance_within(edit self, work_limit: Int) {
 fn Layers.set_allowance(edit self, allowance: Size) {
   proved require @is_sound()
   claim @is_sound() and @has_entries_of(old self) and @merged.allowance == allowance
-  claim @leaves_no_room_unspent(old self)
+  claim @leaves_no_room_unspent(old self) and @keeps_tables_that_fit(old self)
 
-  chosen = @keep_only_busiest(allowance)
+  plan = @keep_only_busiest(allowance, Int.max_value())
   @merged.set_allowance(allowance)
-  _ = @merge_in_turn(chosen, Int.max_value())
+  @merge_all(plan.waiting)
 }
 
-// Returns the work that it did.
+// Returns the work that it did. It starts no more tables once that passes the limit, and leaves
+// them to a later rebalance.
 fn Layers.rebalance(edit self, work_limit: Int) -> Int {
   proved require @is_sound()
   claim @is_sound() and @has_entries_of(old self) and @merged.allowance == old @merged.allowance
   claim if result <= work_limit { @leaves_no_room_unspent(old self) }
+  claim @keeps_tables_that_fit(old self)
 
-  chosen = @keep_only_busiest(@merged.allowance)
-  work = @merge_in_turn(chosen, work_limit)
+  plan = @keep_only_busiest(@merged.allowance, work_limit)
+  @merge_all(plan.waiting)
   for edit demand in @demands { demand.faded_lookups += demand.recent_lookups().ceil_div(2) }
-  work
+  plan.work
 }
 
-// Starts no more tables once the work passes the limit, and leaves them to a later rebalance.
-fn Layers.merge_in_turn(edit self, layers: [Layer], work_limit: Int) -> Int {
+fn Layers.merge_all(edit self, layers: [Layer]) {
   proved require @is_sound() and @has_room_for(layers, @merged.allowance)
   claim never panics except [too_many_collisions]
-  claim @is_sound() and @differs_only_in_tables(old self)
-  claim if result <= work_limit { @has_built(layers, old self) }
+  claim @is_sound() and @differs_only_in_tables(old self) and @has_built(layers, old self)
 
-  var work = 0
   for at, layer in layers {
     invariant @has_built(layers[..at], old self)
     invariant every later in at..layers.size { held_bytes(@merged, layers[later]) == 0 }
     invariant @merged.used + total_fresh(@demands, layers[at..]) <= @merged.allowance
 
-    work = work.saturating_add(@merge(layer))
-    if work > work_limit { break }
+    @merge(layer)
   }
-
-  work
 }
 
 fn Demand.recent_lookups(self) -> Int { @lookups - @faded_lookups }
@@ -95,22 +91,33 @@ fn Demand.recent_lookups(self) -> Int { @lookups - @faded_lookups }
 // A layer with no differences still gains from an empty table, which saves walking its chain.
 fn Demand.table_size(self) -> Size { max(@key_count, 1) }
 
-// Chooses the layers to merge, and closes the tables of the rest. Returns the chosen layers that
-// still need a table, with the busiest first.
-fn Layers.keep_only_busiest(edit self, allowance: Size) -> List<Layer> {
+// The chosen layers that still need a table, and the work of building those.
+type Plan { waiting: List<Layer>, work: Int }
+
+// Chooses the layers to merge, and closes the tables of the rest.
+fn Layers.keep_only_busiest(edit self, allowance: Size, work_limit: Int) -> Plan {
   proved require @is_sound()
   claim never panics
-  claim @is_sound() and @differs_only_in_tables(old self) and @has_room_for(result, allowance)
+  claim @is_sound()
+    and @differs_only_in_tables(old self)
+    and @has_room_for(result.waiting, allowance)
+
+  // A layer that goes without wouldn't fit in what the plan leaves over.
   claim every layer: Layer {
-    if (old self).is_read(layer) and held_bytes(@merged, layer) == 0 and not result.has(layer) {
-      @merged.used + total_fresh(@demands, result) + fresh_bytes(@demands, layer) > allowance
+    unspent = allowance - @merged.used - total_fresh(@demands, result.waiting)
+    if held_bytes(@merged, layer) == 0 and not result.waiting.has(layer) {
+      not (0 < held_bytes(old @merged, layer) <= unspent)
+        and if (old self).is_read(layer) and result.work <= work_limit {
+          fresh_bytes(@demands, layer) > unspent
+        }
     }
   }
 
   ranked = @ranked_layers(allowance)
   requests = ranked.map(layer => @request(layer))
+  Shares { grants, work } =
+    merged_tables.share(requests, allowance, work_limit, rank => @chain_size(ranked[rank]))
   var waiting = List<Layer>()
-  grants = merged_tables.share(requests, allowance)
   prove grants.sum() <= total_due(@merged, @demands, ranked)
   for rank, grant in grants {
     invariant @is_sound()
@@ -139,10 +146,26 @@ fn Layers.keep_only_busiest(edit self, allowance: Size) -> List<Layer> {
 
   prove @merged.used + total_fresh(@demands, waiting) >= grants.sum()
   prove every rank, layer in ranked {
-    grants[rank] > 0 or grants.sum() + fresh_bytes(@demands, layer) > allowance
+    grants[rank] > 0
+      or (not (0 < held_bytes(old @merged, layer) <= allowance - grants.sum())
+        and (work > work_limit or grants.sum() + fresh_bytes(@demands, layer) > allowance))
   }
 
-  waiting
+  Plan { waiting, work }
+}
+
+// Returns the work of merging a layer, which is to read the layers and entries on its chain.
+fn Layers.chain_size(self, layer: Layer) -> Int {
+  proved require is_tree(@nodes) and layer.index < @nodes.size
+  claim never panics
+
+  var source = layer, size = 0
+  loop {
+    invariant source.index < @nodes.size
+
+    size = size.saturating_add(1 + @node(source).own.size)
+    source = @node(source).parent else return size
+  }
 }
 
 fn Layers.request(self, layer: Layer) -> Request {
@@ -233,8 +256,8 @@ pub proof fn priority_is_fair<V: Owned>(map: LayeredMap<V>, first: Layer, second
   }
 }
 
-// Builds a layer's table. Returns the work that took, which is the layers and entries that it read.
-fn Layers.merge(edit self, layer: Layer) -> Int {
+// Builds a layer's table.
+fn Layers.merge(edit self, layer: Layer) {
   proved require @is_sound() and 0 < layer.index < @nodes.size and held_bytes(@merged, layer) == 0
   proved require @merged.used + fresh_bytes(@demands, layer) <= @merged.allowance
   claim never panics except [too_many_collisions]
@@ -250,7 +273,7 @@ fn Layers.merge(edit self, layer: Layer) -> Int {
   }
 
   // The chain is read from the bottom up, so the first entry for each key is the one that decides.
-  var source = layer, work = 0
+  var source = layer
   var left: ProofOnly<SpecMap<KeyId, Id>> = proof_only(@deciders[layer.index])
   loop {
     invariant @differs_only_in_tables(old self)
@@ -269,8 +292,7 @@ fn Layers.merge(edit self, layer: Layer) -> Int {
 
     proof is_settled_for_all(old self, source.index)
     @merge_from(source, layer, edit left)
-    work = work.saturating_add(1 + @node(source).own.size)
-    source = @node(source).parent else return work
+    source = @node(source).parent else return
   }
 }
 
