@@ -1,5 +1,6 @@
 // The package's promises, as laws about several calls. They're proved for text, from what a user
 // can see of the package. This file has no "pub module" line, so users can't import it.
+import ./hash_table { too_many_collisions }
 import ./layered { Answer, Layer, LayeredMap }
 
 type Settings = LayeredMap<Text>
@@ -165,6 +166,21 @@ pub fn peek_in_own_layer(map: Settings, office: Layer, key: Text) -> Layer? {
   claim terminates
 
   map.peek(office, key).supplier()
+}
+
+// Nor does counting panic, until that layer has had the most lookups that are counted.
+pub fn count_in_own_layer(edit map: Settings, office: Layer, count: u32) {
+  proved require map.has_layer(office) and map.lookups(office) + count <= 1 << 59
+  claim never panics except [too_many_collisions]
+
+  map.count_lookups(office, count)
+}
+
+pub fn get_in_own_layer(edit map: Settings, office: Layer, key: Text) -> Answer<Text> {
+  proved require map.has_layer(office) and map.lookups(office) < 1 << 59
+  claim never panics except [too_many_collisions]
+
+  map.get(office, key)
 }
 
 spec fn keeps_layers(before: Settings, now: Settings) -> Bool {
