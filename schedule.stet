@@ -15,10 +15,12 @@ pub fn Schedule.new(interval: Size?) -> Schedule {
   Schedule { interval, lookups_left: interval else 0 }
 }
 
-// Counts some lookups, and returns whether it's time to rebalance.
+// Counts some lookups, and returns whether it's time to rebalance, and so to `restart`.
 pub inline fn Schedule.is_due_after(edit self, lookups: u32) -> Bool {
+  if @lookups_left <= lookups { return @interval is not none }
+
   @lookups_left -= lookups
-  @lookups_left <= 0 and @interval is not none
+  false
 }
 
 // Returns the work that the shortest wait pays for.
