@@ -226,7 +226,13 @@ pub fn Keys.is_in_root(self, id: KeyId) -> Bool {
   @records.at(id).root_value is not none or @in_root.has(@hasher.scatter(id), id)
 }
 
-pub inline fn Keys.ids_in_root(self) -> Ids { @in_root.ids() }
+pub inline fn Keys.ids_in_root(self) -> Ids {
+  claim every id: KeyId {
+    result.is_to_come(id) == (@usage(id) is some(usage) and usage.is_in_root)
+  }
+
+  @in_root.ids()
+}
 
 // Sets a key in the root, or hides it if the value is none. Returns the value that it had.
 internal fn Keys.mention_in_root(edit self, id: KeyId, take value: V?) -> V? {

@@ -172,15 +172,33 @@ pub fn LayeredMap.each<V: Owned, E>(self, layer: Layer, visit: fn(Str, Answer<re
       @root_answer(key)
     }
 
-    visit(@keys.text(key), answer)
+    // Each answer is the one that a lookup would give.
+    text = @keys.text(key)
+    proof decider_is_a_mention(@layers, layer.index, key)
+    proof mentions_are_counted(@layers.nodes, key)
+    proof decider_is_nearest(self, layer, text)
+    prove is_borrow_of(answer, @nearest_answer(layer, text)) and answer is not :missing
+    visit(text, answer)
   }
 }
 
 // These are sorted by id. A table has them in the order of their hashes, and if a caller set them
 // in that order, they would all crowd into one end of another table.
 fn LayeredMap.listed_keys(self, differences: Map<KeyId, Id>) -> List<KeyId> {
+  claim every key: KeyId {
+    result.count(other => other == key)
+      == Int(differences.has(key) or root_answer_in(@keys, key) is not :missing)
+  }
+
   var listed = differences.keys()
   for key in @keys.ids_in_root() {
+    invariant every id: KeyId {
+      listed.count(other => other == id) == Int(
+        differences.has(id)
+          or (root_answer_in(@keys, id) is not :missing and not _rest.is_to_come(id))
+      )
+    }
+
     if not differences.has(key) { listed.push(key) }
   }
 

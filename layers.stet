@@ -163,9 +163,31 @@ inline fn Layers.deciding_entry(self, start: Layer, probe: Probe) -> Id? {
 
 // Returns the entry that decides each key that a layer doesn't take from the root.
 fn Layers.differences(self, layer: Layer) -> Map<KeyId, Id> {
+  proved require @is_sound()
+  claim layer.index < @nodes.size
+    and every key: KeyId { result.get(key) == @deciders[layer.index].get(key) }
+
   var differences = Map<KeyId, Id>(), source = layer
   loop {
+    invariant source == layer or source.index < layer.index < @nodes.size
+    invariant every key: KeyId {
+      (differences.get(key) else @deciders.get(source.index)?.get(key))
+        == @deciders.get(layer.index)?.get(key)
+    }
+
+    spec below = differences
     for id in @node(source).own.ids() {
+      invariant every key: KeyId {
+        differences.get(key)
+          == if not below.has(key)
+              and @nodes[source.index].mentions.get(key) is some(own)
+              and not _rest.is_to_come(own) {
+                own
+              } else {
+                below.get(key)
+              }
+      }
+
       key = @entries.at(id).key
       if not differences.has(key) { differences[key] = id }
     }
