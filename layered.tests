@@ -45,6 +45,11 @@ fn as_number(number: Int) -> Int { number }
 // Unlike a number, a text owns memory, which the map has to move and free. Some of these are empty.
 fn as_wording(number: Int) -> Text { "{number} é ".repeat(number % 7) }
 
+// A value that's none mustn't be taken for a hidden key, in any layer.
+fn as_optional(number: Int) -> Text? {
+  if number % 2 == 0 { as_wording(number) } else { none }
+}
+
 fn Trial.new(seed: u32, key_count: Size, take value_for: fn(Int) -> V) -> Trial<V> {
   Trial {
     map: LayeredMap.new("root", 1000, Options { rebalance_every: 0, seed }),
@@ -178,6 +183,10 @@ test "it agrees with the model while tables grow and then empty, with text" (see
   compare_while_growing_and_emptying(Trial.new(seed, 30, as_wording))
 }
 
+test "it agrees with the model while tables grow and then empty, with optionals" (seed: u32) {
+  compare_while_growing_and_emptying(Trial.new(seed, 30, as_optional))
+}
+
 fn Trial.listings(self) -> List<List<Text>> {
   List.filled_by(@model.layers.size, at => {
     var keys = List<Text>()
@@ -287,6 +296,32 @@ test "the busiest offices keep getting the room, as keys, traffic and allowances
         spent = busier.sum(other => map.layers.merged.bytes_of(other.index))
         expect spent + fresh > map.allowance()
       }
+    }
+  }
+}
+
+test "left to itself, the map catches up with each shift in the traffic" (seed: u32) {
+  var trial = Trial.new(seed, 60, as_number)
+  trial.map.set_allowance(trial.rng.below(2500))
+  for _ in 0..6 { trial.act(:add_layer) }
+
+  var offices = List.filled_by(6, at => Layer { index: u32(at + 1) })
+  for _ in 0..4 {
+    for action in [Action.set, :inherit] {
+      for _ in 0..trial.rng.below(200) { trial.act(action) }
+    }
+
+    // Each office is twice as busy as the next.
+    trial.rng.shuffle(edit offices)
+    for _ in 0..200 {
+      for rank, office in offices { trial.map.count_lookups(office, u32(32 >> rank)) }
+    }
+
+    map = trial.map
+    for rank, office in offices {
+      fresh = 48 * max(trial.difference_count(office.index), 1).ceil_div(4)
+      spent = offices[..rank].sum(other => map.layers.merged.bytes_of(other.index))
+      expect map.is_merged(office) or spent + fresh > map.allowance()
     }
   }
 }
