@@ -60,8 +60,9 @@ values with the layers, and is updated as they change.
 
 A rebalance goes through the layers from the busiest down, and chooses each one whose table still
 fits. The map does that by itself every 20,000 counted lookups, or less often if it's large, and
-builds a few tables each time. To keep that pause out of your lookups, pass
-`Options { rebalance_every: none }` to `new`, and call `rebalance()` when it suits you.
+builds a few tables each time. The tables that it has no time to replace stay in use. To keep that
+pause out of your lookups, pass `Options { rebalance_every: none }` to `new`, and call `rebalance()`
+when it suits you.
 
 ## Speed
 These times are from a shared Xeon, where one run can take twice as long as another.
@@ -84,8 +85,9 @@ busiest office gets 1/n as many lookups as the first.
 - Keys of up to 48 bytes are the fastest. A key takes about 100 bytes if the values are Text, and a
   longer one takes its own size as well.
 - Changing an existing entry takes under 100 ns, and loading a key that's new to the map about 250.
-- Adding or removing an entry below the root visits every layer that inherits it. A change to the
-  root visits none.
+- Adding or removing an entry below the root searches the chain above it, and visits every layer that
+  inherits it. A change to the root visits none.
+- `each` reads the chain once, and gathers all the keys before its first visit.
 
 ## What's proved
 These hold for every call that returns, whatever the keys, the tree, the seed and the allowance are.
@@ -99,6 +101,8 @@ defines the terms that the claims use.
   No other call changes what a layer says, so making or dropping a merged table changes no answer.
 - After a `set`, the next lookup sees the value in every office that inherits the key from there,
   and every other answer is as it was.
+- `each` gives a key the answer that a lookup would, and visits none that's missing. This is proved
+  for Int.
 - A hidden key stays hidden below, through any calls, until the layer that hid it or one on the way
   down changes that key.
 
@@ -113,9 +117,13 @@ key is kept just as long as some layer mentions it.
 - A table is built for just as many keys as its layer has differences from the root, or for one if
   it has none.
 - A rebalance ranks the busier of two layers higher, except that one with a table gives way only to
-  over a quarter more recent lookups. Given the sizes in that order, a table is refused only if it
-  doesn't fit beside those chosen before it. That every busy layer is considered, and that every
-  chosen table is then built, is only tested.
+  over a quarter more recent lookups. Given the sizes in that order, a layer is refused only if it
+  doesn't fit beside those chosen before it, or if an automatic rebalance has no time to build its
+  table. That those two steps together serve the busiest first is only tested.
+- After `rebalance` or `set_allowance`, every office that had recent lookups has a table, unless
+  what's left of the allowance is too little for one.
+- No rebalance, automatic or not, leaves an office without a table if the one that it had would
+  still fit in what's left.
 
 **Work**
 - A lookup hashes its key's text once. It mixes the key's id at most twice, however long the chain
@@ -127,22 +135,24 @@ key is kept just as long as some layer mentions it.
 **Panics**
 - `peek` on one of the map's own layers never panics, and always ends.
 - `rebalance` and `set_allowance` never panic, unless 2^32 keys all overflow one bucket of a table.
+  Nor do `get` and `count_lookups` on one of the map's own layers, until it passes 2^59 lookups.
 
 Running out of memory is outside all of these.
 
 ## What's only tested
-- That the other calls, such as `get`, `set`, `hide` and `inherit`, return without a panic. Their
+- That the other calls, such as `each`, `set`, `hide` and `inherit`, return without a panic. Their
   indexes and arithmetic are checked at run time. Only `peek` is proved to end.
-- `each`, an answer's `value()`, a layer's name, the counting and fading of lookups, and when the map
-  rebalances by itself.
+- That `each` visits every key just once, and in an order that tells nothing of the hashes.
+- An answer's `value()`, a layer's name, the counting and fading of lookups, when the map rebalances
+  by itself, and that it then catches up with the traffic.
 - That the hash spreads keys evenly, that another seed scatters keys that were chosen to collide, and
   that a filter turns most other keys away. These affect only speed. The hash isn't cryptographic.
 
 The tests also compare the map with a plain model, with random changes, lookups and allowances, and
-with both numbers and text. test/large.stet runs 500,000 keys, 100,000 offices and a chain of 200,000
-layers. test/day.sh checks that the day of pages has the same checksum as it had before the package
-was tuned. test/caller.sh checks that a user's project isn't warned of unproved guards, and that its
-release doesn't have to repeat the proofs.
+with numbers, text and optionals. test/large.stet runs 2 million keys, 100,000 offices and a chain of
+200,000 layers. test/day.sh checks that the day of pages has the same checksum as it had before the
+package was tuned. test/caller.sh checks that a user's project isn't warned of unproved guards, and
+that its release doesn't have to repeat the proofs.
 
 A `Layer` from another map panics if it's out of range, and otherwise names whichever layer has its
 position.
