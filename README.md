@@ -101,8 +101,8 @@ defines the terms that the claims use.
   No other call changes what a layer says, so making or dropping a merged table changes no answer.
 - After a `set`, the next lookup sees the value in every office that inherits the key from there,
   and every other answer is as it was.
-- `each` gives a key the answer that a lookup would, and visits none that's missing. This is proved
-  for Int.
+- The list that `each` goes through has just the keys that aren't missing, with the answers that
+  lookups would give. This one is proved only for Int.
 - A hidden key stays hidden below, through any calls, until the layer that hid it or one on the way
   down changes that key.
 
@@ -142,7 +142,7 @@ Running out of memory is outside all of these.
 ## What's only tested
 - That the other calls, such as `each`, `set`, `hide` and `inherit`, return without a panic. Their
   indexes and arithmetic are checked at run time. Only `peek` is proved to end.
-- That `each` visits every key just once, and in an order that tells nothing of the hashes.
+- That `each` visits every key on its list just once, in an order that tells nothing of the hashes.
 - An answer's `value()`, a layer's name, the counting and fading of lookups, when the map rebalances
   by itself, and that it then catches up with the traffic.
 - That the hash spreads keys evenly, that another seed scatters keys that were chosen to collide, and

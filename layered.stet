@@ -164,22 +164,43 @@ pub fn LayeredMap.each<V: Owned, E>(self, layer: Layer, visit: fn(Str, Answer<re
   // It searches no layer's table, so its time doesn't grow with the keys times the layers.
   claim never uses Entries.find_in except [visit]
 
+  for (key, answer) in @listing(layer) { visit(@keys.text(key), answer) }
+}
+
+fn LayeredMap.listing(self, layer: Layer) -> List<(KeyId, Answer<read V>)> {
+  // Each answer is the one that a lookup would give, and only the missing keys are left out.
+  claim every (id, answer) in result {
+    @keys.texts.get(id) is some(key)
+      and is_borrow_of(answer, @nearest_answer(layer, key))
+      and answer is not :missing
+  }
+
+  claim every key: Text {
+    @nearest_answer(layer, key) is :missing or any (id, _) in result { @keys.ids.get(key) == id }
+  } by {
+    decider_is_nearest(self, layer, key)
+  }
+
   differences = @layers.differences(layer)
-  for key in @listed_keys(differences) {
+  ids = @listed_keys(differences)
+  var listing = List<(KeyId, Answer<read V>)>()
+  for at, key in ids {
+    invariant listing.size == at and every done in 0..at { listing[done].0 == ids[done] }
+
+    proof decider_is_a_mention(@layers, layer.index, key)
+    proof mentions_are_counted(@layers.nodes, key)
+    proof keys.ids_are_distinct(@keys)
+    proof if @keys.texts.get(key) is some(text) { decider_is_nearest(self, layer, text) }
     answer = if differences.get(key) is some(id) {
       @layers.entry_answer(id)
     } else {
       @root_answer(key)
     }
 
-    // Each answer is the one that a lookup would give.
-    text = @keys.text(key)
-    proof decider_is_a_mention(@layers, layer.index, key)
-    proof mentions_are_counted(@layers.nodes, key)
-    proof decider_is_nearest(self, layer, text)
-    prove is_borrow_of(answer, @nearest_answer(layer, text)) and answer is not :missing
-    visit(text, answer)
+    listing.push((key, answer))
   }
+
+  listing
 }
 
 // These are sorted by id. A table has them in the order of their hashes, and if a caller set them
