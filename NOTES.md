@@ -1,29 +1,28 @@
 # Notes
 
 ## Open questions about the spec
-- **Does a hidden key's answer name a layer?** The spec says that each answer includes the layer that
-  supplied it, so here it names the layer that hid the key.
-- **What counts toward the allowance?** Here it's the bytes of the merged tables' buckets and
-  filters. A merged table shares its keys and values with the layers, so those aren't counted.
-  Nor is the allocator's rounding, so the process grows by more than the allowance: by about 45% more
-  if every table is the smallest size, and up to 15% at the other sizes measured. Counting that would
-  merge fewer offices, and tie the sizes to one allocator.
-- **Should a `Layer` from another map always be refused?** Here it panics only if it's out of range,
-  and otherwise silently means this map's layer at that position. To refuse it, `new` would need an
-  id from the caller, or a source of random numbers.
-- **Must a merged table repeat the root's entries to count as "flattened"?** Here it needn't. Finding
-  the key also finds the root's value, and the one merged table then says whether anything overrides it.
-- **Can an office be removed, or moved under another?** The spec doesn't say, so it can't.
+None.
 
 ## Rules that must always hold
-1. An office gets its answer from the nearest layer that mentions the key, and is told which one.
+1. An office gets its answer from the nearest layer that mentions the key, and is told which one,
+   even if that layer hid the key.
 2. A hidden key stays hidden in every layer below, until one of them sets it again.
 3. A change reaches every office that inherits it by the next lookup, and reaches no other office.
-4. Merged tables never take more memory than the allowance.
-5. Making or dropping a merged table never changes an answer.
+4. Merged tables never take more memory than the allowance, through any reorganisation. That counts
+   their own bytes, without the keys and values that they share, or the allocator's rounding.
+5. Making, keeping or dropping a merged table never changes an answer, through any reorganisation.
 6. The allowance goes to the busiest offices first.
 7. A lookup hashes its key once, however long the chain is.
-8. A merged layer answers without going through its chain.
+8. A merged layer answers without going through its chain. Its table needn't repeat the root's entries.
+9. After any moves and closings, every open office has one chain that ends at the root, and answers
+   exactly as it would in a map built afresh with that tree and those entries.
+10. An office that isn't within the one moved or closed keeps all its answers, and its merged table.
+11. A move keeps every handle, name, own entry and count of lookups.
+12. Closing an office and handing its entries down changes only the suppliers of the others' answers.
+13. A closed office's handle never comes to mean another office. Moving, previewing and closing
+    refuse it, and any other call but `is_open` panics.
+14. A preview, a refused call and a move under the present parent change nothing and count nothing.
+15. The order of a listing or a preview tells nothing of the hashes.
 
 ## Other rules
 - Keys are compared byte for byte, and may be empty. A layer's name is a label, and needn't be unique.
@@ -43,6 +42,12 @@
   that no longer fits, if a new one would.
 - An automatic rebalance builds only a few tables. The layers that have to wait take no room, so a
   quieter one keeps its table meanwhile.
+- A handle that's out of range panics in every call, even `is_open` and those that refuse a closed one.
+- A preview covers just the office that would move, and not those below it. It lists a key whose
+  supplier would change even if the value is equal.
+- A move or a closing drops the merged tables of all the offices whose chain changes. They keep their
+  recent lookups, so the next rebalance can build new ones.
 - The room of a removed key or entry is used again by the next, but isn't given back.
 - A map holds at most 2^32 each of layers, keys and entries below the root, and panics beyond that.
+  Closed layers count toward that, and toward the wait between automatic rebalances.
 - A layer counts at most 2^59 lookups, and counting more panics.
