@@ -102,12 +102,20 @@ pub fn LayeredMap.add_layer(edit self, parent: Layer, take name: Text) -> Layer 
 
 pub fn LayeredMap.name(self, layer: Layer) -> Str { @layers.node(layer).name }
 
+pub fn LayeredMap.rename(edit self, layer: Layer, take name: Text) {
+  @layers.node(layer).name = name
+}
+
 // Returns none for the root.
 pub fn LayeredMap.parent(self, layer: Layer) -> Layer? {
   claim result == @parent_of(layer)
 
   @layers.node(layer).parent
 }
+
+// Returns a layer's children, in the order in which they came under it. The list is a copy, so the
+// caller can change the map while going through it.
+pub fn LayeredMap.children(self, layer: Layer) -> List<Layer> { @layers.node(layer).children }
 
 // Looks a key up as a layer sees it, and counts the lookup toward a merged table for that layer.
 // The answer has its own copy of the value, so it outlives later changes. Inlining lets the
