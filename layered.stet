@@ -5,7 +5,7 @@
 
 pub module
 
-part layers, meaning, merging, proofs/layered, proofs/layers, proofs/merging
+part layers, meaning, merging, reorganising, proofs/layered, proofs/layers, proofs/merging
 
 import ./entries { Entries, Entry, Probe }
 import ./hash_table { HashTable, Id, too_many_collisions }

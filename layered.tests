@@ -1,11 +1,12 @@
 import random
 
-// The model follows the words of SPEC.md, and calls nothing of the package's. A layer is a position
-// in `layers`.
+// The model follows the words of SPEC.md and NOTES.md, and calls nothing of the package's. A layer
+// is a position in `layers`.
 type Mention<V: Owned + Copy + Equal> = value(V) | hidden
 
 type ModelLayer<V: Owned + Copy + Equal> {
   parent: Int?,
+  children: List<Int> = [],
   mentions: Map<Text, Mention<V>> = Map(),
   lookups: Int = 0,
 }
@@ -15,6 +16,21 @@ type Model<V: Owned + Copy + Equal> { layers: List<ModelLayer<V>> }
 fn Model.nearest(self, layer: Int, key: Str) -> (Mention<V>, Int)? {
   if @layers[layer].mentions.get(key) is some(mention) { return (mention, layer) }
   @nearest(try @layers[layer].parent, key)
+}
+
+fn Model.is_within(self, layer: Int, top: Int) -> Bool {
+  layer == top or @layers[layer].parent is some(parent) and @is_within(parent, top)
+}
+
+fn Model.refusal_to_move(self, office: Int, parent: Int) -> Refusal? {
+  if office == 0 { :root } else if @is_within(parent, office) { :cycle } else { none }
+}
+
+fn Model.move(edit self, office: Int, parent: Int) {
+  if @layers[office].parent == parent { return }
+  for edit layer in @layers { layer.children.retain(child => child != office) }
+  @layers[office].parent = parent
+  @layers[parent].children.push(office)
 }
 
 fn value_of<V: Owned + Copy + Equal>(mention: Mention<V>?) -> V? {
@@ -70,6 +86,7 @@ fn Trial.act(edit self, action: Action) {
   match action {
     :add_layer => if @model.layers.size < max_trial_layers {
       expect @map.add_layer(layer, "").index == @model.layers.size
+      @model.layers[at].children.push(@model.layers.size)
       @model.layers.push(ModelLayer { parent: at })
     }
     :set => {
@@ -106,6 +123,33 @@ fn Trial.act(edit self, action: Action) {
   }
 }
 
+type Reorganisation = move
+
+fn Trial.reorganise(edit self, reorganisation: Reorganisation) {
+  (at, to) = (@rng.below(@model.layers.size), @rng.below(@model.layers.size))
+  (office, parent) = (Layer { index: u32(at) }, Layer { index: u32(to) })
+  (model_before, merged_before) = (copy @model, copy @map.layers.merged)
+  match reorganisation {
+    :move => {
+      refusal = @model.refusal_to_move(at, to)
+      expect refusal_of(() => @map.move(office, parent)) == refusal
+      if refusal is none { @model.move(at, to) }
+    }
+  }
+
+  // Only a layer whose chain has changed may lose its table.
+  for index in 0..@model.layers.size {
+    if @model == model_before or not model_before.is_within(index, at) {
+      expect @map.layers.merged.bytes_of(u32(index)) == merged_before.bytes_of(u32(index))
+    }
+  }
+}
+
+fn refusal_of(call: fn() fails Refusal) -> Refusal? {
+  call() catch refusal { return refusal }
+  none
+}
+
 // Returns how many keys a layer doesn't take from the root.
 fn Trial.difference_count(self, layer: Int) -> Int {
   @keys.count(key => @model.nearest(layer, key) is some((_, supplier)) and supplier != 0)
@@ -114,6 +158,8 @@ fn Trial.difference_count(self, layer: Int) -> Int {
 fn Trial.compare(self) {
   for at, node in @map.layers.nodes {
     layer = Layer { index: u32(at) }
+    expect @map.parent(layer).map(parent => Int(parent.index)) == @model.layers[at].parent
+    expect @map.children(layer).map(child => Int(child.index)) == @model.layers[at].children
     for key in @keys {
       expect in_model_terms(@map.peek(layer, key)) == @model.nearest(at, key)
     }
@@ -185,6 +231,33 @@ test "it agrees with the model while tables grow and then empty, with text" (see
 
 test "it agrees with the model while tables grow and then empty, with optionals" (seed: u32) {
   compare_while_growing_and_emptying(Trial.new(seed, 30, as_optional))
+}
+
+// Between one reorganisation and the next, entries come and go, and tables are built again.
+fn compare_while_reorganising<V: Owned + Copy + Equal>(take trial: Trial<V>) {
+  for _ in 0..25 {
+    for action in [Action.add_layer, :set, :hide, :inherit, :count_lookups] {
+      for _ in 0..trial.rng.below(if action is :set { 12 } else { 4 }) { trial.act(action) }
+    }
+
+    trial.act(Action.all[trial.rng.below(Action.all.size)])
+    if trial.rng.chance(0.5) { trial.act(:rebalance) }
+    trial.compare()
+    trial.reorganise(Reorganisation.all[trial.rng.below(Reorganisation.all.size)])
+    trial.compare()
+  }
+}
+
+test "it agrees with the model while the tree is reorganised" (seed: u32) {
+  compare_while_reorganising(Trial.new(seed, 20, as_number))
+}
+
+test "it agrees with the model while the tree is reorganised, with text" (seed: u32) {
+  compare_while_reorganising(Trial.new(seed, 5, as_wording))
+}
+
+test "it agrees with the model while the tree is reorganised, with optionals" (seed: u32) {
+  compare_while_reorganising(Trial.new(seed, 10, as_optional))
 }
 
 fn Trial.listings(self) -> List<List<Text>> {

@@ -50,3 +50,22 @@ pub fn Board.sees(self, layer: Layer, key: Str) -> Text { @describe(@map.peek(la
 pub fn Board.lists(self, layer: Layer) -> Text {
   @map.children(layer).map(child => @map.name(child)).join(", ")
 }
+
+pub fn Board.merge_quebec_and_mexico(edit self) {
+  @map.count_lookups(@quebec, 1000)
+  @map.count_lookups(@mexico, 10)
+  @map.rebalance()
+  expect @map.is_merged(@quebec) and @map.is_merged(@mexico) and @map.merged_bytes() == 96
+}
+
+// Returns all that a caller can see of the map.
+pub fn Board.everything(self) -> List<Text> {
+  var facts = List<Text>(), waiting: List<Layer> = [@board]
+  while waiting.pop() is some(layer) {
+    facts.push("{@map.name(layer)}: {@lists(layer)}; {@map.lookups(layer)} {@map.is_merged(layer)}")
+    @map.each(layer, (key, answer) => facts.push("{key}: {@describe(answer)}"))
+    waiting.extend(@map.children(layer))
+  }
+
+  facts
+}
