@@ -199,13 +199,7 @@ fn LayeredMap.listing(self, layer: Layer) -> List<(KeyId, Answer<read V>)> {
     proof mentions_are_counted(@layers.nodes, key)
     proof keys.ids_are_distinct(@keys)
     proof if @keys.texts.get(key) is some(text) { decider_is_nearest(self, layer, text) }
-    answer = if differences.get(key) is some(id) {
-      @layers.entry_answer(id)
-    } else {
-      @root_answer(key)
-    }
-
-    listing.push((key, answer))
+    listing.push((key, @answer_by(differences.get(key), key)))
   }
 
   listing
@@ -305,11 +299,12 @@ fn LayeredMap.answer(self, layer: Layer, key: KeyId) -> Answer<read V> {
   claim if @is_merged(layer) { Entries.find_in.calls.size <= 1 }
 
   proof decider_is_a_mention(@layers, layer.index, key)
-  if @overriding_entry(layer, key) is some(id) {
-    @layers.entry_answer(id)
-  } else {
-    @root_answer(key)
-  }
+  @answer_by(@overriding_entry(layer, key), key)
+}
+
+// Returns the answer of the entry that decides a key, or the root's if there's none.
+inline fn LayeredMap.answer_by(self, decider: Id?, key: KeyId) -> Answer<read V> {
+  if decider is some(id) { @layers.entry_answer(id) } else { @root_answer(key) }
 }
 
 inline fn LayeredMap.root_answer(self, key: KeyId) -> Answer<read V> {

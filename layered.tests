@@ -132,8 +132,13 @@ fn Trial.reorganise(edit self, reorganisation: Reorganisation) {
   match reorganisation {
     :move => {
       refusal = @model.refusal_to_move(at, to)
+      expect refusal_of(() => { _ = @map.preview_move(office, parent) }) == refusal
+      if refusal is none {
+        @model.move(at, to)
+        @compare_preview(office, parent, model_before)
+      }
+
       expect refusal_of(() => @map.move(office, parent)) == refusal
-      if refusal is none { @model.move(at, to) }
     }
   }
 
@@ -141,6 +146,20 @@ fn Trial.reorganise(edit self, reorganisation: Reorganisation) {
   for index in 0..@model.layers.size {
     if @model == model_before or not model_before.is_within(index, at) {
       expect @map.layers.merged.bytes_of(u32(index)) == merged_before.bytes_of(u32(index))
+    }
+  }
+}
+
+// The model has made the move, and the map hasn't yet.
+fn Trial.compare_preview(self, office: Layer, parent: Layer, model_before: Model<V>) {
+  changes = @map.preview_move(office, parent)
+  expect changes.all(change => @keys.any(key => key == change.key))
+  for key in @keys {
+    (before, after) = (model_before.nearest(office.index, key), @model.nearest(office.index, key))
+    listed = changes.filter(change => change.key == key)
+    expect listed.size == Int(before.map(((_, at)) => at) != after.map(((_, at)) => at))
+    for change in listed {
+      expect in_model_terms(change.before) == before and in_model_terms(change.after) == after
     }
   }
 }
@@ -268,6 +287,19 @@ fn Trial.listings(self) -> List<List<Text>> {
   })
 }
 
+fn Trial.previews(self) -> List<Text> {
+  layers = List.filled_by(@model.layers.size, at => Layer { index: u32(at) })
+  var keys = List<Text>()
+  for office in layers {
+    for parent in layers {
+      if @model.refusal_to_move(office.index, parent.index) is not none { continue }
+      for change in @map.preview_move(office, parent) { keys.push(change.key) }
+    }
+  }
+
+  keys
+}
+
 // A caller who could see the order of the hashes could pick keys that crowd a table, even by
 // accident.
 test "the order of a listing tells nothing of the hashes" (seed: u32, hash_seed: u64) {
@@ -280,6 +312,24 @@ test "the order of a listing tells nothing of the hashes" (seed: u32, hash_seed:
     }
 
     expect first.listings() == second.listings()
+  }
+}
+
+test "nor does the order of a preview, or of a listing after a reorganisation" (
+  seed: u32,
+  hash_seed: u64,
+) {
+  var first = Trial.new(seed, 30, as_number), second = Trial.new(seed, 30, as_number)
+  second.map = LayeredMap.new("root", 1000, Options { rebalance_every: 0, seed: hash_seed })
+  for round in 0..12 {
+    for action in [Action.add_layer, :add_layer, :set, :set, :set, :set, :hide, :hide] {
+      first.act(action)
+      second.act(action)
+    }
+
+    expect first.previews() == second.previews() and first.listings() == second.listings()
+    first.reorganise(Reorganisation.all[round % Reorganisation.all.size])
+    second.reorganise(Reorganisation.all[round % Reorganisation.all.size])
   }
 }
 

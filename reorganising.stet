@@ -13,6 +13,42 @@ pub fn LayeredMap.move(edit self, office: Layer, parent: Layer) fails Refusal {
   if @parent(office) != parent { @layers.move(office, parent) }
 }
 
+// A key whose answer would be different after a move. It borrows from the map.
+pub data Change<V: Owned> { key: Str, before: Answer<read V>, after: Answer<read V> }
+
+// Returns each key whose answer for the office would have another supplier after `move`, or would
+// become or stop being missing. They're in no particular order. It counts no lookups.
+pub fn LayeredMap.preview_move(self, office: Layer, parent: Layer) -> List<Change<V>>
+    fails Refusal {
+  if @layers.refusal_to_move(office, parent) is some(refusal) { fail refusal }
+
+  // The root's keys needn't be read, since both chains end there.
+  before = @layers.differences(@layers.parent_of_office(office))
+  after = @layers.differences(parent)
+  @layers.changed_keys(office, before, after).map(key => Change {
+    key: @keys.text(key),
+    before: @answer_by(before.get(key), key),
+    after: @answer_by(after.get(key), key),
+  })
+}
+
+// Returns the keys that an office inherits, and that two chains decide by different entries.
+// They're sorted by id, for the same reason as in `listed_keys`.
+fn Layers.changed_keys(
+  self,
+  office: Layer,
+  before: Map<KeyId, Id>,
+  after: Map<KeyId, Id>,
+) -> List<KeyId> {
+  var changed = before.keys() + after.keys().filter(key => not before.has(key))
+  changed.retain(key => {
+    before.get(key) != after.get(key) and @own_entry(office, @entries.probe(key)) is none
+  })
+
+  changed.sort_by_int(key => key)
+  changed
+}
+
 fn Layers.refusal_to_move(self, office: Layer, parent: Layer) -> Refusal? {
   if office == root_layer { return :root }
 

@@ -69,3 +69,10 @@ pub fn Board.everything(self) -> List<Text> {
 
   facts
 }
+
+pub fn Board.preview(self, office: Layer, parent: Layer) -> List<Text> {
+  changes = @map.preview_move(office, parent)
+  changes
+    .map(change => "{change.key}: {@describe(change.before)}, {@describe(change.after)}")
+    .sorted()
+}

@@ -66,3 +66,33 @@ test "a move keeps the counts of lookups, and the other offices' tables" {
   expect t.sees(t.quebec, "phone") == "300 from Europe"
   expect t.sees(t.quebec, "privacy") == "GDPR from Europe"
 }
+
+test "a preview gives the keys whose supplier would change, and changes nothing" {
+  var t = Board.new()
+  t.merge_quebec_and_mexico()
+  before = t.everything()
+  expect t.preview(t.canada, t.europe)
+    == ["phone: 200 from Americas, 300 from Europe", "privacy: missing, GDPR from Europe"]
+
+  expect t.preview(t.ontario, t.americas) == [
+    "currency: CAD from Canada, missing",
+    "freephone: hidden by Canada, 0800 from Board",
+    "greeting: Hello from Canada, Welcome from Board",
+  ]
+
+  expect t.preview(t.canada, t.americas) == []
+  expect t.everything() == before
+}
+
+test "a preview gives a key whose value would be equal, but come from another layer" {
+  var t = Board.new()
+  t.map.set(t.americas, "phone", "100")
+  expect t.preview(t.mexico, t.board) == ["phone: 100 from Americas, 100 from Board"]
+}
+
+test "a preview is refused as the move would be" {
+  t = Board.new()
+  expect t.preview(t.americas, t.quebec) fails :cycle
+  expect t.preview(t.canada, t.canada) fails :cycle
+  expect t.preview(t.board, t.europe) fails :root
+}
