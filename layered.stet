@@ -15,6 +15,7 @@ import ./merged_tables { MergedTables, Request, Shares }
 import ./schedule { Schedule }
 
 // Refers to a layer. Nothing ties it to one map, so use it only with the map that it came from.
+// Once the layer is closed, any call panics on it but `is_open` and those that give a Refusal.
 pub type Layer { index: u32 }
 
 Layer is Equal
@@ -97,12 +98,19 @@ pub fn LayeredMap.add_layer(edit self, parent: Layer, take name: Text) -> Layer 
       and @parent_of(layer) == if layer == result { parent } else { (old self).parent_of(layer) }
   }
 
+  @layers.check_open(parent)
   @layers.add(parent, name)
 }
 
-pub fn LayeredMap.name(self, layer: Layer) -> Str { @layers.node(layer).name }
+pub fn LayeredMap.is_open(self, layer: Layer) -> Bool { @layers.is_open(layer) }
+
+pub fn LayeredMap.name(self, layer: Layer) -> Str {
+  @layers.check_open(layer)
+  @layers.node(layer).name
+}
 
 pub fn LayeredMap.rename(edit self, layer: Layer, take name: Text) {
+  @layers.check_open(layer)
   @layers.node(layer).name = name
 }
 
@@ -110,12 +118,16 @@ pub fn LayeredMap.rename(edit self, layer: Layer, take name: Text) {
 pub fn LayeredMap.parent(self, layer: Layer) -> Layer? {
   claim result == @parent_of(layer)
 
+  @layers.check_open(layer)
   @layers.node(layer).parent
 }
 
 // Returns a layer's children, in the order in which they came under it. The list is a copy, so the
 // caller can change the map while going through it.
-pub fn LayeredMap.children(self, layer: Layer) -> List<Layer> { @layers.node(layer).children }
+pub fn LayeredMap.children(self, layer: Layer) -> List<Layer> {
+  @layers.check_open(layer)
+  @layers.node(layer).children
+}
 
 // Looks a key up as a layer sees it, and counts the lookup toward a merged table for that layer.
 // The answer has its own copy of the value, so it outlives later changes. Inlining lets the
@@ -151,17 +163,19 @@ pub inline fn LayeredMap.peek(self, layer: Layer, key: Str) -> Answer<read V> {
 
   proof if @has_layer(layer) { decider_is_nearest(self, layer, key) }
   found = @keys.look_up(key) else {
-    // A layer that's out of range panics whatever the key is. Testing it before the search is
-    // slower.
-    _ = @layers.merged.filter_of(layer.index)
+    // A layer that's closed or out of range panics whatever the key is. Testing it before the
+    // search is slower.
+    @layers.check_open(layer)
     return :missing
   }
 
+  // Only a merged layer's filter rules anything out, and a closed layer is never merged.
   filter = @layers.merged.filter_of(layer.index)
   if filter.rules_out(found.id) and found.record.root_value is some(value) {
     return :found(value, @root())
   }
 
+  @layers.check_open(layer)
   @answer(layer, found.id)
 }
 
@@ -172,6 +186,7 @@ pub fn LayeredMap.each<V: Owned, E>(self, layer: Layer, visit: fn(Str, Answer<re
   // It searches no layer's table, so its time doesn't grow with the keys times the layers.
   claim never uses Entries.find_in except [visit]
 
+  @layers.check_open(layer)
   for (key, answer) in @listing(layer) { visit(@keys.text(key), answer) }
 }
 
@@ -252,6 +267,7 @@ pub fn LayeredMap.inherit(edit self, layer: Layer, key: Str) -> ignorable V? {
   claim @is_changed_from(old self, layer, key, :missing)
   claim identical(result, value_in((old self).own_answer(layer, key)))
 
+  @layers.check_open(layer)
   proof keys.ids_are_distinct(@keys)
   proof if @keys.ids.get(key) is some(id) { unmentioned_is_missing(@layers, id) }
   if layer == root_layer { return @keys.remove_from_root(try @keys.find(key)) }
@@ -274,6 +290,7 @@ fn LayeredMap.mention(edit self, layer: Layer, key: Str, take value: V?) -> V? {
   claim @allowance() == (old self).allowance()
   claim identical(result, value_in((old self).own_answer(layer, key)))
 
+  @layers.check_open(layer)
   proof keys.ids_are_distinct(@keys)
   key_id = @keys.find_or_add(key)
   proof keys.ids_are_distinct(@keys)

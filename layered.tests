@@ -5,6 +5,7 @@ import random
 type Mention<V: Owned + Copy + Equal> = value(V) | hidden
 
 type ModelLayer<V: Owned + Copy + Equal> {
+  is_open: Bool = true,
   parent: Int?,
   children: List<Int> = [],
   mentions: Map<Text, Mention<V>> = Map(),
@@ -22,7 +23,16 @@ fn Model.is_within(self, layer: Int, top: Int) -> Bool {
   layer == top or @layers[layer].parent is some(parent) and @is_within(parent, top)
 }
 
+fn Model.open_layers(self) -> List<Int> {
+  List.filled_by(@layers.size, at => at).filter(at => @layers[at].is_open)
+}
+
+fn Model.refusal_to_close(self, office: Int) -> Refusal? {
+  if not @layers[office].is_open { :closed } else if office == 0 { :root } else { none }
+}
+
 fn Model.refusal_to_move(self, office: Int, parent: Int) -> Refusal? {
+  if not @layers[office].is_open or not @layers[parent].is_open { return :closed }
   if office == 0 { :root } else if @is_within(parent, office) { :cycle } else { none }
 }
 
@@ -31,6 +41,13 @@ fn Model.move(edit self, office: Int, parent: Int) {
   for edit layer in @layers { layer.children.retain(child => child != office) }
   @layers[office].parent = parent
   @layers[parent].children.push(office)
+}
+
+fn Model.close(edit self, office: Int) {
+  parent = @layers[office].parent else panic("the root can't be closed")
+  for child in copy @layers[office].children { @move(child, parent) }
+  @layers[parent].children.retain(child => child != office)
+  @layers[office] = ModelLayer { is_open: false, parent: none }
 }
 
 fn value_of<V: Owned + Copy + Equal>(mention: Mention<V>?) -> V? {
@@ -79,12 +96,22 @@ fn Trial.new(seed: u32, key_count: Size, take value_for: fn(Int) -> V) -> Trial<
 
 const max_trial_layers = 7
 
+fn Trial.pick_open(edit self) -> Int {
+  open = @model.open_layers()
+  open[@rng.below(open.size)]
+}
+
+// This one is sometimes closed.
+fn Trial.pick_any(edit self) -> Int {
+  if @rng.chance(0.2) { @rng.below(@model.layers.size) } else { @pick_open() }
+}
+
 fn Trial.act(edit self, action: Action) {
-  at = @rng.below(@model.layers.size)
+  at = @pick_open()
   layer = Layer { index: u32(at) }
   key = @keys[@rng.below(@keys.size)]
   match action {
-    :add_layer => if @model.layers.size < max_trial_layers {
+    :add_layer => if @model.open_layers().size < max_trial_layers {
       expect @map.add_layer(layer, "").index == @model.layers.size
       @model.layers[at].children.push(@model.layers.size)
       @model.layers.push(ModelLayer { parent: at })
@@ -123,10 +150,10 @@ fn Trial.act(edit self, action: Action) {
   }
 }
 
-type Reorganisation = move
+type Reorganisation = move | close_discarding
 
 fn Trial.reorganise(edit self, reorganisation: Reorganisation) {
-  (at, to) = (@rng.below(@model.layers.size), @rng.below(@model.layers.size))
+  (at, to) = (@pick_any(), @pick_any())
   (office, parent) = (Layer { index: u32(at) }, Layer { index: u32(to) })
   (model_before, merged_before) = (copy @model, copy @map.layers.merged)
   match reorganisation {
@@ -139,6 +166,11 @@ fn Trial.reorganise(edit self, reorganisation: Reorganisation) {
       }
 
       expect refusal_of(() => @map.move(office, parent)) == refusal
+    }
+    :close_discarding => {
+      refusal = @model.refusal_to_close(at)
+      expect refusal_of(() => @map.close_discarding(office)) == refusal
+      if refusal is none { @model.close(at) }
     }
   }
 
@@ -177,6 +209,12 @@ fn Trial.difference_count(self, layer: Int) -> Int {
 fn Trial.compare(self) {
   for at, node in @map.layers.nodes {
     layer = Layer { index: u32(at) }
+    expect @map.is_open(layer) == @model.layers[at].is_open
+    if not @map.is_open(layer) {
+      expect node.own.bytes() == 0 and node.children == [] and not @map.layers.is_merged(layer)
+      continue
+    }
+
     expect @map.parent(layer).map(parent => Int(parent.index)) == @model.layers[at].parent
     expect @map.children(layer).map(child => Int(child.index)) == @model.layers[at].children
     for key in @keys {
@@ -280,7 +318,7 @@ test "it agrees with the model while the tree is reorganised, with optionals" (s
 }
 
 fn Trial.listings(self) -> List<List<Text>> {
-  List.filled_by(@model.layers.size, at => {
+  @model.open_layers().map(at => {
     var keys = List<Text>()
     @map.each(Layer { index: u32(at) }, (key, _) => keys.push(key))
     keys
@@ -353,6 +391,16 @@ test "a layer's table shrinks when its entries are removed" {
   for number in 0..500 { map.set(office, "{number}", number) }
   for number in 1..500 { map.inherit(office, "{number}") }
   expect map.layers.nodes[1].own.bytes() <= 80 and map.peek(office, "0").value() == 0
+}
+
+test "offices that keep opening and closing need no more room for their entries or keys" {
+  var map = LayeredMap<Int>.new("root", 0)
+  for round in 0..20 {
+    office = map.add_layer(map.root(), "office")
+    for number in 0..50 { map.set(office, "{round} {number}", number) }
+    expect map.layers.entries.pool.items.size == 50 and (map.keys.find("{round} 0") else 50) < 50
+    map.close_discarding(office)
+  }
 }
 
 test "no office goes without a table because a quieter one has its room" (seed: u32) {

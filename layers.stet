@@ -1,6 +1,7 @@
 // The tree of layers, with the entries of all those below the root. It knows a key only by its id.
 part of layered
 
+// A closed layer keeps an empty one, with no parent, so that its position is never used again.
 type Node {
   name: Text,
   parent: Layer?,
@@ -20,6 +21,8 @@ type LookupCount = Int where 0 <= it <= 1 << 59
 // What a rebalance needs to know of a layer. It's apart from Node, so that counting a lookup and
 // ranking the layers push less out of the processor's cache.
 type Demand {
+  // This is here because counting a lookup has to test it.
+  is_open: Bool = true,
   // How many keys its chain mentions below the root, which is the size of its merged table.
   key_count: KeyCount = 0,
   lookups: LookupCount = 0,
@@ -221,6 +224,14 @@ inline fn Layers.entry_answer(self, id: Id) -> Answer<read V> {
   entry = @entries.at(id)
   supplier = Layer { index: entry.layer }
   if entry.value is some(value) { :found(value, supplier) } else { :hidden(supplier) }
+}
+
+inline fn Layers.is_open(self, layer: Layer) -> Bool {
+  @demands.get(layer.index)?.is_open else panic("the layer belongs to another map")
+}
+
+inline fn Layers.check_open(self, layer: Layer) {
+  if not @is_open(layer) { panic("the layer is closed") }
 }
 
 inline fn Layers.is_merged(self, layer: Layer) -> Bool { @merged.has(layer.index) }

@@ -3,14 +3,21 @@ part of layered
 
 // Counts lookups that were made by `peek`, as `get` counts its own.
 pub fn LayeredMap.count_lookups(edit self, layer: Layer, count: u32 = 1) {
+  @layers.check_open(layer)
   @layers.demand(layer).lookups += count
   if @schedule.is_due_after(count) { @rebalance_within(@schedule.work_limit(@layers.nodes.size)) }
 }
 
 // Returns how many lookups have ever been counted for this layer.
-pub fn LayeredMap.lookups(self, layer: Layer) -> Int { @layers.demand(layer).lookups }
+pub fn LayeredMap.lookups(self, layer: Layer) -> Int {
+  @layers.check_open(layer)
+  @layers.demand(layer).lookups
+}
 
-pub inline fn LayeredMap.is_merged(self, layer: Layer) -> Bool { @layers.is_merged(layer) }
+pub inline fn LayeredMap.is_merged(self, layer: Layer) -> Bool {
+  @layers.check_open(layer)
+  @layers.is_merged(layer)
+}
 
 pub fn LayeredMap.allowance(self) -> Size { @layers.merged.allowance }
 

@@ -3,8 +3,9 @@ part of layered
 
 // Why the tree can't be changed as asked. The first of these that applies is the one that's given.
 pub type Refusal =
-  | root   // The layer to move is the root.
-  | cycle  // The new parent is the office itself, or is below it.
+  | closed  // A layer that the call names is closed.
+  | root    // The layer to move or close is the root.
+  | cycle   // The new parent is the office itself, or is below it.
 
 // Puts an office, with everything below it, last among another layer's children. They all lose
 // their merged tables until a rebalance. If that layer is its parent already, nothing changes.
@@ -49,8 +50,22 @@ fn Layers.changed_keys(
   changed
 }
 
+// Closes an office, and discards its entries. Its children join the end of its parent's, as if they
+// had been moved there in turn.
+pub fn LayeredMap.close_discarding(edit self, office: Layer) fails Refusal {
+  if @layers.refusal_to_close(office) is some(refusal) { fail refusal }
+  @layers.close(office, edit @keys)
+}
+
+fn Layers.refusal_to_close(self, office: Layer) -> Refusal? {
+  if not @is_open(office) { :closed } else if office == root_layer { :root } else { none }
+}
+
 fn Layers.refusal_to_move(self, office: Layer, parent: Layer) -> Refusal? {
-  if office == root_layer { return :root }
+  // Both are asked first, so that one that's out of range always panics.
+  (refusal, is_parent_open) = (@refusal_to_close(office), @is_open(parent))
+  if not is_parent_open { return :closed }
+  if refusal is not none { return refusal }
 
   var above = parent
   while above != office { above = try @node(above).parent }
@@ -62,6 +77,36 @@ fn Layers.move(edit self, office: Layer, parent: Layer) {
   @node(office).parent = parent
   @node(parent).children.push(office)
   @resettle(parent, [office])
+}
+
+fn Layers.close(edit self, office: Layer, edit keys: Keys<V>) {
+  parent = @parent_of_office(office)
+  @discard_entries(office, edit keys)
+  @leave_parent(office)
+  Node { children, .. } = replace(edit @node(office), Node { name: "", parent: none })
+  @demand(office) = Demand { is_open: false }
+  @merged.close(office.index)
+  for child in children { @node(child).parent = parent }
+  @node(parent).children.extend(children)
+  @resettle(parent, children)
+}
+
+// The layers that inherited these entries then have to be resettled.
+fn Layers.discard_entries(edit self, office: Layer, edit keys: Keys<V>) {
+  for id in @own_ids(office) {
+    key = @entries.at(id).key
+    _ = @entries.remove(edit @nodes[office.index].own, id)
+    keys.remove_override(key)
+  }
+}
+
+// Returns a layer's entries, sorted by their keys' ids. If they were freed in the order of their
+// hashes, new keys would take their ids in that order, and a listing would show it. If they were
+// copied in that order, they would crowd into one end of another table.
+fn Layers.own_ids(self, layer: Layer) -> List<Id> {
+  var ids = @node(layer).own.ids().list()
+  ids.sort_by_int(id => @entries.at(id).key)
+  ids
 }
 
 // Takes an office off its parent's list of children.

@@ -76,3 +76,9 @@ pub fn Board.preview(self, office: Layer, parent: Layer) -> List<Text> {
     .map(change => "{change.key}: {@describe(change.before)}, {@describe(change.after)}")
     .sorted()
 }
+
+pub fn Board.keys_of(self, layer: Layer) -> List<Text> {
+  var keys = List<Text>()
+  @map.each(layer, (key, _) => keys.push(key))
+  keys.sorted()
+}

@@ -1,3 +1,6 @@
+import layered { Layer, LayeredMap }
+import sim
+import tasks
 import ./board { Board }
 
 test "a layer lists its children in the order in which they were added" {
@@ -95,4 +98,120 @@ test "a preview is refused as the move would be" {
   expect t.preview(t.americas, t.quebec) fails :cycle
   expect t.preview(t.canada, t.canada) fails :cycle
   expect t.preview(t.board, t.europe) fails :root
+}
+
+test "a closed office's children go under its parent, and its entries can be discarded" {
+  var t = Board.new()
+  t.map.close_discarding(t.canada)
+  expect t.lists(t.americas) == "Mexico, Quebec, Ontario"
+  expect t.sees(t.ontario, "greeting") == "Welcome from Board"
+  expect t.sees(t.ontario, "freephone") == "0800 from Board"
+  expect t.sees(t.ontario, "currency") == "missing"
+  expect t.sees(t.quebec, "greeting") == "Bienvenue from Quebec"
+  expect t.keys_of(t.ontario) == ["freephone", "greeting", "phone"]
+}
+
+test "a closed office's handle never comes to mean another" {
+  var t = Board.new()
+  t.map.close_discarding(t.mexico)
+  brazil = t.map.add_layer(t.americas, "Brazil")
+  expect not t.map.is_open(t.mexico) and t.map.is_open(brazil) and brazil != t.mexico
+  t.map.rename(t.americas, "The Americas")
+  expect t.sees(brazil, "phone") == "200 from The Americas"
+}
+
+test "a closed layer is refused before any other reason, and the root can't be closed" {
+  var t = Board.new()
+  t.merge_quebec_and_mexico()
+  t.map.close_discarding(t.mexico)
+  before = t.everything()
+  expect t.map.close_discarding(t.mexico) fails :closed
+  expect t.map.close_discarding(t.board) fails :root
+  for office in [t.quebec, t.board, t.mexico] {
+    expect t.map.move(office, t.mexico) fails :closed
+    expect t.map.move(t.mexico, office) fails :closed
+    expect t.preview(office, t.mexico) fails :closed
+    expect t.preview(t.mexico, office) fails :closed
+  }
+
+  expect t.everything() == before
+}
+
+type Call =
+  | get
+  | peek
+  | count_lookups
+  | each
+  | set
+  | hide
+  | inherit
+  | add_layer
+  | name
+  | rename
+  | parent
+  | children
+  | lookups
+  | is_merged
+
+fn make_call(edit map: LayeredMap<Text>, call: Call, layer: Layer, key: Str) {
+  match call {
+    :get => _ = map.get(layer, key)
+    :peek => _ = map.peek(layer, key)
+    :count_lookups => map.count_lookups(layer, 0)
+    :each => map.each(layer, (_, _) => {})
+    :set => map.set(layer, key, "")
+    :hide => map.hide(layer, key)
+    :inherit => map.inherit(layer, key)
+    :add_layer => _ = map.add_layer(layer, "")
+    :name => _ = map.name(layer)
+    :rename => map.rename(layer, "")
+    :parent => _ = map.parent(layer)
+    :children => _ = map.children(layer)
+    :lookups => _ = map.lookups(layer)
+    :is_merged => _ = map.is_merged(layer)
+  }
+}
+
+// Of these keys, one is only in the root, one is overridden, and one is in no layer.
+test "any other call panics on a closed layer, whatever the key is" {
+  (call, key) = (each(Call.all), each("address", "phone", "fax"))
+  var t = Board.new()
+  t.map.set(t.board, "address", "Wellington")
+  t.merge_quebec_and_mexico()
+  t.map.close_discarding(t.mexico)
+  t.map.rebalance()
+  make_call(edit t.map, call, t.quebec, "greeting")
+  sim.allow_panics(1)
+  expect tasks.isolated(() => {
+    var map = copy t.map
+    make_call(edit map, call, t.mexico, key)
+  }) fails tasks.StopReport { .. }
+}
+
+test "a handle that's out of range panics, even if the other layer would be refused" {
+  (call, stranger) = (each("is_open", "close", "move", "move under"), Board.new().europe)
+  sim.allow_panics(1)
+  expect tasks.isolated(() => {
+    var map = LayeredMap<Text>.new("Board", 0)
+    closed = map.add_layer(map.root(), "closed")
+    {
+      map.close_discarding(closed)
+      match call {
+        "is_open" => _ = map.is_open(stranger)
+        "close" => map.close_discarding(stranger)
+        "move" => map.move(stranger, closed)
+        else => map.move(closed, stranger)
+      }
+    } catch _ {}
+  }) fails tasks.StopReport { .. }
+}
+
+test "a closed office's table is freed at once, and its lookups pass to nobody" {
+  var t = Board.new()
+  t.merge_quebec_and_mexico()
+  t.map.close_discarding(t.mexico)
+  expect t.map.merged_bytes() == 48 and t.map.is_merged(t.quebec)
+  expect t.map.lookups(t.americas) == 0
+  t.map.rebalance()
+  expect t.map.merged_bytes() == 48
 }
