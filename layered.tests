@@ -43,6 +43,15 @@ fn Model.move(edit self, office: Int, parent: Int) {
   @layers[parent].children.push(office)
 }
 
+fn Model.hand_down(edit self, office: Int) {
+  ModelLayer { children, mentions, .. } = copy @layers[office]
+  for child in children {
+    for key, mention in mentions {
+      if not @layers[child].mentions.has(key) { @layers[child].mentions[key] = mention }
+    }
+  }
+}
+
 fn Model.close(edit self, office: Int) {
   parent = @layers[office].parent else panic("the root can't be closed")
   for child in copy @layers[office].children { @move(child, parent) }
@@ -150,7 +159,7 @@ fn Trial.act(edit self, action: Action) {
   }
 }
 
-type Reorganisation = move | close_discarding
+type Reorganisation = move | close_discarding | close_handing_down
 
 fn Trial.reorganise(edit self, reorganisation: Reorganisation) {
   (at, to) = (@pick_any(), @pick_any())
@@ -171,6 +180,22 @@ fn Trial.reorganise(edit self, reorganisation: Reorganisation) {
       refusal = @model.refusal_to_close(at)
       expect refusal_of(() => @map.close_discarding(office)) == refusal
       if refusal is none { @model.close(at) }
+    }
+    :close_handing_down => {
+      refusal = @model.refusal_to_close(at)
+      expect refusal_of(() => @map.close_handing_down(office)) == refusal
+      if refusal is none {
+        @model.hand_down(at)
+        @model.close(at)
+      }
+
+      for index in @model.open_layers() {
+        for key in @keys {
+          seen = in_model_terms(@map.peek(Layer { index: u32(index) }, key))
+          expect seen.map(((mention, _)) => mention)
+            == model_before.nearest(index, key).map(((mention, _)) => mention)
+        }
+      }
     }
   }
 
@@ -397,9 +422,11 @@ test "offices that keep opening and closing need no more room for their entries 
   var map = LayeredMap<Int>.new("root", 0)
   for round in 0..20 {
     office = map.add_layer(map.root(), "office")
+    branch = map.add_layer(office, "branch")
     for number in 0..50 { map.set(office, "{round} {number}", number) }
-    expect map.layers.entries.pool.items.size == 50 and (map.keys.find("{round} 0") else 50) < 50
-    map.close_discarding(office)
+    map.close_handing_down(office)
+    expect map.layers.entries.pool.items.size == 100 and (map.keys.find("{round} 0") else 50) < 50
+    map.close_discarding(branch)
   }
 }
 

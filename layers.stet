@@ -107,10 +107,16 @@ fn Layers.add_entry(edit self, layer: Layer, probe: Probe, take value: V?) {
   }
 
   inherited = @inherited_entry(layer, probe)
-  edit node = @nodes[layer.index]
-  id = @entries.add(edit node.own, Entry { key: probe.key, layer: layer.index, value })
-  node.mentions = proof_only(node.mentions.with_entry(probe.key, id))
+  id = @store_entry(layer, probe.key, value)
   @pass_down(layer, probe, inherited, id)
+}
+
+// This and `take_entry` change only the layer's own table, and leave the rest to their callers.
+inline fn Layers.store_entry(edit self, layer: Layer, key: KeyId, take value: V?) -> Id {
+  edit node = @nodes[layer.index]
+  id = @entries.add(edit node.own, Entry { key, layer: layer.index, value })
+  node.mentions = proof_only(node.mentions.with_entry(key, id))
+  id
 }
 
 // Removes one of a layer's own entries, and returns its value.
@@ -125,11 +131,15 @@ fn Layers.remove_entry(edit self, layer: Layer, probe: Probe, id: Id) -> V? {
   }
 
   inherited = @inherited_entry(layer, probe)
-  edit node = @nodes[layer.index]
-  value = @entries.remove(edit node.own, id)
-  node.mentions = proof_only(node.mentions.without(probe.key))
+  value = @take_entry(layer, probe.key, id)
   @pass_down(layer, probe, id, inherited)
   value
+}
+
+inline fn Layers.take_entry(edit self, layer: Layer, key: KeyId, id: Id) -> V? {
+  edit node = @nodes[layer.index]
+  node.mentions = proof_only(node.mentions.without(key))
+  @entries.remove(edit node.own, id)
 }
 
 inline fn Layers.own_entry(self, layer: Layer, probe: Probe) -> Id? {

@@ -57,6 +57,15 @@ pub fn LayeredMap.close_discarding(edit self, office: Layer) fails Refusal {
   @layers.close(office, edit @keys)
 }
 
+// Closes an office as `close_discarding` does, but first gives each child its own copy of every
+// value and hiding that it took from there. So only the suppliers of the other offices' answers
+// change.
+pub fn LayeredMap.close_handing_down<V: Owned + Copy>(edit self, office: Layer) fails Refusal {
+  if @layers.refusal_to_close(office) is some(refusal) { fail refusal }
+  @layers.hand_down(office, edit @keys)
+  @layers.close(office, edit @keys)
+}
+
 fn Layers.refusal_to_close(self, office: Layer) -> Refusal? {
   if not @is_open(office) { :closed } else if office == root_layer { :root } else { none }
 }
@@ -91,11 +100,28 @@ fn Layers.close(edit self, office: Layer, edit keys: Keys<V>) {
   @resettle(parent, children)
 }
 
+// The children then have to be resettled, which `close` does.
+fn Layers.hand_down<V: Owned + Copy>(edit self, office: Layer, edit keys: Keys<V>) {
+  ids = @own_ids(office)
+  for child in copy @node(office).children {
+    for id in ids { @offer_copy(id, child, edit keys) }
+  }
+}
+
+// Gives a layer a copy of another's entry, unless it mentions that key itself.
+fn Layers.offer_copy<V: Owned + Copy>(edit self, id: Id, layer: Layer, edit keys: Keys<V>) {
+  key = @entries.at(id).key
+  if @own_entry(layer, @entries.probe(key)) is not none { return }
+
+  keys.add_override(key)
+  _ = @store_entry(layer, key, @entries.at(id).value)
+}
+
 // The layers that inherited these entries then have to be resettled.
 fn Layers.discard_entries(edit self, office: Layer, edit keys: Keys<V>) {
   for id in @own_ids(office) {
     key = @entries.at(id).key
-    _ = @entries.remove(edit @nodes[office.index].own, id)
+    _ = @take_entry(office, key, id)
     keys.remove_override(key)
   }
 }

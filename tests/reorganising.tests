@@ -127,6 +127,8 @@ test "a closed layer is refused before any other reason, and the root can't be c
   before = t.everything()
   expect t.map.close_discarding(t.mexico) fails :closed
   expect t.map.close_discarding(t.board) fails :root
+  expect t.map.close_handing_down(t.mexico) fails :closed
+  expect t.map.close_handing_down(t.board) fails :root
   for office in [t.quebec, t.board, t.mexico] {
     expect t.map.move(office, t.mexico) fails :closed
     expect t.map.move(t.mexico, office) fails :closed
@@ -214,4 +216,46 @@ test "a closed office's table is freed at once, and its lookups pass to nobody" 
   expect t.map.lookups(t.americas) == 0
   t.map.rebalance()
   expect t.map.merged_bytes() == 48
+}
+
+test "each child gets its own copy of the entries that are handed down" {
+  var t = Board.new()
+  t.map.close_handing_down(t.canada)
+  expect t.sees(t.ontario, "greeting") == "Hello from Ontario"
+  expect t.sees(t.ontario, "currency") == "CAD from Ontario"
+  expect t.sees(t.ontario, "freephone") == "hidden by Ontario"
+  expect t.sees(t.quebec, "greeting") == "Bienvenue from Quebec"
+  expect t.sees(t.quebec, "currency") == "CAD from Quebec"
+  expect t.sees(t.quebec, "freephone") == "hidden by Quebec"
+  expect t.sees(t.mexico, "freephone") == "0800 from Board"
+  expect t.sees(t.mexico, "currency") == "missing"
+
+  expect t.map.inherit(t.ontario, "currency") == "CAD"
+  expect t.sees(t.ontario, "currency") == "missing"
+  expect t.sees(t.quebec, "currency") == "CAD from Quebec"
+}
+
+test "a merged office sees what was handed down above it, before and after a rebalance" {
+  var t = Board.new()
+  t.merge_quebec_and_mexico()
+  t.map.close_discarding(t.mexico)
+  t.map.close_handing_down(t.americas)
+  expect t.lists(t.board) == "Europe, Canada"
+  expect t.sees(t.quebec, "phone") == "200 from Canada"
+  t.map.rebalance()
+  expect t.map.is_merged(t.quebec) and t.sees(t.quebec, "phone") == "200 from Canada"
+}
+
+unique type Seal { number: Int }
+
+test "only handing down needs values that can be copied" {
+  var map = LayeredMap<Seal>.new("Board", 0)
+  region = map.add_layer(map.root(), "region")
+  office = map.add_layer(map.root(), "office")
+  _ = map.set(region, "seal", Seal { number: 1 })
+  expect map.preview_move(office, region).map(change => change.after.value()?.number) == [1]
+  map.move(office, region)
+  expect map.peek(office, "seal").value()?.number == 1
+  map.close_discarding(region)
+  expect map.peek(office, "seal") is :missing
 }
