@@ -76,9 +76,8 @@ fn Layers.refusal_to_move(self, office: Layer, parent: Layer) -> Refusal? {
   if not is_parent_open { return :closed }
   if refusal is not none { return refusal }
 
-  var above = parent
-  while above != office { above = try @node(above).parent }
-  :cycle
+  // Looking up from the parent would make a small office slow to move under a deep one.
+  if @subtrees([office]).has(parent) { :cycle } else { none }
 }
 
 fn Layers.move(edit self, office: Layer, parent: Layer) {
@@ -150,16 +149,16 @@ fn Layers.parent_of_office(self, office: Layer) -> Layer {
 // each of their entries once, so its time doesn't grow with their entries times their depth.
 fn Layers.resettle(edit self, base: Layer, tops: [Layer]) {
   base_count = @demand(base).key_count
+  new_keys = @left_to_root(base, @keys_of(@subtrees(tops)))
 
   // These are the keys that the way down from the base adds to its own, in the order that they were
   // met. The walk is depth first, so those of a layer's parent are always at the start.
-  var added = Set<KeyId>()
-  var is_in_base = Map<KeyId, Bool>(), waiting = copy tops
+  var added = Set<KeyId>(), waiting = copy tops
   while waiting.pop() is some(layer) {
     keep_first(edit added, @demand(@parent_of_office(layer)).key_count - base_count)
     for id in @node(layer).own.ids() {
       key = @entries.at(id).key
-      if not is_in_base.get_or_insert_by(key, () => @chain_mentions(base, key)) { added.add(key) }
+      if new_keys.has(key) { added.add(key) }
     }
 
     @demand(layer).key_count = base_count + added.size
@@ -172,14 +171,40 @@ fn keep_first(edit keys: Set<KeyId>, count: Size) {
   while keys.size > count { keys.swap_remove(keys.key_at(keys.size - 1)) }
 }
 
-// Whether a layer takes a key from anywhere but the root.
-fn Layers.chain_mentions(self, start: Layer, key: KeyId) -> Bool {
-  probe = @entries.probe(key)
+// Returns these layers, and all those below them.
+fn Layers.subtrees(self, tops: [Layer]) -> List<Layer> {
+  var layers = copy tops, done = 0
+  while done < layers.size {
+    layers.extend(@node(layers[done]).children)
+    done += 1
+  }
+
+  layers
+}
+
+fn Layers.keys_of(self, layers: [Layer]) -> Set<KeyId> {
+  var keys = Set<KeyId>()
+  for layer in layers {
+    for id in @node(layer).own.ids() { keys.add(@entries.at(id).key) }
+  }
+
+  keys
+}
+
+// Returns those of the keys that a layer takes from the root. It goes up the chain once for them
+// all, and reads a layer's table only if that's quicker than searching it for each.
+fn Layers.left_to_root(self, start: Layer, take keys: Set<KeyId>) -> Set<KeyId> {
   var layer = start
-  while @demand(layer).key_count > 0 {
-    if @own_entry(layer, probe) is not none { return true }
+  while not keys.is_empty() and @demand(layer).key_count > 0 {
+    own = @node(layer).own
+    if own.size < keys.size {
+      for id in own.ids() { keys.swap_remove(@entries.at(id).key) }
+    } else {
+      keys.retain(key => @own_entry(layer, @entries.probe(key)) is none)
+    }
+
     layer = @parent_of_office(layer)
   }
 
-  false
+  keys
 }

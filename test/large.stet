@@ -1,13 +1,17 @@
 // Runs maps far larger than the other tests can afford, in shapes whose answers are easy to
 // predict.
-import layered { Layer, LayeredMap }
+import layered { Answer, Layer, LayeredMap, Refusal }
 import tasks
 
 fn ensure(holds: Bool, what: Str) {
   if not holds { panic("expected that {what}") }
 }
 
-// The work takes about a second at most, and would take far longer than this if it were quadratic.
+fn must_succeed(calls: fn() fails Refusal) {
+  calls() catch refusal { panic("expected no refusal, but got {refusal}") }
+}
+
+// The work takes a second or two at most, and would take far longer than this if it were quadratic.
 fn ensure_quick(what: Str, work: concurrent fn()) {
   tasks.isolated(limits: tasks.Limits { cpu: :total(10s) }, () => work()) catch report {
     panic("expected that {what} is quick, but: {report}")
@@ -103,10 +107,102 @@ fn translate_in_listed_order() {
   }
 }
 
+// These are 10,000 moves and closings, so the limit allows under a millisecond for each.
+fn reorganise_small_offices() {
+  var map = LayeredMap<Int>.new("board", allowance: 4800)
+  region = map.add_layer(map.root(), "region")
+  for layer in [map.root(), region] {
+    for number in 0..100_000 { map.set(layer, "key {number}", number) }
+  }
+
+  offices = List.filled_by(100_000, _ => map.add_layer(map.root(), "office"))
+  for at, office in offices { map.set(office, "key {at}", -at) }
+  map.count_lookups(offices[0])
+  map.rebalance()
+
+  // The last of the root's children takes the longest to find.
+  for at in reverse 95_000..100_000 {
+    branch = map.add_layer(offices[at], "branch")
+    must_succeed(() => {
+      map.move(offices[at], region)
+      if at % 2 == 0 {
+        map.close_handing_down(offices[at])
+      } else {
+        map.close_discarding(offices[at])
+      }
+    })
+
+    expected: Answer<Int> = if at % 2 == 0 { :found(-at, branch) } else { :found(at, region) }
+    ensure(map.get(branch, "key {at}") == expected, "the branch is now under the region")
+  }
+
+  ensure(map.is_merged(offices[0]), "an office that stayed keeps its table")
+}
+
+// Each layer has a key of its own, and overrides one that they all have. Setting the keys in a
+// finished chain would be slow, so it's put together from halves.
+fn chain_of(edit map: LayeredMap<Int>, from: Int, to: Int) -> (Layer, Layer) {
+  if to - from == 1 {
+    layer = map.add_layer(map.root(), "office")
+    map.set(layer, "key {from}", from)
+    map.set(layer, "phone", from)
+    return (layer, layer)
+  }
+
+  (top, middle) = chain_of(edit map, from, (from + to) / 2)
+  (below_middle, bottom) = chain_of(edit map, (from + to) / 2, to)
+  must_succeed(() => map.move(below_middle, middle))
+  (top, bottom)
+}
+
+fn reorganise_a_long_chain() {
+  var map = LayeredMap<Int>.new("board", allowance: 4_000_000)
+  (top, bottom) = chain_of(edit map, 0, 200_000)
+  region = map.add_layer(map.root(), "region")
+  for number in 100_000..300_000 { map.set(region, "key {number}", -number) }
+
+  must_succeed(() => {
+    ensure(map.preview_move(top, region).size == 200_000, "the top would gain the region's keys")
+    map.move(top, region)
+  })
+
+  ensure(map.get(bottom, "key 0") == :found(0, top), "the bottom still inherits from the top")
+  map.rebalance()
+  ensure(map.merged_bytes() == 48 * 300_001.ceil_div(4), "the bottom's table fits its new chain")
+
+  must_succeed(() => map.close_handing_down(region))
+  ensure(map.get(bottom, "key 299999") == :found(-299_999, top), "the top has the region's keys")
+  must_succeed(() => map.close_discarding(top))
+  ensure(map.get(bottom, "key 299999") is :missing, "the top's keys are discarded")
+  map.rebalance()
+  ensure(map.merged_bytes() == 48 * 50_000, "the bottom's table fits its shorter chain")
+}
+
+fn close_large_regions() {
+  var map = LayeredMap<Int>.new("board", allowance: 0)
+  wide = map.add_layer(map.root(), "wide")
+  map.set(wide, "phone", 1)
+  offices = List.filled_by(500_000, _ => map.add_layer(wide, "office"))
+  must_succeed(() => map.close_handing_down(wide))
+  ensure(map.children(map.root()) == offices, "the offices join the root in their order")
+  ensure(offices.all(office => map.peek(office, "phone") == :found(1, office)), "each has a copy")
+
+  wordy = map.add_layer(map.root(), "wordy")
+  heir = map.add_layer(wordy, "heir")
+  for number in 0..500_000 { map.set(wordy, "key {number}", number) }
+  must_succeed(() => map.close_handing_down(wordy))
+  for number in 0..500_000 {
+    ensure(map.get(heir, "key {number}") == :found(number, heir), "the heir has every key")
+  }
+}
+
 fn main() {
   many_keys()
   many_offices()
   long_chain()
   ensure_quick("listing the bottom of a long chain", list_a_long_chain)
   ensure_quick("translating keys in the order that they're listed", translate_in_listed_order)
+  ensure_quick("moving and closing small offices", reorganise_small_offices)
+  ensure_quick("moving and closing the top of a long chain", reorganise_a_long_chain)
+  ensure_quick("closing large regions", close_large_regions)
 }
