@@ -142,6 +142,9 @@ fn reorganise_small_offices() {
 // Each layer has a key of its own, and overrides one that they all have. Setting the keys in a
 // finished chain would be slow, so it's put together from halves.
 fn chain_of(edit map: LayeredMap<Int>, from: Int, to: Int) -> (Layer, Layer) {
+  require 0 <= from < to
+  decreases to - from
+
   if to - from == 1 {
     layer = map.add_layer(map.root(), "office")
     map.set(layer, "key {from}", from)

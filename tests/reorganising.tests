@@ -1,3 +1,4 @@
+import bytes
 import layered { Layer, LayeredMap }
 import sim
 import tasks
@@ -258,4 +259,21 @@ test "only handing down needs values that can be copied" {
   expect map.peek(office, "seal").value()?.number == 1
   map.close_discarding(region)
   expect map.peek(office, "seal") is :missing
+}
+
+fn memory_after_closing(office_count: Size) -> Int? {
+  var map = LayeredMap<Text>.new("Board", 96)
+  for _ in 1..office_count {
+    office = map.add_layer(map.root(), "An office with a long name")
+    map.set(office, "phone", "200")
+    map.count_lookups(office)
+    map.set_allowance(96)
+    map.close_discarding(office)
+  }
+
+  bytes.memory_size(map)
+}
+
+test "a closed office leaves a record of the size that the README gives" {
+  expect (try memory_after_closing(128)) - (try memory_after_closing(64)) == 64 * 224
 }
