@@ -50,10 +50,26 @@ pub type LayeredMap<V: Owned> { keys: Keys<V>, layers: Layers<V>, schedule: Sche
   claim every method { @keys.hasher == old @keys.hasher }
 
   // Counting lookups and merging change no answer.
-  claim every pub method except [add_layer, set, hide, inherit] { @says_the_same_as(old self) }
+  claim every pub method except [
+    add_layer,
+    set,
+    hide,
+    inherit,
+    move,
+    close_discarding,
+    close_handing_down,
+  ] { @says_the_same_as(old self) }
 
   // Nor do they drop a table without spending its room.
-  claim every pub method except [add_layer, set, hide, inherit] { @keeps_tables_that_fit(old self) }
+  claim every pub method except [
+    add_layer,
+    set,
+    hide,
+    inherit,
+    move,
+    close_discarding,
+    close_handing_down,
+  ] { @keeps_tables_that_fit(old self) }
 
 pub data Options {
   // The map rebalances by itself after this many counted lookups, or more if it's large. With none,
@@ -91,6 +107,7 @@ pub fn LayeredMap.root(self) -> Layer { root_layer }
 // Adds a layer that inherits everything from its parent. The name is only a label.
 pub fn LayeredMap.add_layer(edit self, parent: Layer, take name: Text) -> Layer {
   claim (old self).has_layer(parent)
+    and (old self).has_open(parent)
     and not (old self).has_layer(result)
     and @has_the_mentions_of(old self)
   claim every layer: Layer {
@@ -102,7 +119,11 @@ pub fn LayeredMap.add_layer(edit self, parent: Layer, take name: Text) -> Layer 
   @layers.add(parent, name)
 }
 
-pub fn LayeredMap.is_open(self, layer: Layer) -> Bool { @layers.is_open(layer) }
+pub fn LayeredMap.is_open(self, layer: Layer) -> Bool {
+  claim result == @has_open(layer)
+
+  @layers.is_open(layer)
+}
 
 pub fn LayeredMap.name(self, layer: Layer) -> Str {
   @layers.check_open(layer)
@@ -151,7 +172,7 @@ pub inline fn LayeredMap.get<V: Owned + Copy>(edit self, layer: Layer, key: Str)
 // edits the map can't return a borrow, so counting is left to `count_lookups`.
 pub inline fn LayeredMap.peek(self, layer: Layer, key: Str) -> Answer<read V> {
   from self
-  claim is_borrow_of(result, @nearest_answer(layer, key))
+  claim @has_open(layer) and is_borrow_of(result, @nearest_answer(layer, key))
   claim never allocates
 
   // However long the chain is, the key's text is hashed once. Its id is scattered once for all the
@@ -159,9 +180,9 @@ pub inline fn LayeredMap.peek(self, layer: Layer, key: Str) -> Answer<read V> {
   claim Hasher.hash.calls.size == 1 and Hasher.scatter.calls.size <= 2
 
   // A merged layer skips its chain.
-  claim if @is_merged(layer) { Entries.find_in.calls.size <= 1 }
+  claim if @layers.is_merged(layer) { Entries.find_in.calls.size <= 1 }
 
-  proof if @has_layer(layer) { decider_is_nearest(self, layer, key) }
+  proof if @has_open(layer) { decider_is_nearest(self, layer, key) }
   found = @keys.look_up(key) else {
     // A layer that's closed or out of range panics whatever the key is. Testing it before the
     // search is slower.
@@ -191,6 +212,8 @@ pub fn LayeredMap.each<V: Owned, E>(self, layer: Layer, visit: fn(Str, Answer<re
 }
 
 fn LayeredMap.listing(self, layer: Layer) -> List<(KeyId, Answer<read V>)> {
+  proved require @has_open(layer)
+
   // Each answer is the one that a lookup would give, and only the missing keys are left out.
   claim every (id, answer) in result {
     @keys.texts.get(id) is some(key)
@@ -313,7 +336,7 @@ fn LayeredMap.answer(self, layer: Layer, key: KeyId) -> Answer<read V> {
   proved require @has_layer(layer) and @keys.usage(key) is not none
   claim is_borrow_of(result, @decided_answer(layer, key))
   claim Hasher.scatter.calls.size <= 2
-  claim if @is_merged(layer) { Entries.find_in.calls.size <= 1 }
+  claim if @layers.is_merged(layer) { Entries.find_in.calls.size <= 1 }
 
   proof decider_is_a_mention(@layers, layer.index, key)
   @answer_by(@overriding_entry(layer, key), key)

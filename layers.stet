@@ -29,7 +29,7 @@ type Demand {
   // The part of `lookups` that's too old to count toward a merged table.
   faded_lookups: LookupCount = 0,
 }
-  claim @faded_lookups <= @lookups
+  claim @faded_lookups <= @lookups and (@is_open or @lookups == 0)
 
 // This is apart from LayeredMap, so that a helper can do part of a change without having to restore
 // that type's claims.
@@ -40,6 +40,8 @@ type Layers<V: Owned> {
   merged: MergedTables,
   // For each layer, the entry that decides each key that it doesn't take from the root.
   deciders: ProofOnly<List<SpecMap<KeyId, Id>>>,
+  // Each layer's is larger than its parent's, which shows that no chain is a cycle.
+  levels: ProofOnly<List<Level>>,
 }
 
 fn Layers.new(take root_name: Text, allowance: Size, hasher: Hasher) -> Layers<V> {
@@ -55,11 +57,12 @@ fn Layers.new(take root_name: Text, allowance: Size, hasher: Hasher) -> Layers<V
     entries: Entries.new(hasher),
     merged,
     deciders: proof_only([SpecMap<KeyId, Id>()]),
+    levels: proof_only([Level { value: 0 }]),
   }
 }
 
 fn Layers.add(edit self, parent: Layer, take name: Text) -> Layer {
-  proved require @is_sound()
+  proved require @is_sound() and @has_open(parent)
   claim @is_sound()
     and identical(@entries, old @entries)
     and @merged.allowance == old @merged.allowance
@@ -81,6 +84,7 @@ fn Layers.add(edit self, parent: Layer, take name: Text) -> Layer {
   @demands.push(Demand { key_count: @demand(parent).key_count })
   @merged.add_layer()
   @deciders = proof_only(@deciders + [@deciders[parent.index]])
+  @levels = proof_only(@levels + [Level { value: @level(parent) + 1 }])
   Layer { index }
 }
 
@@ -99,7 +103,7 @@ fn Layers.replace_value(edit self, layer: Layer, probe: Probe, id: Id, take valu
 // Gives a layer an entry for a key that it doesn't mention yet.
 fn Layers.add_entry(edit self, layer: Layer, probe: Probe, take value: V?) {
   proved require @is_sound() and @entries.is_probe(probe)
-  proved require 0 < layer.index < @nodes.size and not @nodes[layer.index].mentions.has(probe.key)
+  proved require @is_office(layer) and not @nodes[layer.index].mentions.has(probe.key)
   claim @is_sound() and @differs_only_in(old self, layer, probe.key)
   claim identical(@own_answer(layer, probe.key), answer_from(layer, old value))
   claim every key: KeyId {
@@ -122,7 +126,7 @@ inline fn Layers.store_entry(edit self, layer: Layer, key: KeyId, take value: V?
 // Removes one of a layer's own entries, and returns its value.
 fn Layers.remove_entry(edit self, layer: Layer, probe: Probe, id: Id) -> V? {
   proved require @is_sound() and @entries.is_probe(probe)
-  proved require @nodes.get(layer.index)?.mentions.get(probe.key) == id
+  proved require @is_office(layer) and @nodes[layer.index].mentions.get(probe.key) == id
   claim @is_sound() and @differs_only_in(old self, layer, probe.key)
   claim @own_answer(layer, probe.key) is :missing
   claim identical((old self).own_answer(layer, probe.key), answer_from(layer, result))
@@ -159,7 +163,12 @@ inline fn Layers.deciding_entry(self, start: Layer, probe: Probe) -> Id? {
 
   var layer = start
   loop {
-    invariant layer == start or (layer.index < start.index < @nodes.size and not @is_merged(start))
+    decreases @level(layer)
+    invariant layer == start
+      or (layer.index < @nodes.size
+        and start.index < @nodes.size
+        and @level(layer) < @level(start)
+        and not @is_merged(start))
     invariant layer == start
       or @deciders[layer.index].get(probe.key) == @deciders[start.index].get(probe.key)
     invariant layer != start or Entries.find_in never called
@@ -182,7 +191,7 @@ fn Layers.differences(self, layer: Layer) -> Map<KeyId, Id> {
 
   var differences = Map<KeyId, Id>(), source = layer
   loop {
-    invariant source == layer or source.index < layer.index < @nodes.size
+    invariant source == layer or (source.index < @nodes.size and layer.index < @nodes.size)
     invariant every key: KeyId {
       (differences.get(key) else @deciders.get(source.index)?.get(key))
         == @deciders.get(layer.index)?.get(key)
@@ -211,12 +220,13 @@ fn Layers.differences(self, layer: Layer) -> Map<KeyId, Id> {
 
 // Returns the entry that would decide a key if this layer didn't mention it.
 fn Layers.inherited_entry(self, layer: Layer, probe: Probe) -> Id? {
-  proved require @is_sound() and @entries.is_probe(probe) and 0 < layer.index < @nodes.size
+  proved require @is_sound() and @entries.is_probe(probe) and @is_office(layer)
   claim @nodes[layer.index].parent is some(parent)
-    and parent.index < layer.index
+    and parent.index < @nodes.size
+    and parent != layer
     and result == @deciders[parent.index].get(probe.key)
   claim if result is some(id) {
-    @entries.entry(id) is some(entry) and entry.key == probe.key and entry.layer < layer.index
+    @entries.entry(id) is some(entry) and entry.key == probe.key and entry.layer != layer.index
   }
 
   proof if @nodes[layer.index].parent is some(parent) {
@@ -237,6 +247,8 @@ inline fn Layers.entry_answer(self, id: Id) -> Answer<read V> {
 }
 
 inline fn Layers.is_open(self, layer: Layer) -> Bool {
+  claim if @is_consistent() { layer.index < @nodes.size and result == @has_open(layer) }
+
   @demands.get(layer.index)?.is_open else panic("the layer belongs to another map")
 }
 

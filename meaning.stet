@@ -7,20 +7,31 @@ pub spec fn LayeredMap.own_answer(self, layer: Layer, key: Text) -> Answer<V> {
   if layer == root_layer { root_answer_in(@keys, id) } else { @layers.own_answer(layer, id) }
 }
 
-// A layer always comes after its parent.
-pub spec fn Layer.position(self) -> Int { @index }
+// A layer's is always larger than its parent's.
+pub spec fn LayeredMap.level(self, layer: Layer) -> Int {
+  claim result >= 0
 
+  @layers.level(layer)
+}
+
+// Whether the map has ever made this layer. It may be closed.
 pub spec fn LayeredMap.has_layer(self, layer: Layer) -> Bool { layer.index < @layers.nodes.size }
 
-pub spec fn LayeredMap.parent_of(self, layer: Layer) -> Layer? {
-  claim if result is some(parent) { parent.position() < layer.position() and @has_layer(parent) }
+// Whether a layer is the root, or has a parent.
+pub spec fn LayeredMap.has_open(self, layer: Layer) -> Bool { @layers.has_open(layer) }
 
-  (try @layers.nodes.get(layer.index)).parent
+// Returns none for the root, and for a closed layer.
+pub spec fn LayeredMap.parent_of(self, layer: Layer) -> Layer? {
+  claim if result is some(parent) {
+    @level(parent) < @level(layer) and @has_layer(parent) and @has_open(parent)
+  }
+
+  @layers.parent_of(layer)
 }
 
 // The nearest layer that mentions a key decides its value.
 pub spec fn LayeredMap.nearest_answer(self, layer: Layer, key: Text) -> Answer<V> {
-  decreases layer.index
+  decreases @level(layer)
 
   own = @own_answer(layer, key)
   if own is :missing and @parent_of(layer) is some(parent) {

@@ -127,9 +127,7 @@ fn Layers.keep_only_busiest(edit self, allowance: Size, work_limit: Int) -> Plan
   var waiting = List<Layer>()
   prove grants.sum() <= total_due(@merged, @demands, ranked)
   for rank, grant in grants {
-    invariant @is_sound()
-      and @differs_only_in_tables(old self)
-      and are_offices(waiting, @nodes.size)
+    invariant @is_sound() and @differs_only_in_tables(old self) and are_offices(waiting, @nodes)
     invariant every other in waiting {
       ranked[..rank].has(other) and held_bytes(@merged, other) == 0
     }
@@ -163,7 +161,7 @@ fn Layers.keep_only_busiest(edit self, allowance: Size, work_limit: Int) -> Plan
 
 // Returns the work of merging a layer, which is to read the layers and entries on its chain.
 fn Layers.chain_size(self, layer: Layer) -> Int {
-  proved require is_tree(@nodes) and layer.index < @nodes.size
+  proved require is_tree(@nodes, @levels) and layer.index < @nodes.size
   claim never panics
 
   var source = layer, size = 0
@@ -189,7 +187,7 @@ fn Layers.request(self, layer: Layer) -> Request {
 fn Layers.ranked_layers(self, allowance: Size) -> List<Layer> {
   proved require @is_sound()
   claim never panics
-  claim are_offices(result, @nodes.size)
+  claim are_offices(result, @nodes)
   claim every later in 0..result.size {
     every at in 0..later { @priority(result[at]) >= @priority(result[later]) }
   }
@@ -207,7 +205,8 @@ fn Layers.ranked_layers(self, allowance: Size) -> List<Layer> {
 
   var layers = List<Layer>(), wanted: i128 = 0
   for index in 1..@nodes.size {
-    invariant are_offices(layers, index) and 0 <= wanted <= index << 56
+    invariant every layer in layers { layer.index < index }
+    invariant are_offices(layers, @nodes) and 0 <= wanted <= index << 56
     invariant wanted == total_due(@merged, @demands, layers)
     invariant total_held(@merged, layers) == @merged.tables[..index].sum(table => table.bytes())
 
@@ -265,7 +264,7 @@ pub proof fn priority_is_fair<V: Owned>(map: LayeredMap<V>, first: Layer, second
 
 // Builds a layer's table.
 fn Layers.merge(edit self, layer: Layer) {
-  proved require @is_sound() and 0 < layer.index < @nodes.size and held_bytes(@merged, layer) == 0
+  proved require @is_sound() and @is_office(layer) and held_bytes(@merged, layer) == 0
   proved require @merged.used + fresh_bytes(@demands, layer) <= @merged.allowance
   claim never panics except [too_many_collisions]
   claim @is_sound()
@@ -381,7 +380,7 @@ fn Layers.pass_down(edit self, top: Layer, probe: Probe, before: Id?, after: Id?
 
 // Adds the children that inherit a key. One that mentions it shields all those below it too.
 inline fn Layers.push_heirs(self, layer: Layer, probe: Probe, edit waiting: List<Layer>) {
-  proved require is_tree(@nodes)
+  proved require is_tree(@nodes, @levels)
     and entries_are_owned(@nodes, @entries)
     and @entries.is_probe(probe)
   proved require has_no_repeats(waiting)

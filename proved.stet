@@ -7,14 +7,14 @@ type Settings = LayeredMap<Text>
 
 // Whether `layer` is `top`, or is somewhere below it.
 pub spec fn is_within(map: Settings, layer: Layer, top: Layer) -> Bool {
-  decreases layer.position()
+  decreases map.level(layer)
 
   layer == top or map.parent_of(layer) is some(parent) and is_within(map, parent, top)
 }
 
 // Whether `layer` is within `top`, and nothing on the way up to it mentions the key.
 pub spec fn inherits_from(map: Settings, layer: Layer, top: Layer, key: Text) -> Bool {
-  decreases layer.position()
+  decreases map.level(layer)
 
   layer == top
     or map.own_answer(layer, key) is :missing
@@ -159,9 +159,9 @@ fn apply_all(edit map: Settings, steps: [Step]) {
   for step in steps { apply(edit map, step) }
 }
 
-// A lookup in one of the map's own layers always comes back with an answer.
+// A lookup in one of the map's own open layers always comes back with an answer.
 pub fn peek_in_own_layer(map: Settings, office: Layer, key: Text) -> Layer? {
-  proved require map.has_layer(office)
+  proved require map.has_open(office)
   claim never panics
   claim terminates
 
@@ -170,14 +170,14 @@ pub fn peek_in_own_layer(map: Settings, office: Layer, key: Text) -> Layer? {
 
 // Nor does counting panic, until that layer has had the most lookups that are counted.
 pub fn count_in_own_layer(edit map: Settings, office: Layer, count: u32) {
-  proved require map.has_layer(office) and map.lookups(office) + count <= 1 << 59
+  proved require map.has_open(office) and map.lookups(office) + count <= 1 << 59
   claim never panics except [too_many_collisions]
 
   map.count_lookups(office, count)
 }
 
 pub fn get_in_own_layer(edit map: Settings, office: Layer, key: Text) -> Answer<Text> {
-  proved require map.has_layer(office) and map.lookups(office) < 1 << 59
+  proved require map.has_open(office) and map.lookups(office) < 1 << 59
   claim never panics except [too_many_collisions]
 
   map.get(office, key)
@@ -192,7 +192,7 @@ spec fn keeps_layers(before: Settings, now: Settings) -> Bool {
 }
 
 proof fn comes_from_the_chain(map: Settings, office: Layer, key: Text) {
-  decreases office.position()
+  decreases map.level(office)
 
   spec answer = map.nearest_answer(office, key)
   claim if answer.supplier() is some(supplier) {
@@ -216,7 +216,7 @@ proof fn change_is_inherited(
   wanted: Text,
 ) {
   require now.is_changed_from(before, top, key, own) and own is not :missing
-  decreases office.position()
+  decreases before.level(office)
   claim now.nearest_answer(office, wanted)
     == if wanted == key and inherits_from(before, office, top, key) {
       own
@@ -231,7 +231,7 @@ proof fn change_is_inherited(
 
 proof fn chain_decides(before: Settings, now: Settings, office: Layer, key: Text) {
   require keeps_layers(before, now) and before.has_layer(office)
-  decreases office.position()
+  decreases before.level(office)
   claim if every layer: Layer {
     not is_within(before, office, layer)
       or now.own_answer(layer, key) == before.own_answer(layer, key)
@@ -244,7 +244,7 @@ proof fn chain_decides(before: Settings, now: Settings, office: Layer, key: Text
 
 proof fn top_decides(before: Settings, now: Settings, office: Layer, top: Layer, key: Text) {
   require keeps_layers(before, now) and before.has_layer(office)
-  decreases office.position()
+  decreases before.level(office)
   claim if inherits_from(before, office, top, key) {
     is_within(before, office, top) and is_within(before, top, top)
   }

@@ -27,8 +27,8 @@ spec fn LayeredMap.decided_answer(self, layer: Layer, id: KeyId) -> Answer<V> {
 }
 
 proof fn decider_is_nearest<V: Owned>(map: LayeredMap<V>, layer: Layer, key: Text) {
-  require layer.index < map.layers.nodes.size
-  decreases layer.index
+  require map.has_open(layer)
+  decreases map.level(layer)
   claim if map.keys.ids.get(key) is some(id) {
     identical(map.nearest_answer(layer, key), map.decided_answer(layer, id))
   } else {

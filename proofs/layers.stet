@@ -5,18 +5,42 @@ spec fn Layers.is_sound(self) -> Bool { @is_sound_but_for(none) }
 
 // A change leaves one key unsettled until it has been passed down.
 spec fn Layers.is_sound_but_for(self, changing: KeyId?) -> Bool {
+  @is_consistent() and every key: KeyId { key == changing or is_settled(@nodes, @deciders, key) }
+}
+
+// This holds even while some layers' deciders are out of date.
+spec fn Layers.is_consistent(self) -> Bool {
   @demands.size == @nodes.size
     and @deciders.size == @nodes.size
     and @merged.tables.size == @nodes.size
-    and is_tree(@nodes)
+    and @levels.size == @nodes.size
+    and is_tree(@nodes, @levels)
     and entries_are_owned(@nodes, @entries)
     and tables_are_current(@merged, @deciders, @entries.hasher)
     and counts_are_current(@demands, @deciders)
-    and every key: KeyId { key == changing or is_settled(@nodes, @deciders, key) }
+    and closed_are_idle(@nodes, @demands, @merged)
 }
 
-// Each layer comes after its parent, and is listed once among that one's children.
-spec fn is_tree(nodes: [Node]) -> Bool {
+// A level isn't a depth, since a move only ever raises it. So it has no limit.
+spec data Level { value: Int }
+
+spec fn level_in(levels: [Level], at: Int) -> Int {
+  claim result >= 0
+
+  max(levels.get(at)?.value else 0, 0)
+}
+
+spec fn Layers.level(self, layer: Layer) -> Int { level_in(@levels, layer.index) }
+
+spec fn Layers.parent_of(self, layer: Layer) -> Layer? { (try @nodes.get(layer.index)).parent }
+
+// Whether a layer is open, and isn't the root.
+spec fn Layers.is_office(self, layer: Layer) -> Bool { @parent_of(layer) is not none }
+
+spec fn Layers.has_open(self, layer: Layer) -> Bool { layer == root_layer or @is_office(layer) }
+
+// Each office has an open parent at a lower level, and is listed once among that one's children.
+spec fn is_tree(nodes: [Node], levels: [Level]) -> Bool {
   opaque
 
   claim if result { 0 < nodes.size <= 1 << 32 }
@@ -24,9 +48,11 @@ spec fn is_tree(nodes: [Node]) -> Bool {
   0 < nodes.size <= 1 << 32
     and (every at, node in nodes {
       if node.parent is some(parent) {
-        parent.index < at and any child in nodes[parent.index].children { child.index == at }
-      } else {
-        at == 0
+        at > 0
+          and parent.index < nodes.size
+          and (parent.index == 0 or nodes[parent.index].parent is not none)
+          and level_in(levels, parent.index) < level_in(levels, at)
+          and any child in nodes[parent.index].children { child.index == at }
       }
     })
     and every at, node in nodes {
@@ -82,11 +108,24 @@ spec fn counts_are_current(demands: [Demand], deciders: [SpecMap<KeyId, Id>]) ->
   }
 }
 
+// A layer below the root is closed just if it has no parent, and then it has no merged table.
+spec fn closed_are_idle(nodes: [Node], demands: [Demand], merged: MergedTables) -> Bool {
+  opaque
+
+  every at, node in nodes {
+    at < demands.size
+      and at < merged.tables.size
+      and demands[at].is_open == (at == 0 or node.parent is not none)
+      and (demands[at].is_open or merged.tables[at].bytes() == 0)
+  }
+}
+
 // Whether only the merged tables and the counts of lookups may differ.
 spec fn Layers.has_entries_of(self, before: Layers<V>) -> Bool {
   identical(@nodes, before.nodes)
     and identical(@entries, before.entries)
     and identical(@deciders, before.deciders)
+    and identical(@levels, before.levels)
 }
 
 spec fn Layers.differs_only_in_tables(self, before: Layers<V>) -> Bool {
@@ -111,14 +150,14 @@ proof fn is_settled_for_all<V: Owned>(layers: Layers<V>, at: Int) {
 }
 
 proof fn decider_is_a_mention<V: Owned>(layers: Layers<V>, at: Int, key: KeyId) {
-  require is_tree(layers.nodes) and entries_are_owned(layers.nodes, layers.entries)
+  require is_tree(layers.nodes, layers.levels) and entries_are_owned(layers.nodes, layers.entries)
   require 0 <= at < layers.nodes.size == layers.deciders.size
   require is_settled(layers.nodes, layers.deciders, key)
-  decreases at
+  decreases level_in(layers.levels, at)
   claim if layers.deciders[at].get(key) is some(id) {
     is_mention_of(layers.nodes, layers.entries, id, key)
       and layers.entries.entry(id) is some(entry)
-      and entry.layer <= at
+      and level_in(layers.levels, entry.layer) <= level_in(layers.levels, at)
   }
 
   if layers.nodes[at].parent is some(parent) { decider_is_a_mention(layers, parent.index, key) }

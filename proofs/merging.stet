@@ -38,14 +38,16 @@ spec fn total_due(merged: MergedTables, demands: [Demand], layers: [Layer]) -> I
   layers.sum(layer => due_bytes(merged, demands, layer))
 }
 
-// Whether these are different layers, all below the root.
-spec fn are_offices(layers: [Layer], layer_count: Int) -> Bool {
-  has_no_repeats(layers) and every layer in layers { 0 < layer.index < layer_count }
+// Whether these are different layers, all open and below the root.
+spec fn are_offices(layers: [Layer], nodes: [Node]) -> Bool {
+  has_no_repeats(layers) and every layer in layers {
+    0 < layer.index < nodes.size and nodes[layer.index].parent is not none
+  }
 }
 
 // Whether these layers have no tables, and there's room to give them all one.
 spec fn Layers.has_room_for(self, layers: [Layer], allowance: Int) -> Bool {
-  are_offices(layers, @nodes.size)
+  are_offices(layers, @nodes)
     and (every layer in layers { held_bytes(@merged, layer) == 0 })
     and @merged.used + total_fresh(@demands, layers) <= allowance
 }
