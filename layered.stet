@@ -5,7 +5,8 @@
 
 pub module
 
-part layers, meaning, merging, reorganising, proofs/layered, proofs/layers, proofs/merging
+part layers, meaning, merging, reorganising, resettling
+part proofs/layered, proofs/layers, proofs/merging, proofs/reorganising
 
 import ./entries { Entries, Entry, Probe }
 import ./hash_table { HashTable, Id, too_many_collisions }

@@ -77,18 +77,20 @@ fn Layers.refusal_to_move(self, office: Layer, parent: Layer) -> Refusal? {
   if refusal is not none { return refusal }
 
   // Looking up from the parent would make a small office slow to move under a deep one.
-  if @subtrees([office]).has(parent) { :cycle } else { none }
+  if @subtree(office).has(parent) { :cycle } else { none }
 }
 
 fn Layers.move(edit self, office: Layer, parent: Layer) {
+  affected = @subtree(office)
   @leave_parent(office)
   @node(office).parent = parent
   @node(parent).children.push(office)
-  @resettle(parent, [office])
+  @resettle(parent, [office], affected)
 }
 
 fn Layers.close(edit self, office: Layer, edit keys: Keys<V>) {
   parent = @parent_of_office(office)
+  affected = @subtree(office)
   @discard_entries(office, edit keys)
   @leave_parent(office)
   Node { children, .. } = replace(edit @node(office), Node { name: "", parent: none })
@@ -96,7 +98,7 @@ fn Layers.close(edit self, office: Layer, edit keys: Keys<V>) {
   @merged.close(office.index)
   for child in children { @node(child).parent = parent }
   @node(parent).children.extend(children)
-  @resettle(parent, children)
+  @resettle(parent, children, affected)
 }
 
 // The children then have to be resettled, which `close` does.
@@ -140,71 +142,6 @@ fn Layers.leave_parent(edit self, office: Layer) {
   siblings.remove(siblings.find(office) else panic("a parent lists all its children"))
 }
 
-fn Layers.parent_of_office(self, office: Layer) -> Layer {
+inline fn Layers.parent_of_office(self, office: Layer) -> Layer {
   @node(office).parent else panic("every office has a parent")
-}
-
-// Brings some of a layer's children up to date with a new chain, and all the layers below them. It
-// drops their merged tables, and counts the keys that their next ones will need room for. It reads
-// each of their entries once, so its time doesn't grow with their entries times their depth.
-fn Layers.resettle(edit self, base: Layer, tops: [Layer]) {
-  base_count = @demand(base).key_count
-  new_keys = @left_to_root(base, @keys_of(@subtrees(tops)))
-
-  // These are the keys that the way down from the base adds to its own, in the order that they were
-  // met. The walk is depth first, so those of a layer's parent are always at the start.
-  var added = Set<KeyId>(), waiting = copy tops
-  while waiting.pop() is some(layer) {
-    keep_first(edit added, @demand(@parent_of_office(layer)).key_count - base_count)
-    for id in @node(layer).own.ids() {
-      key = @entries.at(id).key
-      if new_keys.has(key) { added.add(key) }
-    }
-
-    @demand(layer).key_count = base_count + added.size
-    @merged.close(layer.index)
-    waiting.extend(@node(layer).children)
-  }
-}
-
-fn keep_first(edit keys: Set<KeyId>, count: Size) {
-  while keys.size > count { keys.swap_remove(keys.key_at(keys.size - 1)) }
-}
-
-// Returns these layers, and all those below them.
-fn Layers.subtrees(self, tops: [Layer]) -> List<Layer> {
-  var layers = copy tops, done = 0
-  while done < layers.size {
-    layers.extend(@node(layers[done]).children)
-    done += 1
-  }
-
-  layers
-}
-
-fn Layers.keys_of(self, layers: [Layer]) -> Set<KeyId> {
-  var keys = Set<KeyId>()
-  for layer in layers {
-    for id in @node(layer).own.ids() { keys.add(@entries.at(id).key) }
-  }
-
-  keys
-}
-
-// Returns those of the keys that a layer takes from the root. It goes up the chain once for them
-// all, and reads a layer's table only if that's quicker than searching it for each.
-fn Layers.left_to_root(self, start: Layer, take keys: Set<KeyId>) -> Set<KeyId> {
-  var layer = start
-  while not keys.is_empty() and @demand(layer).key_count > 0 {
-    own = @node(layer).own
-    if own.size < keys.size {
-      for id in own.ids() { keys.swap_remove(@entries.at(id).key) }
-    } else {
-      keys.retain(key => @own_entry(layer, @entries.probe(key)) is none)
-    }
-
-    layer = @parent_of_office(layer)
-  }
-
-  keys
 }

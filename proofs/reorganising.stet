@@ -1,0 +1,98 @@
+// What holds partway through a move or a closing.
+part of layered
+
+spec fn Layers.is_within(self, layer: Layer, top: Layer) -> Bool {
+  decreases @level(layer)
+
+  layer == top
+    or @parent_of(layer) is some(parent)
+      and @level(parent) < @level(layer)
+      and @is_within(parent, top)
+}
+
+spec fn Layers.has_their_children(self, layers: [Layer]) -> Bool {
+  every child: Layer {
+    if @parent_of(child) is some(parent) and layers.has(parent) { layers.has(child) }
+  }
+}
+
+// This is what a change to the tree needs to know of `is_within`, without the recursion.
+spec fn Layers.is_subtree(self, layers: [Layer], top: Layer) -> Bool {
+  layers.has(top) and @has_their_children(layers) and every layer in layers {
+    layer == top or @parent_of(layer) is some(parent) and layers.has(parent)
+  }
+}
+
+proof fn has_all_below<V: Owned>(layers: Layers<V>, listed: [Layer], layer: Layer, top: Layer) {
+  require listed.has(top) and layers.has_their_children(listed) and layers.is_within(layer, top)
+  decreases layers.level(layer)
+  claim listed.has(layer)
+
+  if layer != top and layers.parent_of(layer) is some(parent) {
+    has_all_below(layers, listed, parent, top)
+  }
+}
+
+// Whether a layer's deciders follow from its own entries and its parent's deciders.
+spec fn Layers.is_settled_layer(self, layer: Layer) -> Bool {
+  every key: KeyId {
+    layer.index >= @nodes.size or @is_settled_at(layer.index, key)
+  }
+}
+
+spec fn Layers.is_settled_but_for(self, stale: [Layer]) -> Bool {
+  every layer: Layer { stale.has(layer) or @is_settled_layer(layer) }
+}
+
+// Whether only these layers' tables and deciders may differ.
+spec fn Layers.is_resettled_from(self, before: Layers<V>, affected: [Layer]) -> Bool {
+  identical(@nodes, before.nodes)
+    and identical(@entries, before.entries)
+    and identical(@levels, before.levels)
+    and @merged.allowance == before.merged.allowance
+    and every layer: Layer {
+      @has_the_counts_of(before, layer)
+        and (affected.has(layer) or held_bytes(@merged, layer) == held_bytes(before.merged, layer))
+    }
+}
+
+spec fn Layers.has_the_counts_of(self, before: Layers<V>, layer: Layer) -> Bool {
+  @demands.get(layer.index)?.lookups == before.demands.get(layer.index)?.lookups
+    and @demands.get(layer.index)?.faded_lookups == before.demands.get(layer.index)?.faded_lookups
+}
+
+// Whether a layer's deciders are for the base's keys, and for as many of the first of `added` as
+// its count says.
+spec fn Layers.has_keys_of(
+  self,
+  layer: Layer,
+  base_ids: SpecMap<KeyId, Id>,
+  added: Set<KeyId>,
+) -> Bool {
+  ids = @deciders.get(layer.index) else return false
+  count = (@demands.get(layer.index)?.key_count else 0) - base_ids.size()
+  0 <= count <= added.size and every key: KeyId {
+    ids.has(key) == (base_ids.has(key) or added.position(key) is some(at) and at < count)
+  }
+}
+
+// Whether a set starts with another's keys, in the same order.
+spec fn extends(longer: Set<KeyId>, shorter: Set<KeyId>) -> Bool {
+  shorter.size <= longer.size and every key: KeyId {
+    shorter.position(key)
+      == if longer.position(key) is some(at) and at < shorter.size { at } else { none }
+  }
+}
+
+// Whether each layer's parent is at least as far down as those of the layers before it.
+spec fn Layers.is_depth_first(self, waiting: [Layer]) -> Bool {
+  every later in 0..waiting.size {
+    every at in 0..later {
+      @parent_of(waiting[at]) is some(higher)
+        and @parent_of(waiting[later]) is some(lower)
+        and @level(higher) <= @level(lower)
+        and (@demands.get(higher.index)?.key_count else 0)
+          <= (@demands.get(lower.index)?.key_count else 0)
+    }
+  }
+}
