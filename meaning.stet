@@ -29,6 +29,14 @@ pub spec fn LayeredMap.parent_of(self, layer: Layer) -> Layer? {
   @layers.parent_of(layer)
 }
 
+// Whether `layer` is `top`, or is somewhere below it.
+pub spec fn LayeredMap.is_within(self, layer: Layer, top: Layer) -> Bool {
+  decreases @level(layer)
+  claim result == @layers.is_within(layer, top)
+
+  layer == top or @parent_of(layer) is some(parent) and @is_within(parent, top)
+}
+
 // The nearest layer that mentions a key decides its value.
 pub spec fn LayeredMap.nearest_answer(self, layer: Layer, key: Text) -> Answer<V> {
   decreases @level(layer)
@@ -125,4 +133,38 @@ spec fn Layers.keeps_tables_that_fit(self, before: Layers<V>) -> Bool {
 // Whether a layer is below the root, and has recent lookups.
 spec fn Layers.is_read(self, layer: Layer) -> Bool {
   layer != root_layer and @demands.get(layer.index) is some(demand) and demand.recent_lookups() > 0
+}
+
+pub spec fn LayeredMap.reason_not_to_move(self, office: Layer, parent: Layer) -> Refusal? {
+  if not @has_open(office) or not @has_open(parent) { return :closed }
+  if office == @root() { return :root }
+  if @is_within(parent, office) { :cycle } else { none }
+}
+
+// Whether an office now has this parent, and the tree is otherwise as it was.
+pub spec fn LayeredMap.has_moved(
+  self,
+  before: LayeredMap<V>,
+  office: Layer,
+  parent: Layer,
+) -> Bool {
+  every layer: Layer {
+    @has_layer(layer) == before.has_layer(layer)
+      and @parent_of(layer) == if layer == office { parent } else { before.parent_of(layer) }
+  }
+}
+
+// Whether the layers that weren't within an office have kept their merged tables.
+pub spec fn LayeredMap.keeps_tables_outside(self, before: LayeredMap<V>, office: Layer) -> Bool {
+  every layer: Layer {
+    before.is_within(layer, office)
+      or held_bytes(@layers.merged, layer) == held_bytes(before.layers.merged, layer)
+  }
+}
+
+// Whether each layer that's still open has the lookups that it had, both old and recent.
+pub spec fn LayeredMap.keeps_counts_of_open(self, before: LayeredMap<V>) -> Bool {
+  every layer: Layer {
+    if @has_open(layer) { @layers.has_the_counts_of(before.layers, layer) }
+  }
 }

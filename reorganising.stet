@@ -10,6 +10,15 @@ pub type Refusal =
 // Puts an office, with everything below it, last among another layer's children. They all lose
 // their merged tables until a rebalance. If that layer is its parent already, nothing changes.
 pub fn LayeredMap.move(edit self, office: Layer, parent: Layer) fails Refusal {
+  spec reason = (old self).reason_not_to_move(office, parent)
+  claim if fails Refusal(refusal) { refusal == reason } else { reason is none }
+  claim if fails or (old self).parent_of(office) == parent { identical(self, old self) }
+  claim if succeeds {
+    @has_moved(old self, office, parent) and @has_the_mentions_of(old self)
+  }
+
+  claim @keeps_tables_outside(old self, office) and @keeps_counts_of_open(old self)
+
   if @layers.refusal_to_move(office, parent) is some(refusal) { fail refusal }
   if @parent(office) != parent { @layers.move(office, parent) }
 }
@@ -71,6 +80,8 @@ fn Layers.refusal_to_close(self, office: Layer) -> Refusal? {
 }
 
 fn Layers.refusal_to_move(self, office: Layer, parent: Layer) -> Refusal? {
+  proved require @is_sound()
+
   // Both are asked first, so that one that's out of range always panics.
   (refusal, is_parent_open) = (@refusal_to_close(office), @is_open(parent))
   if not is_parent_open { return :closed }
@@ -81,11 +92,31 @@ fn Layers.refusal_to_move(self, office: Layer, parent: Layer) -> Refusal? {
 }
 
 fn Layers.move(edit self, office: Layer, parent: Layer) {
+  proved require @is_sound() and @is_office(office) and @has_open(parent)
+  proved require not @is_within(parent, office)
+  claim @is_sound() and @keeps_all_outside(old self, office) and @has_the_own_entries_of(old self)
+  claim every layer: Layer { @has_the_counts_of(old self, layer) }
+  claim every layer: Layer {
+    @parent_of(layer) == if layer == office { parent } else { (old self).parent_of(layer) }
+  }
+
   affected = @subtree(office)
+  @relink(office, parent, proof_only(affected))
+  @resettle(parent, [office], affected)
+}
+
+fn Layers.relink(edit self, office: Layer, parent: Layer, subtree: ProofOnly<List<Layer>>) {
+  proved require @is_consistent() and @is_office(office) and @has_open(parent)
+  proved require @is_subtree(subtree, office) and not subtree.has(parent)
+  claim @is_consistent() and @differs_only_in_links(old self)
+  claim every layer: Layer {
+    @parent_of(layer) == if layer == office { parent } else { (old self).parent_of(layer) }
+  }
+
   @leave_parent(office)
   @node(office).parent = parent
   @node(parent).children.push(office)
-  @resettle(parent, [office], affected)
+  @levels = proof_only(raised(@levels, subtree, @level(parent) + 1))
 }
 
 fn Layers.close(edit self, office: Layer, edit keys: Keys<V>) {
@@ -138,6 +169,15 @@ fn Layers.own_ids(self, layer: Layer) -> List<Id> {
 
 // Takes an office off its parent's list of children.
 fn Layers.leave_parent(edit self, office: Layer) {
+  proved require is_tree(@nodes, @levels)
+  claim @differs_only_in_links(old self) and identical(@levels, old @levels)
+  claim every at, node in @nodes {
+    spec was = (old @nodes)[at]
+    node.parent == was.parent and has_no_repeats(node.children) and every child: Layer {
+      node.children.has(child) == (child != office and was.children.has(child))
+    }
+  }
+
   edit siblings = @node(@parent_of_office(office)).children
   siblings.remove(siblings.find(office) else panic("a parent lists all its children"))
 }

@@ -96,3 +96,53 @@ spec fn Layers.is_depth_first(self, waiting: [Layer]) -> Bool {
     }
   }
 }
+
+// Returns the levels once those of some layers have gone up by a step.
+spec fn raised(levels: [Level], layers: [Layer], step: Int) -> [Level] {
+  claim result.size == levels.size
+  claim if step >= 0 {
+    every layer: Layer {
+      if layer.index < levels.size {
+        level_in(result, layer.index)
+          == level_in(levels, layer.index) + if layers.has(layer) { step } else { 0 }
+      }
+    }
+  }
+
+  range_list(0, levels.size).map(at => Level {
+    value: level_in(levels, at) + if any layer in layers { layer.index == at } { step } else { 0 },
+  })
+}
+
+// Whether each layer has the entries that it had.
+spec fn Layers.has_the_own_entries_of(self, before: Layers<V>) -> Bool {
+  identical(@entries, before.entries)
+    and @nodes.size == before.nodes.size
+    and (every at, node in @nodes {
+      identical(node.own, before.nodes[at].own)
+        and identical(node.mentions, before.nodes[at].mentions)
+    })
+    and every key: KeyId {
+      mention_count(@nodes, key) == mention_count(before.nodes, key)
+    }
+}
+
+// Whether only the layers' parents, children and levels may differ.
+spec fn Layers.differs_only_in_links(self, before: Layers<V>) -> Bool {
+  @has_the_own_entries_of(before)
+    and identical(@demands, before.demands)
+    and identical(@merged, before.merged)
+    and identical(@deciders, before.deciders)
+}
+
+// Whether the map has the same size, seed and allowance, and the layers that weren't within an
+// office still have their merged tables.
+spec fn Layers.keeps_all_outside(self, before: Layers<V>, office: Layer) -> Bool {
+  @nodes.size == before.nodes.size
+    and @entries.hasher == before.entries.hasher
+    and @merged.allowance == before.merged.allowance
+    and every layer: Layer {
+      before.is_within(layer, office)
+        or held_bytes(@merged, layer) == held_bytes(before.merged, layer)
+    }
+}
