@@ -168,3 +168,58 @@ pub spec fn LayeredMap.keeps_counts_of_open(self, before: LayeredMap<V>) -> Bool
     if @has_open(layer) { @layers.has_the_counts_of(before.layers, layer) }
   }
 }
+
+pub spec fn LayeredMap.reason_not_to_close(self, office: Layer) -> Refusal? {
+  if not @has_open(office) { :closed } else if office == @root() { :root } else { none }
+}
+
+// Whether an office is now closed and has no merged table, its children are under its parent, and
+// the tree is otherwise as it was.
+pub spec fn LayeredMap.has_closed(self, before: LayeredMap<V>, office: Layer) -> Bool {
+  not @has_open(office) and held_bytes(@layers.merged, office) == 0 and every layer: Layer {
+    parent = before.parent_of(layer)
+    @has_layer(layer) == before.has_layer(layer)
+      and (layer == office
+        or @parent_of(layer) == if parent == office { before.parent_of(office) } else { parent })
+  }
+}
+
+// Whether an office now says nothing of any key, and every other layer says what it did.
+pub spec fn LayeredMap.has_discarded(self, before: LayeredMap<V>, office: Layer) -> Bool {
+  every layer: Layer {
+    every key: Text {
+      identical(
+        @own_answer(layer, key),
+        if layer == office { :missing } else { before.own_answer(layer, key) },
+      )
+    }
+  }
+}
+
+// The same, except that where one of its children said nothing, it now says what the office did.
+pub spec fn LayeredMap.has_handed_down(self, before: LayeredMap<V>, office: Layer) -> Bool {
+  every layer: Layer {
+    every key: Text {
+      own = before.own_answer(layer, key)
+      identical(
+        @own_answer(layer, key),
+        if layer == office {
+          :missing
+        } else if own is :missing and before.parent_of(layer) == office {
+          supplied_by(layer, before.own_answer(office, key))
+        } else {
+          own
+        },
+      )
+    }
+  }
+}
+
+// Returns the same value or hiding, from another layer.
+pub spec fn supplied_by<V: Owned>(layer: Layer, answer: Answer<V>) -> Answer<V> {
+  match answer {
+    :found(value, _) => :found(value, layer)
+    :hidden(_) => :hidden(layer)
+    :missing => :missing
+  }
+}

@@ -62,17 +62,38 @@ fn Layers.changed_keys(
 // Closes an office, and discards its entries. Its children join the end of its parent's, as if they
 // had been moved there in turn.
 pub fn LayeredMap.close_discarding(edit self, office: Layer) fails Refusal {
+  spec reason = (old self).reason_not_to_close(office)
+  claim if fails Refusal(refusal) { refusal == reason } else { reason is none }
+  claim if fails { identical(self, old self) }
+  claim if succeeds {
+    @has_closed(old self, office) and @has_discarded(old self, office)
+  }
+
+  claim @keeps_tables_outside(old self, office) and @keeps_counts_of_open(old self)
+
   if @layers.refusal_to_close(office) is some(refusal) { fail refusal }
   @layers.close(office, edit @keys)
+  proof forgotten_keys_are_missing(@keys, @layers)
 }
 
 // Closes an office as `close_discarding` does, but first gives each child its own copy of every
 // value and hiding that it took from there. So only the suppliers of the other offices' answers
 // change.
 pub fn LayeredMap.close_handing_down<V: Owned + Copy>(edit self, office: Layer) fails Refusal {
+  spec reason = (old self).reason_not_to_close(office)
+  claim if fails Refusal(refusal) { refusal == reason } else { reason is none }
+  claim if fails { identical(self, old self) }
+  claim if succeeds {
+    @has_closed(old self, office) and @has_handed_down(old self, office)
+  }
+
+  claim @keeps_tables_outside(old self, office) and @keeps_counts_of_open(old self)
+
   if @layers.refusal_to_close(office) is some(refusal) { fail refusal }
   @layers.hand_down(office, edit @keys)
+  proof same_tree_same_subtrees(old @layers, @layers, office)
   @layers.close(office, edit @keys)
+  proof forgotten_keys_are_missing(@keys, @layers)
 }
 
 fn Layers.refusal_to_close(self, office: Layer) -> Refusal? {
@@ -120,51 +141,235 @@ fn Layers.relink(edit self, office: Layer, parent: Layer, subtree: ProofOnly<Lis
 }
 
 fn Layers.close(edit self, office: Layer, edit keys: Keys<V>) {
+  proved require @is_consistent() and @is_office(office) and keys_are_counted(keys, @nodes)
+  proved require @is_settled_but_for(@nodes[office.index].children)
+  claim @is_sound() and @keeps_all_outside(old self, office) and held_bytes(@merged, office) == 0
+  claim keys_are_counted(keys, @nodes) and has_only_forgotten(keys, old keys)
+  claim @has_spliced_out(old self, office) and @has_emptied(old self, office)
+  claim every layer: Layer { layer == office or @has_the_counts_of(old self, layer) }
+
   parent = @parent_of_office(office)
   affected = @subtree(office)
   @discard_entries(office, edit keys)
+  children = @splice_out(office)
+  @resettle(parent, children, affected)
+}
+
+// Takes an office that has no entries out of the tree, and returns the children that it had.
+fn Layers.splice_out(edit self, office: Layer) -> List<Layer> {
+  proved require @is_consistent() and @is_office(office)
+  proved require every key: KeyId { not @nodes[office.index].mentions.has(key) }
+  claim @is_consistent() and @has_spliced_out(old self, office) and @is_settled_layer(office)
+  claim @merged.allowance == old @merged.allowance and held_bytes(@merged, office) == 0
+  claim identical(@entries, old @entries)
+  claim every child: Layer { result.has(child) == ((old self).parent_of(child) == office) }
+  claim every key: KeyId { mention_count(@nodes, key) == mention_count(old @nodes, key) }
+  claim every at, node in @nodes { identical(node.mentions, (old @nodes)[at].mentions) }
+  claim every at in 0..@nodes.size {
+    at == office.index
+      or (identical(@deciders[at], (old @deciders)[at])
+        and @demands[at] == (old @demands)[at]
+        and identical(@merged.tables[at], (old @merged.tables)[at]))
+  }
+
+  parent = @parent_of_office(office)
   @leave_parent(office)
-  Node { children, .. } = replace(edit @node(office), Node { name: "", parent: none })
+  children = @node(office).children.take()
+  @adopt(parent, children)
+
+  // This frees all that the office owned.
+  edit record = @node(office)
+  record.name = ""
+  record.parent = none
+  record.own = HashTable.new(0)
   @demand(office) = Demand { is_open: false }
   @merged.close(office.index)
-  for child in children { @node(child).parent = parent }
+  @deciders = proof_only(@deciders.with_item_at(office.index, SpecMap<KeyId, Id>()))
+  prove entries_are_owned(@nodes, @entries)
+  prove tables_are_current(@merged, @deciders, @entries.hasher)
+  prove counts_are_current(@demands, @deciders)
+  prove closed_are_idle(@nodes, @demands, @merged)
+  prove every at, node in @nodes {
+    every child: Layer { node.children.has(child) == (@parent_of(child)?.index == at) }
+  }
+
+  prove every node in @nodes { has_no_repeats(node.children) }
+  prove @has_spliced_out(old self, office)
+  proof splicing_keeps_the_tree(old self, self, office)
+  children
+}
+
+// Puts some layers last among a parent's children.
+fn Layers.adopt(edit self, parent: Layer, children: [Layer]) {
+  claim @differs_only_in_links(old self) and identical(@levels, old @levels)
+  claim every layer: Layer {
+    @parent_of(layer) == if children.has(layer) { parent } else { (old self).parent_of(layer) }
+  }
+
+  claim every at, node in @nodes {
+    node.children
+      == if at == parent.index {
+        (old @nodes)[at].children + children
+      } else {
+        (old @nodes)[at].children
+      }
+  }
+
+  for done, child in children {
+    invariant @differs_only_in_links(old self)
+    invariant every at, node in @nodes { node.children == (old @nodes)[at].children }
+    invariant every layer: Layer {
+      @parent_of(layer)
+        == if children[..done].has(layer) { parent } else { (old self).parent_of(layer) }
+    }
+
+    @node(child).parent = parent
+  }
+
   @node(parent).children.extend(children)
-  @resettle(parent, children, affected)
 }
 
 // The children then have to be resettled, which `close` does.
 fn Layers.hand_down<V: Owned + Copy>(edit self, office: Layer, edit keys: Keys<V>) {
-  ids = @own_ids(office)
-  for child in copy @node(office).children {
-    for id in ids { @offer_copy(id, child, edit keys) }
+  proved require @is_sound() and @is_office(office) and keys_are_counted(keys, @nodes)
+  claim @is_consistent() and @differs_only_in_entries(old self)
+  claim @is_settled_but_for(@nodes[office.index].children)
+  claim keys_are_counted(keys, @nodes) and has_the_same_keys(keys, old keys)
+  claim every layer: Layer {
+    every key: KeyId {
+      @has_copy_if((old self).parent_of(layer) == office, old self, office, layer, key)
+    }
+  }
+
+  children = @node(office).children
+  own_keys = @own_keys(office)
+  for done, child in children {
+    invariant @is_consistent() and @differs_only_in_entries(old self)
+    invariant @is_settled_but_for(children)
+    invariant keys_are_counted(keys, @nodes) and has_the_same_keys(keys, old keys)
+    invariant every layer: Layer {
+      every key: KeyId {
+        @has_copy_if(children[..done].has(layer), old self, office, layer, key)
+      }
+    }
+
+    @copy_entries(office, own_keys, child, edit keys)
   }
 }
 
-// Gives a layer a copy of another's entry, unless it mentions that key itself.
-fn Layers.offer_copy<V: Owned + Copy>(edit self, id: Id, layer: Layer, edit keys: Keys<V>) {
-  key = @entries.at(id).key
-  if @own_entry(layer, @entries.probe(key)) is not none { return }
+// Gives a child its own copy of each of an office's entries, unless it mentions that key itself.
+fn Layers.copy_entries<V: Owned + Copy>(
+  edit self,
+  office: Layer,
+  own_keys: [KeyId],
+  child: Layer,
+  edit keys: Keys<V>,
+) {
+  proved require @is_consistent() and @parent_of(child) == office and keys_are_counted(keys, @nodes)
+  claim @is_consistent()
+    and @differs_only_in_entries(old self)
+    and @keeps_mentions_but(old self, child)
+  claim keys_are_counted(keys, @nodes) and has_the_same_keys(keys, old keys)
+  claim every layer: Layer {
+    every key: KeyId {
+      @has_copy_if(layer == child and own_keys.has(key), old self, office, layer, key)
+    }
+  }
 
+  for done, key in own_keys {
+    invariant @is_consistent()
+      and @differs_only_in_entries(old self)
+      and @keeps_mentions_but(old self, child)
+    invariant keys_are_counted(keys, @nodes) and has_the_same_keys(keys, old keys)
+    invariant every layer: Layer {
+      every other: KeyId {
+        @has_copy_if(layer == child and own_keys[..done].has(other), old self, office, layer, other)
+      }
+    }
+
+    @copy_entry(office, key, child, edit keys)
+  }
+}
+
+inline fn Layers.copy_entry<V: Owned + Copy>(
+  edit self,
+  office: Layer,
+  key: KeyId,
+  child: Layer,
+  edit keys: Keys<V>,
+) {
+  proved require @is_consistent() and @parent_of(child) == office and keys_are_counted(keys, @nodes)
+  claim @is_consistent()
+    and @differs_only_in_entries(old self)
+    and @keeps_mentions_but(old self, child)
+  claim keys_are_counted(keys, @nodes) and has_the_same_keys(keys, old keys)
+  claim every layer: Layer {
+    every other: KeyId {
+      @has_copy_if(layer == child and other == key, old self, office, layer, other)
+    }
+  }
+
+  probe = @entries.probe(key)
+  id = @own_entry(office, probe) else panic("the key is one of the office's own")
+  if @own_entry(child, probe) is not none { return }
+
+  proof mentions_are_counted(@nodes, key)
   keys.add_override(key)
-  _ = @store_entry(layer, key, @entries.at(id).value)
+  _ = @store_entry(child, key, @entries.at(id).value)
 }
 
 // The layers that inherited these entries then have to be resettled.
 fn Layers.discard_entries(edit self, office: Layer, edit keys: Keys<V>) {
-  for id in @own_ids(office) {
-    key = @entries.at(id).key
-    _ = @take_entry(office, key, id)
-    keys.remove_override(key)
+  proved require @is_consistent() and @is_office(office) and keys_are_counted(keys, @nodes)
+  claim @is_consistent()
+    and @differs_only_in_entries(old self)
+    and @keeps_mentions_but(old self, office)
+  claim keys_are_counted(keys, @nodes) and has_only_forgotten(keys, old keys)
+  claim @has_emptied(old self, office)
+    and every key: KeyId { not @nodes[office.index].mentions.has(key) }
+
+  own_keys = @own_keys(office)
+  for done, key in own_keys {
+    invariant @is_consistent()
+      and @differs_only_in_entries(old self)
+      and @keeps_mentions_but(old self, office)
+    invariant keys_are_counted(keys, @nodes) and has_only_forgotten(keys, old keys)
+    invariant @keeps_answers_but(old self, office)
+    invariant every other: KeyId {
+      if @nodes[office.index].mentions.has(other) { own_keys[done..].has(other) }
+    }
+
+    @discard_entry(office, key, edit keys)
   }
 }
 
-// Returns a layer's entries, sorted by their keys' ids. If they were freed in the order of their
-// hashes, new keys would take their ids in that order, and a listing would show it. If they were
-// copied in that order, they would crowd into one end of another table.
-fn Layers.own_ids(self, layer: Layer) -> List<Id> {
-  var ids = @node(layer).own.ids().list()
-  ids.sort_by_int(id => @entries.at(id).key)
-  ids
+inline fn Layers.discard_entry(edit self, office: Layer, key: KeyId, edit keys: Keys<V>) {
+  proved require @is_consistent() and @is_office(office) and keys_are_counted(keys, @nodes)
+  claim @is_consistent()
+    and @differs_only_in_entries(old self)
+    and @keeps_mentions_but(old self, office)
+  claim keys_are_counted(keys, @nodes) and has_only_forgotten(keys, old keys)
+  claim @keeps_answers_but(old self, office)
+  claim identical(@nodes[office.index].mentions, (old @nodes)[office.index].mentions.without(key))
+
+  id = @own_entry(office, @entries.probe(key)) else panic("the key is one of the office's own")
+  proof mentions_are_counted(@nodes, key)
+  _ = @take_entry(office, key, id)
+  keys.remove_override(key)
+}
+
+// These are sorted by id. If they were freed in the order of their hashes, new keys would take
+// their ids in that order, and a listing would show it. If they were copied in that order, they
+// would crowd into one end of another table.
+fn Layers.own_keys(self, layer: Layer) -> List<KeyId> {
+  proved require entries_are_owned(@nodes, @entries) and layer.index < @nodes.size
+  claim every key: KeyId {
+    if @nodes[layer.index].mentions.has(key) { result.has(key) }
+  }
+
+  var keys = @keys_of([layer]).keys()
+  keys.sort_by_int(key => key)
+  keys
 }
 
 // Takes an office off its parent's list of children.

@@ -146,3 +146,148 @@ spec fn Layers.keeps_all_outside(self, before: Layers<V>, office: Layer) -> Bool
         or held_bytes(@merged, layer) == held_bytes(before.merged, layer)
     }
 }
+
+// Whether only the layers' own entries may differ.
+spec fn Layers.differs_only_in_entries(self, before: Layers<V>) -> Bool {
+  @nodes.size == before.nodes.size
+    and (every at, node in @nodes {
+      node.parent == before.nodes[at].parent and node.children == before.nodes[at].children
+    })
+    and @entries.hasher == before.entries.hasher
+    and identical(@demands, before.demands)
+    and identical(@merged, before.merged)
+    and identical(@deciders, before.deciders)
+    and identical(@levels, before.levels)
+}
+
+spec fn Layers.keeps_mentions_but(self, before: Layers<V>, layer: Layer) -> Bool {
+  @nodes.size == before.nodes.size and every at, node in @nodes {
+    at == layer.index or identical(node.mentions, before.nodes[at].mentions)
+  }
+}
+
+spec fn Layers.keeps_answers_but(self, before: Layers<V>, office: Layer) -> Bool {
+  every layer: Layer {
+    every key: KeyId {
+      layer == office or identical(@own_answer(layer, key), before.own_answer(layer, key))
+    }
+  }
+}
+
+spec fn Layers.has_emptied(self, before: Layers<V>, office: Layer) -> Bool {
+  @keeps_answers_but(before, office) and every key: KeyId { @own_answer(office, key) is :missing }
+}
+
+spec fn Layers.has_spliced_out(self, before: Layers<V>, office: Layer) -> Bool {
+  @nodes.size == before.nodes.size and every layer: Layer {
+    @parent_of(layer)
+      == if layer == office {
+        none
+      } else if before.parent_of(layer) == office {
+        before.parent_of(office)
+      } else {
+        before.parent_of(layer)
+      }
+  }
+}
+
+// Whether a layer says what it did of a key, or else has a copy of the office's answer if one's
+// due.
+spec fn Layers.has_copy_if(
+  self,
+  is_due: Bool,
+  before: Layers<V>,
+  office: Layer,
+  layer: Layer,
+  key: KeyId,
+) -> Bool {
+  own = before.own_answer(layer, key)
+  identical(
+    @own_answer(layer, key),
+    if is_due and own is :missing {
+      supplied_by(layer, before.own_answer(office, key))
+    } else {
+      own
+    },
+  )
+}
+
+spec fn has_the_same_root<V: Owned>(keys: Keys<V>, before: Keys<V>) -> Bool {
+  keys.hasher == before.hasher and every id: KeyId {
+    identical(root_answer_in(keys, id), root_answer_in(before, id))
+  }
+}
+
+spec fn has_the_same_keys<V: Owned>(keys: Keys<V>, before: Keys<V>) -> Bool {
+  has_the_same_root(keys, before) and every key: Text { keys.ids.get(key) == before.ids.get(key) }
+}
+
+// Whether the keys are as they were, apart from some that nobody mentions any more.
+spec fn has_only_forgotten<V: Owned>(keys: Keys<V>, before: Keys<V>) -> Bool {
+  has_the_same_root(keys, before)
+    and (every id: KeyId { before.usage(id) is not none or keys.usage(id) is none })
+    and every key: Text {
+      keys.ids.get(key) == before.ids.get(key)
+        or (keys.ids.get(key) is none
+          and before.ids.get(key) is some(id)
+          and keys.usage(id) is none)
+    }
+}
+
+proof fn forgotten_keys_are_missing<V: Owned>(keys: Keys<V>, layers: Layers<V>) {
+  require keys_are_counted(keys, layers.nodes)
+  claim every id: KeyId {
+    if keys.usage(id) is none {
+      every layer: Layer { layers.own_answer(layer, id) is :missing }
+    }
+  } by {
+    unmentioned_is_missing(layers, id)
+  }
+}
+
+proof fn same_tree_same_subtrees<V: Owned>(before: Layers<V>, now: Layers<V>, top: Layer) {
+  require now.differs_only_in_entries(before)
+  claim every layer: Layer { now.is_within(layer, top) == before.is_within(layer, top) } by {
+    same_tree_same_chain(before, now, layer, top)
+  }
+}
+
+proof fn same_tree_same_chain<V: Owned>(
+  before: Layers<V>,
+  now: Layers<V>,
+  layer: Layer,
+  top: Layer,
+) {
+  require now.differs_only_in_entries(before)
+  decreases before.level(layer)
+  claim now.is_within(layer, top) == before.is_within(layer, top)
+
+  if before.parent_of(layer) is some(parent) and before.level(parent) < before.level(layer) {
+    same_tree_same_chain(before, now, parent, top)
+  }
+}
+
+proof fn splicing_keeps_the_tree<V: Owned>(before: Layers<V>, now: Layers<V>, office: Layer) {
+  require is_tree(before.nodes, before.levels) and identical(now.levels, before.levels)
+  require before.is_office(office) and now.has_spliced_out(before, office)
+  require every at, node in now.nodes {
+    every child: Layer {
+      node.children.has(child) == (now.parent_of(child)?.index == at)
+    }
+  }
+
+  require every node in now.nodes { has_no_repeats(node.children) }
+  claim is_tree(now.nodes, now.levels)
+
+  prove every at, node in now.nodes {
+    layer = Layer { index: u32(at) }
+    node.parent == now.parent_of(layer)
+      and if node.parent is some(parent) {
+        at > 0
+          and parent.index < now.nodes.size
+          and now.has_open(parent)
+          and now.level(parent) < now.level(layer)
+          and now.nodes[parent.index].children.has(layer)
+      }
+  }
+}
