@@ -62,6 +62,10 @@ pub spec fn value_in<V: Owned>(answer: Answer<V>) -> V? {
   if answer is :found(value, _) { value } else { none }
 }
 
+pub spec fn supplier_in<V: Owned>(answer: Answer<V>) -> Layer? {
+  if answer is :found(_, layer) | :hidden(layer) { layer } else { none }
+}
+
 pub spec fn LayeredMap.has_the_layers_of(self, before: LayeredMap<V>) -> Bool {
   every layer: Layer {
     @has_layer(layer) == before.has_layer(layer) and @parent_of(layer) == before.parent_of(layer)
@@ -167,6 +171,23 @@ pub spec fn LayeredMap.keeps_counts_of_open(self, before: LayeredMap<V>) -> Bool
   every layer: Layer {
     if @has_open(layer) { @layers.has_the_counts_of(before.layers, layer) }
   }
+}
+
+// Returns what an office would see if it were under this parent.
+pub spec fn LayeredMap.answer_under(self, office: Layer, parent: Layer, key: Text) -> Answer<V> {
+  own = @own_answer(office, key)
+  if own is :missing { @nearest_answer(parent, key) } else { own }
+}
+
+// Whether the answer would have another supplier there, or would become or stop being missing.
+pub spec fn LayeredMap.would_change(self, office: Layer, parent: Layer, key: Text) -> Bool {
+  supplier_in(@nearest_answer(office, key)) != supplier_in(@answer_under(office, parent, key))
+}
+
+pub spec fn LayeredMap.is_change(self, change: Change<V>, office: Layer, parent: Layer) -> Bool {
+  @would_change(office, parent, change.key)
+    and is_borrow_of(change.before, @nearest_answer(office, change.key))
+    and is_borrow_of(change.after, @answer_under(office, parent, change.key))
 }
 
 pub spec fn LayeredMap.reason_not_to_close(self, office: Layer) -> Refusal? {

@@ -30,33 +30,71 @@ pub data Change<V: Owned> { key: Str, before: Answer<read V>, after: Answer<read
 // become or stop being missing. They're in no particular order. It counts no lookups.
 pub fn LayeredMap.preview_move(self, office: Layer, parent: Layer) -> List<Change<V>>
     fails Refusal {
+  spec reason = @reason_not_to_move(office, parent)
+  claim if fails Refusal(refusal) { refusal == reason } else { reason is none }
+  claim if succeeds {
+    every change in result { @is_change(change, office, parent) }
+  }
+
+  claim if succeeds {
+    every key: Text {
+      not @would_change(office, parent, key) or any change in result { change.key == key }
+    }
+  }
+
   if @layers.refusal_to_move(office, parent) is some(refusal) { fail refusal }
 
   // The root's keys needn't be read, since both chains end there.
   before = @layers.differences(@layers.parent_of_office(office))
   after = @layers.differences(parent)
-  @layers.changed_keys(office, before, after).map(key => Change {
-    key: @keys.text(key),
-    before: @answer_by(before.get(key), key),
-    after: @answer_by(after.get(key), key),
-  })
+  ids = @layers.changed_keys(office, before, after)
+  proof keys.ids_are_distinct(@keys)
+  var changes = List<Change<V>>()
+  for at, id in ids {
+    invariant changes.size == at
+    invariant every done in 0..at {
+      @keys.texts.get(ids[done]) is some(key)
+        and changes[done].key == key
+        and @is_change(changes[done], office, parent)
+    }
+
+    proof deciders_are_in_use(self, @parent_of(office) else office, id)
+    proof deciders_are_in_use(self, parent, id)
+    proof if @keys.texts.get(id) is some(key) { change_of_decider(self, office, parent, key) }
+    changes.push(Change {
+      key: @keys.text(id),
+      before: @answer_by(before.get(id), id),
+      after: @answer_by(after.get(id), id),
+    })
+  }
+
+  prove every key: Text {
+    not @would_change(office, parent, key) or @keys.ids.get(key) is some(id) and ids.has(id)
+  } by {
+    change_of_decider(self, office, parent, key)
+  }
+
+  changes
 }
 
 // Returns the keys that an office inherits, and that two chains decide by different entries.
-// They're sorted by id, for the same reason as in `listed_keys`.
 fn Layers.changed_keys(
   self,
   office: Layer,
   before: Map<KeyId, Id>,
   after: Map<KeyId, Id>,
 ) -> List<KeyId> {
-  var changed = before.keys() + after.keys().filter(key => not before.has(key))
-  changed.retain(key => {
-    before.get(key) != after.get(key) and @own_entry(office, @entries.probe(key)) is none
-  })
+  proved require entries_are_owned(@nodes, @entries) and office.index < @nodes.size
+  claim every key: KeyId {
+    result.count(other => other == key)
+      == Int(before.get(key) != after.get(key) and not @nodes[office.index].mentions.has(key))
+  }
 
-  changed.sort_by_int(key => key)
-  changed
+  var keys = Set.of(before.keys())
+  keys.extend(after.keys())
+  keys.retain(key => before.get(key) != after.get(key))
+  @remove_mentioned(office, edit keys)
+  in_order(keys)
 }
 
 // Closes an office, and discards its entries. Its children join the end of its parent's, as if they
@@ -242,7 +280,7 @@ fn Layers.hand_down<V: Owned + Copy>(edit self, office: Layer, edit keys: Keys<V
   }
 
   children = @node(office).children
-  own_keys = @own_keys(office)
+  own_keys = in_order(@keys_of([office]))
   for done, child in children {
     invariant @is_consistent() and @differs_only_in_entries(old self)
     invariant @is_settled_but_for(children)
@@ -328,7 +366,7 @@ fn Layers.discard_entries(edit self, office: Layer, edit keys: Keys<V>) {
   claim @has_emptied(old self, office)
     and every key: KeyId { not @nodes[office.index].mentions.has(key) }
 
-  own_keys = @own_keys(office)
+  own_keys = in_order(@keys_of([office]))
   for done, key in own_keys {
     invariant @is_consistent()
       and @differs_only_in_entries(old self)
@@ -358,20 +396,6 @@ inline fn Layers.discard_entry(edit self, office: Layer, key: KeyId, edit keys: 
   keys.remove_override(key)
 }
 
-// These are sorted by id. If they were freed in the order of their hashes, new keys would take
-// their ids in that order, and a listing would show it. If they were copied in that order, they
-// would crowd into one end of another table.
-fn Layers.own_keys(self, layer: Layer) -> List<KeyId> {
-  proved require entries_are_owned(@nodes, @entries) and layer.index < @nodes.size
-  claim every key: KeyId {
-    if @nodes[layer.index].mentions.has(key) { result.has(key) }
-  }
-
-  var keys = @keys_of([layer]).keys()
-  keys.sort_by_int(key => key)
-  keys
-}
-
 // Takes an office off its parent's list of children.
 fn Layers.leave_parent(edit self, office: Layer) {
   proved require is_tree(@nodes, @levels)
@@ -389,4 +413,15 @@ fn Layers.leave_parent(edit self, office: Layer) {
 
 inline fn Layers.parent_of_office(self, office: Layer) -> Layer {
   @node(office).parent else panic("every office has a parent")
+}
+
+// Tables give their keys in the order of their hashes, so these are sorted by id. Otherwise a
+// preview would show that order, and so would a listing once new keys had taken the ids that a
+// closing freed. Keys that were handed down in that order would crowd into one end of a table.
+fn in_order(keys: Set<KeyId>) -> List<KeyId> {
+  claim every key: KeyId { result.count(other => other == key) == Int(keys.has(key)) }
+
+  var sorted = keys.keys()
+  sorted.sort_by_int(key => key)
+  sorted
 }

@@ -291,3 +291,38 @@ proof fn splicing_keeps_the_tree<V: Owned>(before: Layers<V>, now: Layers<V>, of
       }
   }
 }
+
+proof fn deciders_are_in_use<V: Owned>(map: LayeredMap<V>, layer: Layer, id: KeyId) {
+  require map.has_open(layer)
+  claim if map.layers.deciders[layer.index].get(id) is some(decider) {
+    is_mention_of(map.layers.nodes, map.layers.entries, decider, id)
+      and map.keys.usage(id) is not none
+  }
+
+  decider_is_a_mention(map.layers, layer.index, id)
+  mentions_are_counted(map.layers.nodes, id)
+}
+
+// A move changes the supplier of an inherited key just if the two parents' deciders differ.
+proof fn change_of_decider<V: Owned>(map: LayeredMap<V>, office: Layer, parent: Layer, key: Text) {
+  require map.parent_of(office) is not none and map.has_open(parent)
+
+  spec present = map.parent_of(office) else office
+  spec layers = map.layers
+  claim map.would_change(office, parent, key)
+    == (map.keys.ids.get(key) is some(id)
+      and not layers.nodes[office.index].mentions.has(id)
+      and layers.deciders[present.index].get(id) != layers.deciders[parent.index].get(id))
+  claim if map.would_change(office, parent, key) and map.keys.ids.get(key) is some(id) {
+    identical(map.nearest_answer(office, key), map.decided_answer(present, id))
+      and identical(map.answer_under(office, parent, key), map.decided_answer(parent, id))
+  }
+
+  decider_is_nearest(map, present, key)
+  decider_is_nearest(map, parent, key)
+  if map.keys.ids.get(key) is some(id) {
+    deciders_are_in_use(map, present, id)
+    deciders_are_in_use(map, parent, id)
+    prove (map.own_answer(office, key) is :missing) != layers.nodes[office.index].mentions.has(id)
+  }
+}
