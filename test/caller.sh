@@ -34,6 +34,14 @@ fn main() {
   map.each(office, (key, _) => Console.print("{key} {map.peek(map.root(), key) is :missing}"))
   Console.print("{map.parent(office) == map.root()} {map.is_merged(office)}")
   Console.print("{map.lookups(office)} {map.merged_bytes()}")
+
+  region = map.add_layer(map.root(), "Americas")
+  map.rename(region, "The Americas")
+  for change in map.preview_move(office, region) { Console.print(change.key) }
+  map.move(office, region) catch refusal { Console.print("{refusal is :cycle}") }
+  for child in map.children(region) { map.close_discarding(child) }
+  map.close_handing_down(region)
+  Console.print("{map.is_open(region)}")
 }
 END
 
