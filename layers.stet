@@ -253,8 +253,7 @@ inline fn Layers.is_open(self, layer: Layer) -> Bool {
 }
 
 inline fn Layers.check_open(self, layer: Layer) {
-  if layer.index >= @demands.size { panic("the layer belongs to another map") }
-  if not @demand(layer).is_open { panic("the layer is closed") }
+  if not @is_open(layer) { panic("the layer is closed") }
 }
 
 inline fn Layers.is_merged(self, layer: Layer) -> Bool { @merged.has(layer.index) }

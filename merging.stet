@@ -2,9 +2,10 @@
 part of layered
 
 // Counts lookups that were made by `peek`, as `get` counts its own.
-pub fn LayeredMap.count_lookups(edit self, layer: Layer, count: u32 = 1) {
+pub inline fn LayeredMap.count_lookups(edit self, layer: Layer, count: u32 = 1) {
   @layers.check_open(layer)
-  @layers.demand(layer).lookups += count
+  edit lookups = @layers.demand(layer).lookups
+  lookups = LookupCount.of(lookups + count) else panic("a layer counts at most 2^59 lookups")
   if @schedule.is_due_after(count) { @rebalance_within(@schedule.work_limit(@layers.nodes.size)) }
 }
 
@@ -208,6 +209,10 @@ fn Layers.ranked_layers(self, allowance: Size) -> List<Layer> {
     invariant every layer in layers { layer.index < index }
     invariant are_offices(layers, @nodes) and 0 <= wanted <= index << 56
     invariant wanted == total_due(@merged, @demands, layers)
+    invariant every layer: Layer {
+      if layer.index < index and @is_read(layer) { layers.has(layer) }
+    }
+
     invariant total_held(@merged, layers) == @merged.tables[..index].sum(table => table.bytes())
 
     layer = Layer { index: u32(index) }
