@@ -234,11 +234,7 @@ pub fn add_after(edit map: Settings, closed: Layer, steps: [Step], parent: Layer
 fn apply_all(edit map: Settings, steps: [Step]) {
   claim keeps_handles(old map, map) and keeps_all_but(old map, map, steps)
 
-  for at, step in steps {
-    invariant keeps_handles(old map, map) and keeps_all_but(old map, map, steps[..at])
-
-    apply(edit map, step)
-  }
+  for step in steps { apply(edit map, step) }
 }
 
 // A lookup in one of the map's own open layers always comes back with an answer.
@@ -404,8 +400,6 @@ proof fn top_decides(
       and spares_way_down(before, steps, office, top, key) {
     now.nearest_answer(office, key) == :hidden(top)
   }
-
-  prove before.is_within(office, office)
 
   if office != top and before.parent_of(office) is some(parent) {
     prove before.is_within(parent, parent) and before.is_within(office, parent)

@@ -139,11 +139,7 @@ fn Layers.resettle_one(
 fn keep_first(edit keys: Set<KeyId>, count: Size) {
   claim keys.size == min(old keys.size, count) and extends(old keys, keys)
 
-  while keys.size > count {
-    invariant keys.size >= min(old keys.size, count) and extends(old keys, keys)
-
-    keys.swap_remove(keys.key_at(keys.size - 1))
-  }
+  while keys.size > count { keys.swap_remove(keys.key_at(keys.size - 1)) }
 }
 
 // Returns the keys that these layers mention.

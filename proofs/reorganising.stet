@@ -240,8 +240,6 @@ proof fn forgotten_keys_are_missing<V: Owned>(keys: Keys<V>, layers: Layers<V>) 
     if keys.usage(id) is none {
       every layer: Layer { layers.own_answer(layer, id) is :missing }
     }
-  } by {
-    unmentioned_is_missing(layers, id)
   }
 }
 
@@ -300,7 +298,6 @@ proof fn deciders_are_in_use<V: Owned>(map: LayeredMap<V>, layer: Layer, id: Key
   }
 
   decider_is_a_mention(map.layers, layer.index, id)
-  mentions_are_counted(map.layers.nodes, id)
 }
 
 // A move changes the supplier of an inherited key just if the two parents' deciders differ.
