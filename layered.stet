@@ -155,7 +155,7 @@ pub fn LayeredMap.children(self, layer: Layer) -> List<Layer> {
 // The answer has its own copy of the value, so it outlives later changes. Inlining lets the
 // compiler skip that copy for a caller that only reads it.
 pub inline fn LayeredMap.get<V: Owned + Copy>(edit self, layer: Layer, key: Str) -> Answer<V> {
-  claim identical(result, @nearest_answer(layer, key))
+  claim @has_open(layer) and identical(result, @nearest_answer(layer, key))
   claim Hasher.hash.calls.size == 1
 
   // A rebalance may be due, but the lookup itself is one `peek`.
