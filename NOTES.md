@@ -1,7 +1,10 @@
 # Notes
 
 ## Open questions about the spec
-None.
+- **Does "under a millisecond" cover a small office that's 100,000 layers deep?** Here a move or a
+  closing goes up the new chain once, to learn how large the offices' next merged tables will be. At
+  that depth it takes about 1 ms if every layer has an entry, and more if they have several. Leaving
+  that work to the next rebalance would put the pause into a lookup instead.
 
 ## Rules that must always hold
 1. An office gets its answer from the nearest layer that mentions the key, and is told which one,
@@ -13,7 +16,8 @@ None.
 5. Making, keeping or dropping a merged table never changes an answer, through any reorganisation.
 6. The allowance goes to the busiest offices first.
 7. A lookup hashes its key once, however long the chain is.
-8. A merged layer answers without going through its chain. Its table needn't repeat the root's entries.
+8. A merged layer answers without going through its chain. Its table needn't repeat the root's
+   entries.
 9. After any moves and closings, every open office has one chain that ends at the root, and answers
    exactly as it would in a map built afresh with that tree and those entries.
 10. An office that isn't within the one moved or closed keeps all its answers, and its merged table.
@@ -42,7 +46,8 @@ None.
   that no longer fits, if a new one would.
 - An automatic rebalance builds only a few tables. The layers that have to wait take no room, so a
   quieter one keeps its table meanwhile.
-- A handle that's out of range panics in every call, even `is_open` and those that refuse a closed one.
+- A handle that's out of range panics in every call, even `is_open` and those that refuse a closed
+  one.
 - A preview covers just the office that would move, and not those below it. It lists a key whose
   supplier would change even if the value is equal.
 - A move or a closing drops the merged tables of all the offices whose chain changes. They keep their

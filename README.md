@@ -3,7 +3,8 @@
 A map of settings for a tree of offices. Each layer stores only its differences from the one above,
 in one flat hash table, and a lookup hashes its key once for the whole chain. The map counts lookups,
 and spends a memory allowance on merged tables for the busiest layers, which then skip their
-chain. Every answer names the layer that supplied it.
+chain. Every answer names the layer that supplied it. Offices can be moved, closed and renamed while
+the map is in use.
 
 Add it to a Stet project with `stet add PATH/TO/THIS/FOLDER tourism/layered`, and then:
 
@@ -39,7 +40,13 @@ demo/main.stet is a longer example. Build and run it with
 | Call | What it does |
 |-|-|
 | `root()`, `add_layer(parent, name)` | Return a `Layer`. Use it only with the map that it came from. |
-| `name(layer)`, `parent(layer)` | Describe a layer. |
+| `name(layer)`, `parent(layer)`, `is_open(layer)` | Describe a layer. |
+| `children(layer)` | Lists a layer's children, in the order in which they came under it. |
+| `rename(layer, name)` | Renames any open layer, and the root too. |
+| `move(office, parent)` | Moves an office, with everything below it, under another layer. |
+| `preview_move(office, parent)` | Lists the keys whose supplier that would change for the office, with the answers before and after. |
+| `close_discarding(office)` | Closes an office, and puts its children under its parent. Its entries are lost. |
+| `close_handing_down(office)` | The same, but each child gets a copy of the entries that it inherited from the office. |
 | `set(layer, key, value)` | Gives a key a value, here and in the layers that inherit it. |
 | `hide(layer, key)` | Hides a key, here and below, until a layer sets it again. |
 | `inherit(layer, key)` | Undoes this layer's `set` or `hide`. |
@@ -52,11 +59,69 @@ demo/main.stet is a longer example. Build and run it with
 
 If someone hostile can choose the keys, pass `Options { seed }` to `new`, with a secret random seed.
 
+## Reorganising
+```stet
+import tourism/layered { LayeredMap }
+
+fn main() {
+  var settings = LayeredMap<Text>.new("Board", allowance: 500_000)
+  americas = settings.add_layer(settings.root(), "Americas")
+  canada = settings.add_layer(americas, "Canada")
+  quebec = settings.add_layer(canada, "Quebec")
+  europe = settings.add_layer(settings.root(), "Europe")
+  settings.set(americas, "phone", "200")
+  settings.set(europe, "phone", "300")
+  settings.set(canada, "currency", "CAD")
+
+  // This prints "phone: 200, then 300".
+  for change in settings.preview_move(canada, europe) {
+    (before, after) = (change.before.value() else "none", change.after.value() else "none")
+    Console.print("{change.key}: {before}, then {after}")
+  }
+
+  settings.move(canada, europe)
+  settings.rename(europe, "Atlantic")
+
+  // Quebec is now below that region, so this prints "it can't go under itself".
+  settings.move(europe, quebec) catch refusal {
+    match refusal {
+      :closed => Console.print("one of them is closed")
+      :root => Console.print("the root can't be moved")
+      :cycle => Console.print("it can't go under itself")
+    }
+  }
+
+  // Quebec keeps Canada's currency as its own, so this prints "CAD, from Quebec, in Atlantic".
+  settings.close_handing_down(canada)
+  if settings.get(quebec, "currency") is :found(value, layer)
+      and settings.parent(quebec) is some(region) {
+    Console.print("{value}, from {settings.name(layer)}, in {settings.name(region)}")
+  }
+}
+```
+
+- A move, a preview or a closing that can't be done fails with a `Refusal`, and changes nothing. It's
+  the first that applies of `:closed`, `:root` and `:cycle`.
+- Any other call panics on a closed layer, apart from `is_open`. Its handle never comes to mean
+  another layer.
+- Moved offices keep their handles, names, entries and counts of lookups. A closed office's lookups
+  pass to nobody, and its children join the end of its parent's list.
+- The offices within the one that's moved or closed lose their merged tables until a rebalance. All
+  the others keep theirs.
+- A closed office leaves a record of about 180 bytes on a 64-bit machine, which `bytes.memory_size`
+  counts as 224. Its name and tables are freed, and the room of its entries is used again.
+- Of these calls, only `close_handing_down` needs values that can be copied.
+
 ## Merged tables
 Every key is stored once, with the root's value beside it. So a merged table holds only its layer's
 differences from the root: the keys that are set or hidden anywhere else on its chain. It takes 48
 bytes for every four of those, including a filter that turns most other keys away. It shares its
 values with the layers, and is updated as they change.
+
+The allowance counts just those bytes, and not the shared keys and values, or the allocator's
+rounding. So budget for more. The process grew by up to 45% more than `merged_bytes` when every
+table was the smallest size, up to 30% more with tables of under 1.5 KB, and under 10% more with the
+larger sizes that were measured.
 
 A rebalance goes through the layers from the busiest down, and chooses each one whose table still
 fits. The map does that by itself every 20,000 counted lookups, or less often if it's large, and
@@ -88,23 +153,44 @@ busiest office gets 1/n as many lookups as the first.
 - Adding or removing an entry below the root searches the chain above it, and visits every layer that
   inherits it. A change to the root visits none.
 - `each` reads the chain once, and gathers all the keys before its first visit.
+- Moving or closing an office visits the layers and entries within it, and its list of siblings. It
+  goes up the new chain once, and never reads the root's keys. A small office takes about 0.02 ms
+  among 100,000 siblings. Under a chain that's 100,000 deep, it takes 0.3 ms, or about 1 ms if each
+  of those layers has an entry. Moving the top of a chain of 200,000 layers takes under 0.1 s.
+- A preview reads both chains, apart from the root, and visits the layers within the office.
 
 ## What's proved
-These hold for every call that returns, whatever the keys, the tree, the seed and the allowance are.
-They're proved for maps of Int and of Text, and the laws in proved.stet for Text. meaning.stet
-defines the terms that the claims use.
+These hold for every call that returns, whatever the keys, the tree, the seed and the allowance are,
+and however the map has been reorganised. They're proved for maps of Int and of Text, and the laws in
+proved.stet for Text. meaning.stet defines the terms that the claims use.
 
 **Answers**
 - `get` and `peek` give the answer of the nearest layer that mentions the key, and name that layer.
   They say `missing` only if no layer on the chain mentions it.
 - `set`, `hide` and `inherit` change what one layer says of one key, and return the value that it had.
-  No other call changes what a layer says, so making or dropping a merged table changes no answer.
+  No other call but a closing changes what a layer says, so making or dropping a merged table changes
+  no answer.
 - After a `set`, the next lookup sees the value in every office that inherits the key from there,
   and every other answer is as it was.
 - The list that `each` goes through has just the keys that aren't missing, with the answers that
   lookups would give. This one is proved only for Int.
 - A hidden key stays hidden below, through any calls, until the layer that hid it or one on the way
-  down changes that key.
+  down changes that key or is closed, or one on the way down is moved.
+
+**Reorganising**
+- Every open layer has one chain, which ends at the root. Its answers depend only on that chain and
+  its entries, so they're those of a map built afresh.
+- A move, a preview or a closing is refused just when one of the three reasons applies, and gives the
+  first. It then changes nothing, and nor does a move under the present parent.
+- A move changes one layer's parent, and no layer's entries. A closing puts the office's children
+  under its parent, and discards its entries or hands them down as the table above says.
+- An office that isn't within the one moved or closed keeps all its answers, and its merged table.
+  Every open layer keeps its count of lookups, and a closed one has no merged table.
+- After a handing down, every remaining office sees the same values and hidden keys as before.
+- A preview lists just the keys whose supplier would change, or that would become or stop being
+  missing. The move then gives those the answers that were listed, and changes no other for the
+  office.
+- A closed layer stays closed, no new layer gets its handle, and a lookup in it never returns.
 
 The proof goes all the way down, through the index of keys, the quick comparisons, the hash tables,
 the filters and the merged tables, and holds whichever hashes collide. It also shows that a
@@ -120,7 +206,7 @@ key is kept just as long as some layer mentions it.
   over a quarter more recent lookups. Given the sizes in that order, a layer is refused only if it
   doesn't fit beside those chosen before it, or if an automatic rebalance has no time to build its
   table. That those two steps together serve the busiest first is only tested.
-- After `rebalance` or `set_allowance`, every office that had recent lookups has a table, unless
+- After `rebalance` or `set_allowance`, every open office that had recent lookups has a table, unless
   what's left of the allowance is too little for one.
 - No rebalance, automatic or not, leaves an office without a table if the one that it had would
   still fit in what's left.
@@ -133,26 +219,30 @@ key is kept just as long as some layer mentions it.
 - Every table is hashed by the seed in `Options`.
 
 **Panics**
-- `peek` on one of the map's own layers never panics, and always ends.
+- `peek` on one of the map's open layers never panics, and always ends.
 - `rebalance` and `set_allowance` never panic, unless 2^32 keys all overflow one bucket of a table.
-  Nor do `get` and `count_lookups` on one of the map's own layers, until it passes 2^59 lookups.
+  Nor do `get` and `count_lookups` on one of the map's open layers, until it passes 2^59 lookups.
 
 Running out of memory is outside all of these.
 
 ## What's only tested
-- That the other calls, such as `each`, `set`, `hide` and `inherit`, return without a panic. Their
+- That the other calls, such as `each`, `set`, `move` and the closings, return without a panic. Their
   indexes and arithmetic are checked at run time. Only `peek` is proved to end.
-- That `each` visits every key on its list just once, in an order that tells nothing of the hashes.
-- An answer's `value()`, a layer's name, the counting and fading of lookups, when the map rebalances
-  by itself, and that it then catches up with the traffic.
+- That the calls other than lookups panic on a closed layer, and that its memory is freed or used
+  again.
+- That `each` and a preview give every key on their lists just once, in an order that tells nothing of
+  the hashes.
+- An answer's `value()`, a layer's name, the list that `children` gives, the counting and fading of
+  lookups, when the map rebalances by itself, and that it then catches up with the traffic.
 - That the hash spreads keys evenly, that another seed scatters keys that were chosen to collide, and
   that a filter turns most other keys away. These affect only speed. The hash isn't cryptographic.
 
-The tests also compare the map with a plain model, with random changes, lookups and allowances, and
-with numbers, text and optionals. test/large.stet runs 2 million keys, 100,000 offices and a chain of
-200,000 layers. test/day.sh checks that the day of pages has the same checksum as it had before the
-package was tuned. test/caller.sh checks that a user's project isn't warned of unproved guards, and
-that its release doesn't have to repeat the proofs.
+The tests also compare the map with a plain model, with random changes, lookups, allowances, moves and
+closings, and with numbers, text and optionals. test/large.stet runs 2 million keys, 100,000 offices
+and a chain of 200,000 layers, and reorganises such maps within a time limit. test/day.sh checks that
+the day of pages has the same checksum as it had before the package was tuned. test/caller.sh checks
+that a user's project isn't warned of unproved guards, and that its release doesn't have to repeat the
+proofs.
 
 A `Layer` from another map panics if it's out of range, and otherwise names whichever layer has its
 position.
