@@ -1,7 +1,7 @@
 // A tree of small hash tables, in which a layer's own entries override or hide those that it
 // inherits. Each layer stores only its differences, and a lookup hashes its key once for the whole
-// chain. The busiest layers also get a merged table of all their differences from the root, as far
-// as a memory allowance goes.
+// chain. The pinned layers and the busiest also get a merged table of all their differences from
+// the root, as far as a memory allowance goes.
 
 pub module
 

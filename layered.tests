@@ -534,6 +534,18 @@ test "a rebalance can rank layers that have had the most lookups that are counte
   expect map.is_merged(busy) and not map.is_merged(quiet)
 }
 
+test "a pin outranks the most lookups that are counted" {
+  var map = LayeredMap<Int>.new("root", 48)
+  (busy, pinned) = (map.add_layer(map.root(), "busy"), map.add_layer(map.root(), "pinned"))
+  map.layers.demand(busy).lookups = 1 << 59
+  map.set_allowance(48)
+  map.layers.demand(pinned).lookups = each(0, 1 << 59)
+  map.pin(pinned)
+  expect map.is_merged(pinned)
+  map.rebalance()
+  expect map.is_merged(pinned)
+}
+
 // With this many keys, some spill from the index and some get through a filter by chance.
 test "it agrees with the model on a board with many dotted keys" {
   var trial = Trial.new(each(1, 2), 0, as_wording)

@@ -23,13 +23,14 @@ type LookupCount = Int where 0 <= it <= 1 << 59
 type Demand {
   // This is here because counting a lookup has to test it.
   is_open: Bool = true,
+  is_pinned: Bool = false,
   // How many keys its chain mentions below the root, which is the size of its merged table.
   key_count: KeyCount = 0,
   lookups: LookupCount = 0,
   // The part of `lookups` that's too old to count toward a merged table.
   faded_lookups: LookupCount = 0,
 }
-  claim @faded_lookups <= @lookups and (@is_open or @lookups == 0)
+  claim @faded_lookups <= @lookups and (@is_open or (@lookups == 0 and not @is_pinned))
 
 // This is apart from LayeredMap, so that a helper can do part of a change without having to restore
 // that type's claims.

@@ -37,8 +37,30 @@ pub fn LayeredMap.set_allowance(edit self, allowance: Size) {
   @layers.set_allowance(allowance)
 }
 
-// Spends the allowance on the layers that are busiest now. The lookups so far then count for half
-// as much, so that a layer that was once busy gives way in time.
+// Puts an office ahead of all those that aren't pinned, and shares the allowance out again at once.
+// If its table doesn't fit beside those of the other pinned offices, it's pinned but not merged.
+// Pinning the root does nothing.
+pub fn LayeredMap.pin(edit self, office: Layer) {
+  @layers.check_open(office)
+  if office == root_layer { return }
+
+  @layers.demand(office).is_pinned = true
+  @set_allowance(@allowance())
+}
+
+// Lets an office compete by its recent lookups again. It keeps any table until the room is wanted.
+pub fn LayeredMap.unpin(edit self, office: Layer) {
+  @layers.check_open(office)
+  @layers.demand(office).is_pinned = false
+}
+
+pub fn LayeredMap.is_pinned(self, layer: Layer) -> Bool {
+  @layers.check_open(layer)
+  @layers.demand(layer).is_pinned
+}
+
+// Spends the allowance on the pinned layers, and then on those that are busiest now. The lookups so
+// far then count for half as much, so that a layer that was once busy gives way in time.
 pub fn LayeredMap.rebalance(edit self) {
   claim @leaves_no_room_unspent(old self)
   claim never panics except [too_many_collisions]
@@ -183,14 +205,14 @@ fn Layers.request(self, layer: Layer) -> Request {
   }
 }
 
-// Returns the layers that have a table or could use one, with the busiest first. The root's own
+// Returns the layers that have a table or could use one, in order of precedence. The root's own
 // table already has all that it sees, so it's left out.
 fn Layers.ranked_layers(self, allowance: Size) -> List<Layer> {
   proved require @is_sound()
   claim never panics
   claim are_offices(result, @nodes)
   claim every later in 0..result.size {
-    every at in 0..later { @priority(result[at]) >= @priority(result[later]) }
+    every at in 0..later { @precedence(result[at]) >= @precedence(result[later]) }
   }
 
   claim every layer: Layer {
@@ -216,7 +238,7 @@ fn Layers.ranked_layers(self, allowance: Size) -> List<Layer> {
     invariant total_held(@merged, layers) == @merged.tables[..index].sum(table => table.bytes())
 
     layer = Layer { index: u32(index) }
-    if @priority(layer) > 0 {
+    if @priority(layer) > 0 or @demand(layer).is_pinned {
       layers.push(layer)
       Request { held, fresh } = @request(layer)
       wanted += if held > 0 { held } else { fresh }
@@ -233,10 +255,16 @@ fn Layers.ranked_layers(self, allowance: Size) -> List<Layer> {
   }
 
   spec unsorted = layers
-  layers.sort_by_int(layer => -@priority(layer))
+  layers.sort_by_int(layer => -@precedence(layer))
   prove total_held(@merged, layers) == total_held(@merged, unsorted)
   prove total_due(@merged, @demands, layers) == total_due(@merged, @demands, unsorted)
   layers
+}
+
+// The pinned layers come first, and each group goes by priority. The others are lowered, since a
+// pinned one's priority could overflow if it were raised above them all.
+fn Layers.precedence(self, layer: Layer) -> Int {
+  @priority(layer) - if @demand(layer).is_pinned { 0 } else { Int.max_value() }
 }
 
 // A layer keeps its table until another has over a quarter more lookups. Otherwise two that are

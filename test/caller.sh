@@ -29,6 +29,8 @@ fn main() {
     map.count_lookups(office)
   }
 
+  map.pin(office)
+  if map.is_pinned(office) { map.unpin(office) }
   map.rebalance()
   map.set_allowance(map.allowance() / 2)
   map.each(office, (key, _) => Console.print("{key} {map.peek(map.root(), key) is :missing}"))

@@ -155,6 +155,9 @@ type Call =
   | children
   | lookups
   | is_merged
+  | pin
+  | unpin
+  | is_pinned
 
 fn make_call(edit map: LayeredMap<Text>, call: Call, layer: Layer, key: Str) {
   match call {
@@ -172,6 +175,9 @@ fn make_call(edit map: LayeredMap<Text>, call: Call, layer: Layer, key: Str) {
     :children => _ = map.children(layer)
     :lookups => _ = map.lookups(layer)
     :is_merged => _ = map.is_merged(layer)
+    :pin => map.pin(layer)
+    :unpin => map.unpin(layer)
+    :is_pinned => _ = map.is_pinned(layer)
   }
 }
 
