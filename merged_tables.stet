@@ -246,7 +246,7 @@ pub fn MergedTables.set_allowance(edit self, allowance: Size) {
 }
 
 // The bytes of the table that a layer has, which are 0 if it has none, and those of a new one.
-pub data Request { held: Size, fresh: Size }
+pub data Request { held: Size, fresh: Size, is_pinned: Bool = false }
 
 // A table that exists is good enough, unless it's over a quarter larger than a new one would be.
 // Otherwise, removing one key from a region could have all its offices' tables rebuilt.
@@ -255,9 +255,10 @@ pub fn Request.is_met(self) -> Bool { 0 < @held <= @fresh + @fresh / 4 }
 // The bytes that each layer is granted, and the work of building the tables that are new.
 pub data Shares { grants: List<Size>, work: Int }
 
-// Shares an allowance among layers, which are listed with the busiest first. Each keeps its table,
-// gets a new one, or goes without. Once the work passes the limit, no more get a new one, so the
-// room stays with those that have it. `work_at` gives the work of building the table at a rank.
+// Shares an allowance among layers, which are listed in order of precedence. Each keeps its table,
+// gets a new one, or goes without. Once the work passes the limit, only pinned layers get a new
+// one, so the room stays with those that have it. `work_at` gives the work of building the table at
+// a rank.
 pub fn share(
   requests: [Request],
   allowance: Size,
@@ -268,7 +269,7 @@ pub fn share(
   spec had_time = result.work <= work_limit
   claim grants.size == requests.size and grants.sum() <= allowance
 
-  // Only busier tables can keep one out.
+  // Only the tables ahead of it can keep one out.
   claim every at, request in requests {
     request.is_fair(grants[at], allowance - grants[..at].sum(), had_time)
   }
@@ -290,7 +291,7 @@ pub fn share(
     }
 
     can_keep = request.held <= left
-    can_build = request.fresh <= left and work <= work_limit
+    can_build = request.fresh <= left and (request.is_pinned or work <= work_limit)
     var grant = if can_keep { request.held } else { 0 }
     if can_build and not (can_keep and request.is_met()) {
       grant = request.fresh
@@ -304,12 +305,12 @@ pub fn share(
   Shares { grants: granted, work }
 }
 
-// Whether a layer may be granted these bytes, out of the room that busier ones have left.
+// Whether a layer may be granted these bytes, out of the room that those ahead have left.
 pub spec fn Request.is_fair(self, grant: Int, room: Int, had_time: Bool) -> Bool {
   kept = if @held <= room { @held } else { 0 }
   if 0 < kept <= @fresh + @fresh / 4 or @fresh > room {
     grant == kept
   } else {
-    grant == @fresh or (not had_time and grant == kept)
+    grant == @fresh or (not had_time and not @is_pinned and grant == kept)
   }
 }

@@ -88,8 +88,8 @@ fn Layers.set_allowance(edit self, allowance: Size) {
   @merge_all(plan.waiting)
 }
 
-// Returns the work that it did. It starts no more tables once that passes the limit, and leaves
-// them to a later rebalance.
+// Returns the work that it did. Once that passes the limit it starts only pinned layers' tables,
+// and leaves the rest to a later rebalance.
 fn Layers.rebalance(edit self, work_limit: Int) -> Int {
   proved require @is_sound()
   claim @is_sound() and @has_entries_of(old self) and @merged.allowance == old @merged.allowance
@@ -202,6 +202,7 @@ fn Layers.request(self, layer: Layer) -> Request {
   Request {
     held: @merged.bytes_of(layer.index),
     fresh: merged_tables.bytes_for(@demand(layer).table_size()),
+    is_pinned: @demand(layer).is_pinned,
   }
 }
 
@@ -240,7 +241,7 @@ fn Layers.ranked_layers(self, allowance: Size) -> List<Layer> {
     layer = Layer { index: u32(index) }
     if @priority(layer) > 0 or @demand(layer).is_pinned {
       layers.push(layer)
-      Request { held, fresh } = @request(layer)
+      Request { held, fresh, .. } = @request(layer)
       wanted += if held > 0 { held } else { fresh }
     }
   }

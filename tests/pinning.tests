@@ -1,6 +1,7 @@
 import layered { Layer, LayeredMap, Options }
 import sim
 import tasks
+import ./offices { Offices }
 
 data Campaign {
   map: LayeredMap<Text>,
@@ -151,4 +152,29 @@ test "a pinned office that outgrows its table gets another at the next rebalance
   expect t.map.is_pinned(t.japan) and t.merged_names() == "France"
   t.map.rebalance()
   expect t.merged_names() == "Japan"
+}
+
+test "an automatic rebalance builds every pinned office's table, though another has to wait" {
+  var map = LayeredMap<Int>.new("Board", 4_000_000)
+  (north, south) = (map.add_layer(map.root(), "North"), map.add_layer(map.root(), "South"))
+  for number in 0..500 { map.set(north, "{number}", number) }
+  offices = List.filled_by(600, _ => map.add_layer(north, "office"))
+  pinned = offices.last_items(20)
+  for office in pinned { map.pin(office) }
+  expect pinned.all(office => map.is_merged(office)) and map.merged_bytes() == 120_000
+
+  map.move(north, south)
+  expect map.merged_bytes() == 0
+  map.count_lookups(offices[0], 1_000_000)
+  expect pinned.all(office => map.is_merged(office)) and not map.is_merged(offices[0])
+  map.count_lookups(offices[0], 1_000_000)
+  expect pinned.all(office => map.is_merged(office)) and map.is_merged(offices[0])
+}
+
+test "pinning doesn't put off the next automatic rebalance" {
+  var t = Offices.new(96, Options { rebalance_every: 500 })
+  t.look_up(t.board, 499)
+  t.map.pin(t.quebec)
+  t.look_up(t.japan, 1)
+  expect t.merged_names() == "quebec japan"
 }
