@@ -252,6 +252,29 @@ pub data Request { held: Size, fresh: Size, is_pinned: Bool = false }
 // Otherwise, removing one key from a region could have all its offices' tables rebuilt.
 pub fn Request.is_met(self) -> Bool { 0 < @held <= @fresh + @fresh / 4 }
 
+// Returns the most that a layer can be granted.
+pub fn Request.due(self) -> Size {
+  if @held > 0 { @held } else { @fresh }
+}
+
+pub spec fn due_to_pinned(requests: [Request]) -> Int {
+  requests.sum(request => if request.is_pinned { request.due() } else { 0 })
+}
+
+// Whether the allowance is too small for all that's due to the pinned layers.
+fn are_pins_crowded(requests: [Request], allowance: Size) -> Bool {
+  claim result == (due_to_pinned(requests) > allowance)
+
+  var left = allowance
+  for request in requests {
+    if not request.is_pinned { continue }
+    if request.due() > left { return true }
+    left -= request.due()
+  }
+
+  false
+}
+
 // The bytes that each layer is granted, and the work of building the tables that are new.
 pub data Shares { grants: List<Size>, work: Int }
 
@@ -267,30 +290,34 @@ pub fn share(
 ) -> Shares {
   spec grants = result.grants
   spec had_time = result.work <= work_limit
+  spec was_crowded = due_to_pinned(requests) > allowance
   claim grants.size == requests.size and grants.sum() <= allowance
 
   // Only the tables ahead of it can keep one out.
   claim every at, request in requests {
-    request.is_fair(grants[at], allowance - grants[..at].sum(), had_time)
+    request.is_fair(grants[at], allowance - grants[..at].sum(), had_time, was_crowded)
   }
 
   // One that's refused wouldn't fit in what's left over.
   claim every at, request in requests {
-    grants[at] > 0 or request.is_fair(0, allowance - grants.sum(), had_time)
+    grants[at] > 0 or request.is_fair(0, allowance - grants.sum(), had_time, was_crowded)
   }
 
+  is_crowded = are_pins_crowded(requests, allowance)
   var granted = List<Size>(), left = allowance, work = 0
   for rank, request in requests {
     invariant left >= 0 and left == allowance - granted.sum()
     invariant every at, grant in granted {
-      requests[at].is_fair(grant, allowance - granted[..at].sum(), work <= work_limit)
+      requests[at].is_fair(grant, allowance - granted[..at].sum(), work <= work_limit, is_crowded)
     }
 
     invariant every at, grant in granted {
-      grant > 0 or requests[at].is_fair(0, left, work <= work_limit)
+      grant > 0 or requests[at].is_fair(0, left, work <= work_limit, is_crowded)
     }
 
-    can_keep = request.held <= left
+    // The spare room in one pinned layer's table mustn't cost another its table.
+    must_shrink = is_crowded and request.is_pinned and request.held > request.fresh
+    can_keep = request.held <= left and not must_shrink
     can_build = request.fresh <= left and (request.is_pinned or work <= work_limit)
     var grant = if can_keep { request.held } else { 0 }
     if can_build and not (can_keep and request.is_met()) {
@@ -306,8 +333,13 @@ pub fn share(
 }
 
 // Whether a layer may be granted these bytes, out of the room that those ahead have left.
-pub spec fn Request.is_fair(self, grant: Int, room: Int, had_time: Bool) -> Bool {
-  kept = if @held <= room { @held } else { 0 }
+pub spec fn Request.is_fair(self, grant: Int, room: Int, had_time: Bool, is_crowded: Bool) -> Bool {
+  kept = if @held <= room and not (is_crowded and @is_pinned and @held > @fresh) {
+    @held
+  } else {
+    0
+  }
+
   if 0 < kept <= @fresh + @fresh / 4 or @fresh > room {
     grant == kept
   } else {

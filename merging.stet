@@ -241,8 +241,7 @@ fn Layers.ranked_layers(self, allowance: Size) -> List<Layer> {
     layer = Layer { index: u32(index) }
     if @priority(layer) > 0 or @demand(layer).is_pinned {
       layers.push(layer)
-      Request { held, fresh, .. } = @request(layer)
-      wanted += if held > 0 { held } else { fresh }
+      wanted += @request(layer).due()
     }
   }
 

@@ -178,3 +178,16 @@ test "pinning doesn't put off the next automatic rebalance" {
   t.look_up(t.japan, 1)
   expect t.merged_names() == "quebec japan"
 }
+
+test "a pinned office's table gives up its spare room just if another pinned office needs it" {
+  var t = Campaign.new()
+  allowance = each(240, 288)
+  t.map.set_allowance(allowance)
+  for number in 0..16 { t.map.set(t.japan, "{number}", "") }
+  t.map.pin(t.japan)
+
+  // Japan's table takes 240 bytes, where a new one would now take 192.
+  t.map.inherit(t.japan, "0")
+  t.map.pin(t.quebec)
+  expect t.merged_names() == "Japan Quebec" and t.map.merged_bytes() == allowance
+}
