@@ -6,6 +6,7 @@ type Mention<V: Owned + Copy + Equal> = value(V) | hidden
 
 type ModelLayer<V: Owned + Copy + Equal> {
   is_open: Bool = true,
+  is_pinned: Bool = false,
   parent: Int?,
   children: List<Int> = [],
   mentions: Map<Text, Mention<V>> = Map(),
@@ -71,7 +72,17 @@ fn in_model_terms<V: Owned + Copy + Equal>(answer: Answer<read V>) -> (Mention<V
   }
 }
 
-type Action = add_layer | set | hide | inherit | get | count_lookups | rebalance | set_allowance
+type Action =
+  | add_layer
+  | set
+  | hide
+  | inherit
+  | get
+  | count_lookups
+  | rebalance
+  | set_allowance
+  | pin
+  | unpin
 
 // A map and a model that are given the same actions.
 type Trial<V: Owned + Copy + Equal> {
@@ -155,6 +166,14 @@ fn Trial.act(edit self, action: Action) {
       allowance = @rng.below(@keys.size * 72)
       @map.set_allowance(allowance)
       expect @map.allowance() == allowance
+    }
+    :pin => {
+      @map.pin(layer)
+      @model.layers[at].is_pinned = at != 0
+    }
+    :unpin => {
+      @map.unpin(layer)
+      @model.layers[at].is_pinned = false
     }
   }
 }
@@ -256,6 +275,7 @@ fn Trial.compare(self) {
 
     // Only the differences are stored.
     expect node.own.size == if at == 0 { 0 } else { @model.layers[at].mentions.size }
+    expect @map.is_pinned(layer) == @model.layers[at].is_pinned
     expect @map.lookups(layer) == @model.layers[at].lookups
     expect @map.layers.demand(layer).key_count == @difference_count(at)
     if @map.is_merged(layer) {
@@ -494,6 +514,46 @@ test "the busiest offices keep getting the room, as keys, traffic and allowances
         spent = busier.sum(other => map.layers.merged.bytes_of(other.index))
         expect spent + fresh > map.allowance()
       }
+    }
+  }
+}
+
+// Returns the bytes of a new table, by the README.
+fn Trial.fresh_bytes(self, layer: Int) -> Int { 48 * max(@difference_count(layer), 1).ceil_div(4) }
+
+type Sharing = automatic | rebalance | set_allowance | pin
+
+test "only what other pinned offices need can keep a pinned one from a table" (seed: u32) {
+  var trial = Trial.new(seed, 60, as_number)
+  trial.map.set_allowance(trial.rng.below(2500))
+  for _ in 0..12 {
+    trial.reorganise(Reorganisation.all[trial.rng.below(Reorganisation.all.size)])
+    for (action, most) in [
+      (Action.add_layer, 4),
+      (:set, 80),
+      (:pin, 3),
+      (:unpin, 2),
+      (:inherit, 60),
+    ] {
+      for _ in 0..=trial.rng.below(most) { trial.act(action) }
+    }
+
+    newest = try trial.model.open_layers().last()
+    match Sharing.all[trial.rng.below(Sharing.all.size)] {
+      :automatic => trial.map.count_lookups(Layer { index: u32(newest) }, 1_000_000)
+      :rebalance => trial.map.rebalance()
+      :set_allowance => trial.map.set_allowance(trial.rng.below(2500))
+      :pin => {
+        trial.map.pin(Layer { index: u32(newest) })
+        trial.model.layers[newest].is_pinned = true
+      }
+    }
+
+    merged = trial.map.layers.merged
+    pinned = trial.model.open_layers().filter(at => trial.model.layers[at].is_pinned)
+    needed = pinned.sum(at => min(merged.bytes_of(u32(at)), trial.fresh_bytes(at)))
+    for at in pinned {
+      expect merged.has(u32(at)) or needed + trial.fresh_bytes(at) > trial.map.allowance()
     }
   }
 }

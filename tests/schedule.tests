@@ -1,4 +1,4 @@
-import layered { LayeredMap, Options }
+import layered { Layer, LayeredMap, Options }
 import random
 import ./offices { Offices }
 
@@ -67,4 +67,30 @@ test "the allowance stays spent while equally busy offices serve pages at random
     map.count_lookups(offices[rng.below(offices.size)], 40)
     if page >= 2000 { expect map.merged_bytes() == allowance }
   }
+}
+
+// The checksum came from the last version of the package that had no pins.
+test "a map with no pins shares out its tables as it always has" {
+  var map = LayeredMap<Int>.new("board", 4000, Options { rebalance_every: 0 })
+  var layers: List<Layer> = [map.root()], rng = random.new(1), checksum: u64 = 0
+  for _ in 0..30 {
+    layers.push(map.add_layer(layers[rng.below(layers.size)], "office"))
+  }
+
+  for _ in 0..20_000 {
+    (layer, key) = (layers[rng.below(layers.size)], "{rng.below(40)}")
+    match rng.below(100) {
+      0 => map.rebalance()
+      1 => map.set_allowance(rng.below(15_000))
+      2 => map.move(layer, layers[rng.below(layers.size)]) catch _ {}
+      3..=35 => map.set(layer, key, 0)
+      36..=80 => map.inherit(layer, key)
+      else => map.count_lookups(layer, u32(rng.below(1000)))
+    }
+
+    checksum = checksum *% 31 +% u64(map.merged_bytes())
+    for other in layers { checksum = checksum *% 31 +% u64(Int(map.is_merged(other))) }
+  }
+
+  expect checksum == 16_756_780_752_263_005_982
 }
