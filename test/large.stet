@@ -82,6 +82,8 @@ fn long_chain() {
   ensure(map.is_merged(bottom), "the bottom is merged")
   map.hide(middle, "phone")
   ensure(map.get(bottom, "phone") == :hidden(middle), "the middle hides it from the bottom")
+  map.pin(middle)
+  ensure(map.is_merged(middle) and map.peek(middle, "phone") == :hidden(middle), "it can be pinned")
 }
 
 fn list_a_long_chain() {
@@ -199,6 +201,22 @@ fn close_large_regions() {
   }
 }
 
+fn pin_among_many_offices() {
+  var map = LayeredMap<Int>.new("board", allowance: 2_400_000)
+  (north, south) = (map.add_layer(map.root(), "north"), map.add_layer(map.root(), "south"))
+  busy = List.filled_by(100_000, _ => map.add_layer(north, "office"))
+  for at, office in busy { map.count_lookups(office, u32(1 + at % 100)) }
+
+  pinned = List.filled_by(100, _ => map.add_layer(north, "office"))
+  for office in pinned { map.pin(office) }
+  ensure(pinned.all(office => map.is_merged(office)), "the pinned offices are merged")
+  ensure(busy.count(office => map.is_merged(office)) == 49_900, "the others share what's left")
+
+  must_succeed(() => map.move(north, south))
+  map.count_lookups(busy[0], 10_000_000)
+  ensure(pinned.all(office => map.is_merged(office)), "no pinned office waits for its table")
+}
+
 fn main() {
   many_keys()
   many_offices()
@@ -208,4 +226,5 @@ fn main() {
   ensure_quick("moving and closing small offices", reorganise_small_offices)
   ensure_quick("moving and closing the top of a long chain", reorganise_a_long_chain)
   ensure_quick("closing large regions", close_large_regions)
+  ensure_quick("pinning among many offices", pin_among_many_offices)
 }
