@@ -12,7 +12,7 @@ import ./entries { Entries, Entry, Probe }
 import ./hash_table { HashTable, Id, too_many_collisions }
 import ./key_hash { Hasher }
 import ./keys { KeyId, Keys }
-import ./merged_tables { MergedTables, Request, Shares }
+import ./merged_tables { MergedTables, Request, Shares, Work }
 import ./schedule { Schedule }
 
 // Refers to a layer. Nothing ties it to one map, so use it only with the map that it came from.
@@ -50,7 +50,12 @@ pub type LayeredMap<V: Owned> { keys: Keys<V>, layers: Layers<V>, schedule: Sche
   claim @layers.entries.hasher == @keys.hasher
   claim every method { @keys.hasher == old @keys.hasher }
 
-  // Counting lookups and merging change no answer.
+  // The root is never pinned. Any other layer is pinned only by `pin`, and stays so until it's
+  // unpinned or closed.
+  claim not has_pin_in(@layers.demands, root_layer)
+  claim every pub method except [pin, unpin] { @keeps_pins_of_open(old self) }
+
+  // Counting lookups, pinning and merging change no answer.
   claim every pub method except [
     add_layer,
     set,
@@ -92,6 +97,7 @@ pub fn LayeredMap.new(
   claim every layer: Layer {
     result.has_layer(layer) == (layer == result.root())
       and result.parent_of(layer) is none
+      and not result.has_pin(layer)
       and every key: Text { result.own_answer(layer, key) is :missing }
   }
 

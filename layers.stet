@@ -46,7 +46,7 @@ type Layers<V: Owned> {
 }
 
 fn Layers.new(take root_name: Text, allowance: Size, hasher: Hasher) -> Layers<V> {
-  claim result.is_sound() and result.nodes.size == 1
+  claim result.is_sound() and result.nodes.size == 1 and not result.demands[0].is_pinned
   claim result.entries.hasher == hasher and result.merged.allowance == allowance
   claim every key: KeyId { mention_count(result.nodes, key) == 0 }
 
@@ -67,6 +67,7 @@ fn Layers.add(edit self, parent: Layer, take name: Text) -> Layer {
   claim @is_sound()
     and identical(@entries, old @entries)
     and @merged.allowance == old @merged.allowance
+    and @has_the_pins_of(old self)
   claim parent.index < result.index == old @nodes.size and @nodes.size == old @nodes.size + 1
   claim every at, node in @nodes {
     node.parent == if at == result.index { parent } else { (old @nodes)[at].parent }

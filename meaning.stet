@@ -139,6 +139,15 @@ spec fn Layers.is_read(self, layer: Layer) -> Bool {
   layer != root_layer and @demands.get(layer.index) is some(demand) and demand.recent_lookups() > 0
 }
 
+pub spec fn LayeredMap.has_pin(self, layer: Layer) -> Bool { has_pin_in(@layers.demands, layer) }
+
+// Whether the pinned layers are just those that were pinned before, and are still open.
+pub spec fn LayeredMap.keeps_pins_of_open(self, before: LayeredMap<V>) -> Bool {
+  every layer: Layer {
+    @has_pin(layer) == (before.has_pin(layer) and @has_open(layer))
+  }
+}
+
 pub spec fn LayeredMap.reason_not_to_move(self, office: Layer, parent: Layer) -> Refusal? {
   if not @has_open(office) or not @has_open(parent) { return :closed }
   if office == @root() { return :root }

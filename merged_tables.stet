@@ -275,6 +275,9 @@ fn are_pins_crowded(requests: [Request], allowance: Size) -> Bool {
   false
 }
 
+// It's never negative, so a total that has passed a limit stays past it.
+pub type Work = Int where it >= 0
+
 // The bytes that each layer is granted, and the work of building the tables that are new.
 pub data Shares { grants: List<Size>, work: Int }
 
@@ -286,7 +289,7 @@ pub fn share(
   requests: [Request],
   allowance: Size,
   work_limit: Int,
-  work_at: pure fn(Int) -> Int,
+  work_at: pure fn(Int) -> Work,
 ) -> Shares {
   spec grants = result.grants
   spec had_time = result.work <= work_limit

@@ -41,20 +41,40 @@ pub fn LayeredMap.set_allowance(edit self, allowance: Size) {
 // If its table doesn't fit beside those of the other pinned offices, it's pinned but not merged.
 // Pinning the root does nothing.
 pub fn LayeredMap.pin(edit self, office: Layer) {
+  claim @has_open(office) and @keeps_counts_of_open(old self)
+  claim every layer: Layer {
+    @has_pin(layer) == if layer == office { office != @root() } else { (old self).has_pin(layer) }
+  }
+
+  claim if office == @root() {
+    identical(self, old self)
+  } else {
+    @leaves_no_room_unspent(old self)
+  }
+
   @layers.check_open(office)
   if office == root_layer { return }
 
   @layers.demand(office).is_pinned = true
-  @set_allowance(@allowance())
+  @layers.set_allowance(@layers.merged.allowance)
 }
 
 // Lets an office compete by its recent lookups again. It keeps any table until the room is wanted.
 pub fn LayeredMap.unpin(edit self, office: Layer) {
+  claim @has_open(office) and @keeps_counts_of_open(old self)
+  claim every layer: Layer {
+    @has_pin(layer) == (layer != office and (old self).has_pin(layer))
+  }
+
+  claim identical(@layers.merged, old @layers.merged)
+
   @layers.check_open(office)
   @layers.demand(office).is_pinned = false
 }
 
 pub fn LayeredMap.is_pinned(self, layer: Layer) -> Bool {
+  claim @has_open(layer) and result == @has_pin(layer)
+
   @layers.check_open(layer)
   @layers.demand(layer).is_pinned
 }
@@ -72,6 +92,7 @@ fn LayeredMap.rebalance_within(edit self, work_limit: Int) {
   claim never panics except [too_many_collisions]
   claim @layers.has_entries_of((old self).layers) and identical(@keys, old @keys)
   claim @allowance() == (old self).allowance() and @keeps_tables_that_fit(old self)
+  claim @layers.has_the_pins_of((old self).layers)
   claim if work_limit == Int.max_value() { @leaves_no_room_unspent(old self) }
 
   work = @layers.rebalance(work_limit)
@@ -82,6 +103,7 @@ fn Layers.set_allowance(edit self, allowance: Size) {
   proved require @is_sound()
   claim @is_sound() and @has_entries_of(old self) and @merged.allowance == allowance
   claim @leaves_no_room_unspent(old self) and @keeps_tables_that_fit(old self)
+  claim identical(@demands, old @demands)
 
   plan = @keep_only_busiest(allowance, Int.max_value())
   @merged.set_allowance(allowance)
@@ -94,7 +116,7 @@ fn Layers.rebalance(edit self, work_limit: Int) -> Int {
   proved require @is_sound()
   claim @is_sound() and @has_entries_of(old self) and @merged.allowance == old @merged.allowance
   claim if result <= work_limit { @leaves_no_room_unspent(old self) }
-  claim @keeps_tables_that_fit(old self)
+  claim @keeps_tables_that_fit(old self) and @has_the_pins_of(old self)
 
   plan = @keep_only_busiest(@merged.allowance, work_limit)
   @merge_all(plan.waiting)
@@ -183,7 +205,7 @@ fn Layers.keep_only_busiest(edit self, allowance: Size, work_limit: Int) -> Plan
 }
 
 // Returns the work of merging a layer, which is to read the layers and entries on its chain.
-fn Layers.chain_size(self, layer: Layer) -> Int {
+fn Layers.chain_size(self, layer: Layer) -> Work {
   proved require is_tree(@nodes, @levels) and layer.index < @nodes.size
   claim never panics
 
@@ -198,6 +220,7 @@ fn Layers.chain_size(self, layer: Layer) -> Int {
 
 fn Layers.request(self, layer: Layer) -> Request {
   claim result.held == held_bytes(@merged, layer) and result.fresh == fresh_bytes(@demands, layer)
+  claim result.is_pinned == has_pin_in(@demands, layer)
 
   Request {
     held: @merged.bytes_of(layer.index),
@@ -277,20 +300,23 @@ fn Layers.priority(self, layer: Layer) -> Int {
   if @is_merged(layer) { 10 * recent + 1 } else { 8 * recent }
 }
 
-// The busier of two layers ranks higher, but takes the other's table only with over a quarter more.
-pub proof fn priority_is_fair<V: Owned>(map: LayeredMap<V>, first: Layer, second: Layer) {
+// A pinned layer ranks higher than one that isn't. Otherwise the busier of two does, but takes the
+// other's table only with over a quarter more.
+pub proof fn precedence_is_fair<V: Owned>(map: LayeredMap<V>, first: Layer, second: Layer) {
   require map.has_layer(first) and map.has_layer(second)
 
   spec layers = map.layers
   spec (mine, theirs) =
     (layers.demands[first.index].recent_lookups(), layers.demands[second.index].recent_lookups())
-  claim if layers.is_merged(first) == layers.is_merged(second) {
-    (layers.priority(first) > layers.priority(second)) == (mine > theirs)
+  claim if map.has_pin(first) != map.has_pin(second) {
+    (layers.precedence(first) > layers.precedence(second)) == map.has_pin(first)
+  } else if layers.is_merged(first) == layers.is_merged(second) {
+    (layers.precedence(first) > layers.precedence(second)) == (mine > theirs)
   } else if layers.is_merged(second) {
     if 4 * mine > 5 * theirs {
-      layers.priority(first) > layers.priority(second)
+      layers.precedence(first) > layers.precedence(second)
     } else {
-      layers.priority(first) < layers.priority(second)
+      layers.precedence(first) < layers.precedence(second)
     }
   }
 }
@@ -388,10 +414,12 @@ fn Layers.pass_down(edit self, top: Layer, probe: Probe, before: Id?, after: Id?
     and @is_stale(top.index, probe.key, before, after)
   proved require every at in 0..@nodes.size { at == top.index or @is_settled_at(at, probe.key) }
   claim @is_sound() and identical(@nodes, old @nodes) and identical(@entries, old @entries)
-  claim @merged.allowance == old @merged.allowance
+  claim @merged.allowance == old @merged.allowance and @has_the_pins_of(old self)
 
   var layer = top, waiting = List<Layer>()
   loop {
+    invariant @has_the_pins_of(old self)
+
     // The layers that still have the old entry, though the new one is due, are this one and those
     // that are waiting. None is visited twice.
     invariant @is_stale(layer.index, probe.key, before, after) and has_no_repeats(waiting)
@@ -451,6 +479,7 @@ inline fn Layers.redirect(edit self, layer: Layer, probe: Probe, before: Id?, af
     and @is_stale(layer.index, probe.key, before, after)
   claim identical(@nodes, old @nodes) and identical(@entries, old @entries)
   claim @merged.allowance == old @merged.allowance and @is_changing(probe, before, after)
+  claim @has_the_pins_of(old self)
   claim every at, ids in @deciders {
     ids.get(probe.key) == if at == layer.index { after } else { (old @deciders)[at].get(probe.key) }
   }

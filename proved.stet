@@ -118,6 +118,8 @@ pub type Step =
   | count_lookups(Layer, u32)
   | rebalance
   | set_allowance(Size)
+  | pin(Layer)
+  | unpin(Layer)
   | rename(Layer, Text)
   | move(Layer, Layer)
   | close_discarding(Layer)
@@ -136,6 +138,8 @@ fn apply(edit map: Settings, step: Step) {
     :count_lookups(layer, count) => map.count_lookups(layer, count)
     :rebalance => map.rebalance()
     :set_allowance(allowance) => map.set_allowance(allowance)
+    :pin(office) => map.pin(office)
+    :unpin(office) => map.unpin(office)
     :rename(layer, name) => map.rename(layer, name)
     :move(office, parent) => map.move(office, parent) catch _ {}
     :close_discarding(office) => map.close_discarding(office) catch _ {}

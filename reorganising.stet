@@ -154,7 +154,7 @@ fn Layers.move(edit self, office: Layer, parent: Layer) {
   proved require @is_sound() and @is_office(office) and @has_open(parent)
   proved require not @is_within(parent, office)
   claim @is_sound() and @keeps_all_outside(old self, office) and @has_the_own_entries_of(old self)
-  claim every layer: Layer { @has_the_counts_of(old self, layer) }
+  claim @has_the_pins_of(old self) and every layer: Layer { @has_the_counts_of(old self, layer) }
   claim every layer: Layer {
     @parent_of(layer) == if layer == office { parent } else { (old self).parent_of(layer) }
   }
@@ -185,6 +185,9 @@ fn Layers.close(edit self, office: Layer, edit keys: Keys<V>) {
   claim keys_are_counted(keys, @nodes) and has_only_forgotten(keys, old keys)
   claim @has_spliced_out(old self, office) and @has_emptied(old self, office)
   claim every layer: Layer { layer == office or @has_the_counts_of(old self, layer) }
+  claim every layer: Layer {
+    has_pin_in(@demands, layer) == (layer != office and has_pin_in(old @demands, layer))
+  }
 
   parent = @parent_of_office(office)
   affected = @subtree(office)

@@ -120,7 +120,17 @@ spec fn closed_are_idle(nodes: [Node], demands: [Demand], merged: MergedTables) 
   }
 }
 
-// Whether only the merged tables and the counts of lookups may differ.
+spec fn has_pin_in(demands: [Demand], layer: Layer) -> Bool {
+  demands.get(layer.index) is some(demand) and demand.is_pinned
+}
+
+spec fn Layers.has_the_pins_of(self, before: Layers<V>) -> Bool {
+  every layer: Layer {
+    has_pin_in(@demands, layer) == has_pin_in(before.demands, layer)
+  }
+}
+
+// Whether only the merged tables, the pins and the counts of lookups may differ.
 spec fn Layers.has_entries_of(self, before: Layers<V>) -> Bool {
   identical(@nodes, before.nodes)
     and identical(@entries, before.entries)
@@ -203,11 +213,13 @@ spec fn has_no_repeats(layers: [Layer]) -> Bool {
   }
 }
 
-// Whether the layers have the same parents, and say the same of every key but for one mention.
+// Whether the layers have the same parents and pins, and say the same of every key but for one
+// mention.
 spec fn Layers.differs_only_in(self, before: Layers<V>, layer: Layer, key: KeyId) -> Bool {
   @nodes.size == before.nodes.size
     and @entries.hasher == before.entries.hasher
     and @merged.allowance == before.merged.allowance
+    and @has_the_pins_of(before)
     and (every at, node in @nodes { node.parent == before.nodes[at].parent })
     and every other_layer: Layer {
       every other_key: KeyId {

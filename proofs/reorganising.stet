@@ -50,6 +50,7 @@ spec fn Layers.is_resettled_from(self, before: Layers<V>, affected: [Layer]) -> 
     and identical(@entries, before.entries)
     and identical(@levels, before.levels)
     and @merged.allowance == before.merged.allowance
+    and @has_the_pins_of(before)
     and every layer: Layer {
       @has_the_counts_of(before, layer)
         and (affected.has(layer) or held_bytes(@merged, layer) == held_bytes(before.merged, layer))
