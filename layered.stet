@@ -6,7 +6,7 @@
 pub module
 
 part layers, meaning, merging, reorganising, resettling
-part proofs/layered, proofs/layers, proofs/merging, proofs/reorganising
+part proofs/layered, proofs/layers, proofs/merging, proofs/pinning, proofs/reorganising
 
 import ./entries { Entries, Entry, Probe }
 import ./hash_table { HashTable, Id, too_many_collisions }

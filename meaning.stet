@@ -148,6 +148,14 @@ pub spec fn LayeredMap.keeps_pins_of_open(self, before: LayeredMap<V>) -> Bool {
   }
 }
 
+// Whether each pinned office has a merged table, unless it wouldn't fit beside those of the other
+// pinned offices, even without their spare room.
+pub spec fn LayeredMap.serves_pins_first(self) -> Bool { @layers.serves_pins_first() }
+
+spec fn Layers.serves_pins_first(self) -> Bool {
+  serves_pins(@merged, @demands, [], @merged.allowance)
+}
+
 pub spec fn LayeredMap.reason_not_to_move(self, office: Layer, parent: Layer) -> Refusal? {
   if not @has_open(office) or not @has_open(parent) { return :closed }
   if office == @root() { return :root }

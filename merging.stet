@@ -31,7 +31,7 @@ pub fn LayeredMap.merged_bytes(self) -> Int {
 
 // Changes the allowance, and shares it out again at once.
 pub fn LayeredMap.set_allowance(edit self, allowance: Size) {
-  claim @allowance() == allowance and @leaves_no_room_unspent(old self)
+  claim @allowance() == allowance and @leaves_no_room_unspent(old self) and @serves_pins_first()
   claim never panics except [too_many_collisions]
 
   @layers.set_allowance(allowance)
@@ -49,7 +49,7 @@ pub fn LayeredMap.pin(edit self, office: Layer) {
   claim if office == @root() {
     identical(self, old self)
   } else {
-    @leaves_no_room_unspent(old self)
+    @leaves_no_room_unspent(old self) and @serves_pins_first()
   }
 
   @layers.check_open(office)
@@ -82,7 +82,7 @@ pub fn LayeredMap.is_pinned(self, layer: Layer) -> Bool {
 // Spends the allowance on the pinned layers, and then on those that are busiest now. The lookups so
 // far then count for half as much, so that a layer that was once busy gives way in time.
 pub fn LayeredMap.rebalance(edit self) {
-  claim @leaves_no_room_unspent(old self)
+  claim @leaves_no_room_unspent(old self) and @serves_pins_first()
   claim never panics except [too_many_collisions]
 
   @rebalance_within(Int.max_value())
@@ -92,7 +92,7 @@ fn LayeredMap.rebalance_within(edit self, work_limit: Int) {
   claim never panics except [too_many_collisions]
   claim @layers.has_entries_of((old self).layers) and identical(@keys, old @keys)
   claim @allowance() == (old self).allowance() and @keeps_tables_that_fit(old self)
-  claim @layers.has_the_pins_of((old self).layers)
+  claim @layers.has_the_pins_of((old self).layers) and @serves_pins_first()
   claim if work_limit == Int.max_value() { @leaves_no_room_unspent(old self) }
 
   work = @layers.rebalance(work_limit)
@@ -103,11 +103,13 @@ fn Layers.set_allowance(edit self, allowance: Size) {
   proved require @is_sound()
   claim @is_sound() and @has_entries_of(old self) and @merged.allowance == allowance
   claim @leaves_no_room_unspent(old self) and @keeps_tables_that_fit(old self)
-  claim identical(@demands, old @demands)
+  claim identical(@demands, old @demands) and @serves_pins_first()
 
   plan = @keep_only_busiest(allowance, Int.max_value())
+  spec planned = self
   @merged.set_allowance(allowance)
   @merge_all(plan.waiting)
+  proof built_as_planned(planned, plan.waiting, self)
 }
 
 // Returns the work that it did. Once that passes the limit it starts only pinned layers' tables,
@@ -116,11 +118,13 @@ fn Layers.rebalance(edit self, work_limit: Int) -> Int {
   proved require @is_sound()
   claim @is_sound() and @has_entries_of(old self) and @merged.allowance == old @merged.allowance
   claim if result <= work_limit { @leaves_no_room_unspent(old self) }
-  claim @keeps_tables_that_fit(old self) and @has_the_pins_of(old self)
+  claim @keeps_tables_that_fit(old self) and @has_the_pins_of(old self) and @serves_pins_first()
 
   plan = @keep_only_busiest(@merged.allowance, work_limit)
+  spec planned = self
   @merge_all(plan.waiting)
   for edit demand in @demands { demand.faded_lookups += demand.recent_lookups().ceil_div(2) }
+  proof built_as_planned(planned, plan.waiting, self)
   plan.work
 }
 
@@ -154,6 +158,8 @@ fn Layers.keep_only_busiest(edit self, allowance: Size, work_limit: Int) -> Plan
     and @differs_only_in_tables(old self)
     and @has_room_for(result.waiting, allowance)
 
+  claim serves_pins(@merged, @demands, result.waiting, allowance)
+
   // A layer that goes without wouldn't fit in what the plan leaves over.
   claim every layer: Layer {
     unspent = allowance - @merged.used - total_fresh(@demands, result.waiting)
@@ -170,6 +176,7 @@ fn Layers.keep_only_busiest(edit self, allowance: Size, work_limit: Int) -> Plan
   Shares { grants, work } =
     merged_tables.share(requests, allowance, work_limit, rank => @chain_size(ranked[rank]))
   var waiting = List<Layer>()
+  proof shares_serve_pins(self, ranked, requests, grants, allowance, work <= work_limit)
   prove grants.sum() <= total_due(@merged, @demands, ranked)
   for rank, grant in grants {
     invariant @is_sound() and @differs_only_in_tables(old self) and are_offices(waiting, @nodes)
@@ -184,7 +191,7 @@ fn Layers.keep_only_busiest(edit self, allowance: Size, work_limit: Int) -> Plan
     invariant @merged.used + total_fresh(@demands, waiting)
       == old @merged.used - total_held(old @merged, ranked[..rank]) + grants[..rank].sum()
     invariant every done in 0..rank {
-      grants[done] == 0 or held_bytes(@merged, ranked[done]) > 0 or waiting.has(ranked[done])
+      grants[done] <= planned_bytes(@merged, @demands, waiting, ranked[done])
     }
 
     layer = ranked[rank]
@@ -201,6 +208,7 @@ fn Layers.keep_only_busiest(edit self, allowance: Size, work_limit: Int) -> Plan
         and (work > work_limit or grants.sum() + fresh_bytes(@demands, layer) > allowance))
   }
 
+  proof plan_serves_pins(@merged, @demands, waiting, ranked, grants, allowance)
   Plan { waiting, work }
 }
 
@@ -240,7 +248,7 @@ fn Layers.ranked_layers(self, allowance: Size) -> List<Layer> {
   }
 
   claim every layer: Layer {
-    if @is_read(layer) { result.has(layer) or held_bytes(@merged, layer) > 0 }
+    if @wants_table(layer) { result.has(layer) or held_bytes(@merged, layer) > 0 }
   }
 
   claim total_held(@merged, result) <= @merged.used
@@ -256,7 +264,7 @@ fn Layers.ranked_layers(self, allowance: Size) -> List<Layer> {
     invariant are_offices(layers, @nodes) and 0 <= wanted <= index << 56
     invariant wanted == total_due(@merged, @demands, layers)
     invariant every layer: Layer {
-      if layer.index < index and @is_read(layer) { layers.has(layer) }
+      if layer.index < index and @wants_table(layer) { layers.has(layer) }
     }
 
     invariant total_held(@merged, layers) == @merged.tables[..index].sum(table => table.bytes())
