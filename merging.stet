@@ -40,7 +40,7 @@ pub fn LayeredMap.set_allowance(edit self, allowance: Size) {
 // Puts an office ahead of all those that aren't pinned, and shares the allowance out again at once.
 // If its table doesn't fit beside those of the other pinned offices, it's pinned but not merged.
 // Pinning the root does nothing.
-pub fn LayeredMap.pin(edit self, office: Layer) {
+pub inline fn LayeredMap.pin(edit self, office: Layer) {
   claim @has_open(office) and @keeps_counts_of_open(old self)
   claim every layer: Layer {
     @has_pin(layer) == if layer == office { office != @root() } else { (old self).has_pin(layer) }

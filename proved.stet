@@ -265,6 +265,14 @@ pub fn get_in_own_layer(edit map: Settings, office: Layer, key: Text) -> Answer<
   map.get(office, key)
 }
 
+// Nor does pinning, even if the pinned offices don't all fit.
+pub fn pin_own_layer(edit map: Settings, office: Layer) {
+  proved require map.has_open(office)
+  claim never panics except [too_many_collisions]
+
+  map.pin(office)
+}
+
 spec fn keeps_handles(before: Settings, now: Settings) -> Bool {
   every layer: Layer {
     if before.has_layer(layer) {
