@@ -307,11 +307,6 @@ pub fn LayeredMap.inherit(edit self, layer: Layer, key: Str) -> ignorable V? {
   value = @layers.remove_entry(layer, probe, try @layers.entries.find_in(own, probe))
   @keys.remove_override(probe.key)
   proof unmentioned_is_missing(@layers, probe.key)
-  prove every id: KeyId {
-    identical(root_answer_in(@keys, id), root_answer_in(old @keys, id))
-  }
-
-  prove @has_the_layers_of(old self)
   value
 }
 

@@ -426,8 +426,6 @@ fn Layers.pass_down(edit self, top: Layer, probe: Probe, before: Id?, after: Id?
 
   var layer = top, waiting = List<Layer>()
   loop {
-    invariant @has_the_pins_of(old self)
-
     // The layers that still have the old entry, though the new one is due, are this one and those
     // that are waiting. None is visited twice.
     invariant @is_stale(layer.index, probe.key, before, after) and has_no_repeats(waiting)

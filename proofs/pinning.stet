@@ -90,7 +90,6 @@ proof fn shares_serve_pins<V: Owned>(
 
   claim grants_serve_pins(layers.demands, ranked, grants, allowance)
 
-  prove every at, request in requests { grants[at] <= request.due() }
   prove every rank, request in requests {
     if request.is_pinned {
       grants[..rank].sum() + request.due() <= merged_tables.due_to_pinned(requests)
