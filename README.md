@@ -4,7 +4,7 @@ A map of settings for a tree of offices. Each layer stores only its differences 
 in one flat hash table, and a lookup hashes its key once for the whole chain. The map counts lookups,
 and spends a memory allowance on merged tables for the busiest layers, which then skip their
 chain. Every answer names the layer that supplied it. Offices can be moved, closed and renamed while
-the map is in use.
+the map is in use, and pinned so that they're merged before their traffic comes.
 
 Add it to a Stet project with `stet add PATH/TO/THIS/FOLDER tourism/layered`, and then:
 
@@ -55,6 +55,8 @@ demo/main.stet is a longer example. Build and run it with
 | `count_lookups(layer, count)` | Counts lookups that were made by `peek`. Together they never copy a value. |
 | `each(layer, visit)` | Visits every key that the layer sees or that's hidden from it, with its answer. |
 | `rebalance()`, `set_allowance(bytes)` | Share out the allowance now. |
+| `pin(office)` | Puts an office ahead of all that aren't pinned, and shares out the allowance now. |
+| `unpin(office)`, `is_pinned(layer)` | Undo that, and ask about it. |
 | `lookups(layer)`, `is_merged(layer)`, `merged_bytes()`, `allowance()` | Report how the map is doing. |
 
 If someone hostile can choose the keys, pass `Options { seed }` to `new`, with a secret random seed.
@@ -104,8 +106,8 @@ fn main() {
   the first that applies of `:closed`, `:root` and `:cycle`.
 - Any other call panics on a closed layer, apart from `is_open`. Its handle never comes to mean
   another layer.
-- Moved offices keep their handles, names, entries and counts of lookups. A closed office's lookups
-  pass to nobody, and its children join the end of its parent's list.
+- Moved offices keep their handles, names, entries, pins and counts of lookups. A closed office's
+  lookups pass to nobody, and its children join the end of its parent's list.
 - The offices within the one that's moved or closed lose their merged tables until a rebalance. All
   the others keep theirs.
 - A closed office leaves a record of about 180 bytes on a 64-bit machine, which `bytes.memory_size`
@@ -123,11 +125,45 @@ rounding. So budget for more. The process grew by up to 45% more than `merged_by
 table was the smallest size, up to 30% more with tables of under 1.5 KB, and under 10% more with the
 larger sizes that were measured.
 
-A rebalance goes through the layers from the busiest down, and chooses each one whose table still
-fits. The map does that by itself every 20,000 counted lookups, or less often if it's large, and
-builds a few tables each time. The tables that it has no time to replace stay in use. To keep that
-pause out of your lookups, pass `Options { rebalance_every: none }` to `new`, and call `rebalance()`
-when it suits you.
+A rebalance goes through the pinned layers and then the rest, each from the busiest down, and chooses
+each one whose table still fits. The map does that by itself every 20,000 counted lookups, or less
+often if it's large, and builds a few tables each time. The tables that it has no time to replace stay
+in use. To keep that pause out of your lookups, pass `Options { rebalance_every: none }` to `new`, and
+call `rebalance()` when it suits you.
+
+## Pinning
+```stet
+import tourism/layered { LayeredMap }
+
+fn main() {
+  // This allowance has room for just one table, which France earns.
+  var settings = LayeredMap<Text>.new("Board", allowance: 48)
+  france = settings.add_layer(settings.root(), "France")
+  japan = settings.add_layer(settings.root(), "Japan")
+  settings.count_lookups(france, 1000)
+  settings.rebalance()
+
+  // Nobody has read Japan yet, but this prints "pinned: true, merged: true".
+  settings.pin(japan)
+  Console.print("pinned: {settings.is_pinned(japan)}, merged: {settings.is_merged(japan)}")
+
+  // After the campaign, the room goes back to the busiest. This prints "France is merged: true".
+  settings.unpin(japan)
+  settings.rebalance()
+  Console.print("France is merged: {settings.is_merged(france)}")
+}
+```
+
+- Each `pin` shares the tables out again, and fades no lookups. One `unpin` undoes any number of them,
+  and drops no table by itself.
+- A pin never stretches the allowance. If the pinned offices don't all fit, they compete among
+  themselves by their recent lookups, and those left out are pinned but not merged. `is_merged` tells
+  you which.
+- A pinned office may still lose its table by outgrowing it, or when its chain changes. The very next
+  rebalance builds another. An automatic one does that for all the pinned offices, so its pause grows
+  with how many need a table.
+- A pin covers just one office, and none below it. It lasts through moving and renaming, and ends when
+  the office closes. Pinning the root does nothing.
 
 ## Speed
 These times are from a shared Xeon, where one run can take twice as long as another.
@@ -158,6 +194,8 @@ busiest office gets 1/n as many lookups as the first.
   among 100,000 siblings. Under a chain that's 100,000 deep, it takes 0.3 ms, or about 1 ms if each
   of those layers has an entry. Moving the top of a chain of 200,000 layers takes under 0.1 s.
 - A preview reads both chains, apart from the root, and visits the layers within the office.
+- Each `pin` ranks all the layers, as a rebalance does. Apart from building tables, it takes up to
+  0.02 ms among 600 offices, and 0.5 to 4 ms among 100,000.
 
 ## What's proved
 These hold for every call that returns, whatever the keys, the tree, the seed and the allowance are,
@@ -202,14 +240,24 @@ key is kept just as long as some layer mentions it.
   counted as is only tested, and the allocator's own overhead isn't counted.
 - A table is built for just as many keys as its layer has differences from the root, or for one if
   it has none.
-- A rebalance ranks the busier of two layers higher, except that one with a table gives way only to
-  over a quarter more recent lookups. Given the sizes in that order, a layer is refused only if it
-  doesn't fit beside those chosen before it, or if an automatic rebalance has no time to build its
-  table. That those two steps together serve the busiest first is only tested.
-- After `rebalance` or `set_allowance`, every open office that had recent lookups has a table, unless
-  what's left of the allowance is too little for one.
+- Of two layers that are both pinned or both not, a rebalance ranks the busier higher, except that one
+  with a table gives way only to over a quarter more recent lookups. Given the sizes in order of rank,
+  a layer is refused only if it doesn't fit beside those chosen before it, or if it isn't pinned and an
+  automatic rebalance has no time to build its table. That those two steps together serve the busiest
+  first is only tested.
+- After `rebalance`, `set_allowance` or pinning an office, every open office that had recent lookups
+  has a table, unless what's left of the allowance is too little for one.
 - No rebalance, automatic or not, leaves an office without a table if the one that it had would
   still fit in what's left.
+
+**Pinning**
+- After pinning an office, `set_allowance` or any rebalance, automatic or not, every pinned office has
+  a table, unless it wouldn't fit beside the other pinned offices' tables, even if none of those were
+  larger than a new one.
+- `pin` and `unpin` change just that office's pin, and no answer or count of lookups, old or recent.
+  `unpin` changes no table, and pinning the root changes nothing.
+- No other call pins a layer, and only closing it otherwise ends its pin. The root is never pinned.
+- `pin`, `unpin` and `is_pinned` never return for a closed layer.
 
 **Work**
 - A lookup hashes its key's text once. It mixes the key's id at most twice, however long the chain
@@ -221,15 +269,17 @@ key is kept just as long as some layer mentions it.
 **Panics**
 - `peek` on one of the map's open layers never panics, and always ends.
 - `rebalance` and `set_allowance` never panic, unless 2^32 keys all overflow one bucket of a table.
-  Nor do `get` and `count_lookups` on one of the map's open layers, until it passes 2^59 lookups.
+  Nor does `pin` on one of the map's open layers, or `get` and `count_lookups` until that layer passes
+  2^59 lookups.
 
 Running out of memory is outside all of these.
 
 ## What's only tested
 - That the other calls, such as `each`, `set`, `move` and the closings, return without a panic. Their
   indexes and arithmetic are checked at run time. Only `peek` is proved to end.
-- That the calls other than lookups panic on a closed layer, and that its memory is freed or used
-  again.
+- That the calls other than lookups and those for pins panic on a closed layer, and that its memory is
+  freed or used again.
+- That a map with no pins shares out its tables exactly as it did before there were pins.
 - That `each` and a preview give every key on their lists just once, in an order that tells nothing of
   the hashes.
 - An answer's `value()`, a layer's name, the list that `children` gives, the counting and fading of
@@ -237,12 +287,12 @@ Running out of memory is outside all of these.
 - That the hash spreads keys evenly, that another seed scatters keys that were chosen to collide, and
   that a filter turns most other keys away. These affect only speed. The hash isn't cryptographic.
 
-The tests also compare the map with a plain model, with random changes, lookups, allowances, moves and
-closings, and with numbers, text and optionals. test/large.stet runs 2 million keys, 100,000 offices
-and a chain of 200,000 layers, and reorganises such maps within a time limit. test/day.sh checks that
-the day of pages has the same checksum as it had before the package was tuned. test/caller.sh checks
-that a user's project isn't warned of unproved guards, and that its release doesn't have to repeat the
-proofs.
+The tests also compare the map with a plain model, with random changes, lookups, allowances, pins,
+moves and closings, and with numbers, text and optionals. test/large.stet runs 2 million keys, 100,000
+offices and a chain of 200,000 layers, and reorganises and pins in such maps within a time limit.
+test/day.sh checks that the day of pages has the same checksum as it had before the package was tuned.
+test/caller.sh checks that a user's project isn't warned of unproved guards, and that its release
+doesn't have to repeat the proofs.
 
 A `Layer` from another map panics if it's out of range, and otherwise names whichever layer has its
 position.
