@@ -199,8 +199,9 @@ busiest office gets 1/n as many lookups as the first.
 
 ## What's proved
 These hold for every call that returns, whatever the keys, the tree, the seed and the allowance are,
-and however the map has been reorganised. They're proved for maps of Int and of Text, and the laws in
-proved.stet for Text. meaning.stet defines the terms that the claims use.
+and however the map has been reorganised. Most are proved for maps of Int and of Text, and none for
+other values. Those in proved.stet are proved only for Text, and those about `each` and `is_pinned`
+only for Int. meaning.stet defines the terms that the claims use.
 
 **Answers**
 - `get` and `peek` give the answer of the nearest layer that mentions the key, and name that layer.
@@ -210,10 +211,10 @@ proved.stet for Text. meaning.stet defines the terms that the claims use.
   no answer.
 - After a `set`, the next lookup sees the value in every office that inherits the key from there,
   and every other answer is as it was.
-- The list that `each` goes through has just the keys that aren't missing, with the answers that
-  lookups would give. This one is proved only for Int.
-- A hidden key stays hidden below, through any calls, until the layer that hid it or one on the way
-  down changes that key or is closed, or one on the way down is moved.
+- `each` gathers just the keys that aren't missing, with the answers that lookups would give. That it
+  then visits them all is only tested.
+- A hidden key stays hidden below the layer that hid it, even if that layer is moved. That can end only
+  if it or a layer on the way down changes the key or is closed, or if one on the way down is moved.
 
 **Reorganising**
 - Every open layer has one chain, which ends at the root. Its answers depend only on that chain and
@@ -221,7 +222,7 @@ proved.stet for Text. meaning.stet defines the terms that the claims use.
 - A move, a preview or a closing is refused just when one of the three reasons applies, and gives the
   first. It then changes nothing, and nor does a move under the present parent.
 - A move changes one layer's parent, and no layer's entries. A closing puts the office's children
-  under its parent, and discards its entries or hands them down as the table above says.
+  under its parent. It discards the office's entries, or copies each to the children that inherited it.
 - An office that isn't within the one moved or closed keeps all its answers, and its merged table.
   Every open layer keeps its count of lookups, and a closed one has no merged table.
 - After a handing down, every remaining office sees the same values and hidden keys as before.
@@ -235,36 +236,43 @@ the filters and the merged tables, and holds whichever hashes collide. It also s
 key is kept just as long as some layer mentions it.
 
 **Memory**
-- The merged tables' buckets and filters never total more than the allowance, `merged_bytes` is that
-  total, and only `set_allowance` changes the allowance. That they take the bytes that they're
-  counted as is only tested, and the allocator's own overhead isn't counted.
+- The merged tables never total more than the allowance, `merged_bytes` is that total, and only
+  `set_allowance` changes the allowance.
 - A table is built for just as many keys as its layer has differences from the root, or for one if
   it has none.
-- Of two layers that are both pinned or both not, a rebalance ranks the busier higher, except that one
-  with a table gives way only to over a quarter more recent lookups. Given the sizes in order of rank,
-  a layer is refused only if it doesn't fit beside those chosen before it, or if it isn't pinned and an
-  automatic rebalance has no time to build its table. That those two steps together serve the busiest
-  first is only tested.
+
+Here and below, a table's size is the package's own figure. That it's 48 bytes for every four keys, and
+that the table really takes that much, is only tested. The allocator's overhead isn't counted.
+
+**Who gets a table**
+- Pinned offices rank above the rest. Within each group, the one with more recent lookups ranks higher,
+  except that one with a table gives way to one without only for over a quarter more.
+- An office is refused a table only if it doesn't fit beside those already chosen, or if it isn't
+  pinned and an automatic rebalance has no time to build it.
 - After `rebalance`, `set_allowance` or pinning an office, every open office that had recent lookups
   has a table, unless what's left of the allowance is too little for one.
 - No rebalance, automatic or not, leaves an office without a table if the one that it had would
   still fit in what's left.
 
+It isn't proved that the busiest offices get the tables. Counting and fading the lookups is only
+tested, and so is serving each group in order of rank. Large batches given to `count_lookups` can put
+quiet offices ahead of busy ones, as REVIEWS.md shows.
+
 **Pinning**
 - After pinning an office, `set_allowance` or any rebalance, automatic or not, every pinned office has
-  a table, unless it wouldn't fit beside the other pinned offices' tables, even if none of those were
-  larger than a new one.
+  a table, unless it doesn't fit beside the other pinned offices' tables. It's never left out just
+  because one of those is larger than a new one would be.
 - `pin` and `unpin` change just that office's pin, and no answer or count of lookups, old or recent.
   `unpin` changes no table, and pinning the root changes nothing.
-- No other call pins a layer, and only closing it otherwise ends its pin. The root is never pinned.
+- Only `pin` pins an office, and only `unpin` or closing it ends the pin. The root is never pinned.
 - `pin`, `unpin` and `is_pinned` never return for a closed layer.
 
 **Work**
-- A lookup hashes its key's text once. It mixes the key's id at most twice, however long the chain
-  is. A merged layer searches at most one table of entries, and so skips its chain. This leaves out
-  the work of a rebalance that `get` sets off.
+- A lookup hashes its key's text once, however long the chain is. A merged layer skips its chain, and
+  searches at most one table besides the root's. This leaves out any rebalance that `get` sets off.
 - `peek` never allocates.
-- Every table is hashed by the seed in `Options`.
+- The layers' tables and the merged tables all use the hash that `new` made from the seed in `Options`.
+  That another seed gives other hashes is only tested.
 
 **Panics**
 - `peek` on one of the map's open layers never panics, and always ends.
