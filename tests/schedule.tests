@@ -17,6 +17,17 @@ test "the map rebalances by itself, and follows the traffic" {
   expect t.merged_names() == "quebec"
 }
 
+test "the usual wait is 20,000 lookups, and is enough to take an idle office's table" {
+  var t = Offices.new(48)
+  france = t.map.add_layer(t.board, "france")
+  t.look_up(t.japan, 19_999)
+  expect t.map.merged_bytes() == 0
+  t.look_up(t.japan, 1)
+  expect t.merged_names() == "japan" and not t.map.is_merged(france)
+  t.look_up(france, 20_000)
+  expect t.merged_names() == "" and t.map.is_merged(france)
+}
+
 test "with no interval, only a call of rebalance builds a table" {
   var t = Offices.new(48, Options { rebalance_every: none })
   t.map.count_lookups(t.japan, 1_000_000)
