@@ -1,5 +1,6 @@
 // These callers read without counting, and then pass on each office's tally in turn.
-import layered { LayeredMap }
+import layered { LayeredMap, Options }
+import random
 
 test "the office with the largest tally keeps the table, in any order" {
   var map = LayeredMap<Int>.new("Board", 48)
@@ -36,4 +37,35 @@ test "the busiest of 600 tallied offices get tables, and again once the traffic 
   }
 
   expect offices.last_items(30).all(office => map.is_merged(office))
+}
+
+test "steady tallies of any size and order give the tables to the clearly busiest" (seed: u32) {
+  var rng = random.new(seed)
+  room = rng.between(1, 5)
+  var map = LayeredMap<Int>.new("Board", 48 * room, Options { rebalance_every: 0 })
+  offices = List.filled_by(room + rng.between(1, 20), _ => map.add_layer(map.root(), "office"))
+  for _ in 0..rng.below(40) { _ = map.add_layer(map.root(), "never counted") }
+
+  // A tally may be a small part of the wait between rebalances, or many times as long.
+  scale = 1000 << rng.below(12)
+  for _ in 0..3 {
+    // Each shift has other busy offices. The rest have up to a third as many lookups, or next to
+    // none.
+    var tallies = List.filled_by(offices.size, at => {
+      if at < room { return rng.between(3 * scale, 6 * scale) }
+      if rng.chance(0.2) { rng.below(3) } else { rng.between(scale / 2, scale) }
+    })
+
+    rng.shuffle(edit tallies)
+    for round in 1..=20 {
+      for at, office in offices {
+        if rng.chance(0.2) { _ = map.get(offices[rng.below(offices.size)], "phone") }
+        map.count_lookups(office, u32(tallies[at]))
+      }
+
+      if round >= 10 {
+        expect offices.map(office => map.is_merged(office)) == tallies.map(tally => tally > scale)
+      }
+    }
+  }
 }
