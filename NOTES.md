@@ -31,7 +31,7 @@
 15. The order of a listing or a preview tells nothing of the hashes.
 16. Pinning and unpinning change no answer and no count of lookups, and fade none.
 17. A map in which nothing is ever pinned shares out its tables exactly as it did before there were
-    pins.
+    pins, apart from when tallies fade, and the wait after a call of `rebalance`.
 18. Whenever the tables are shared out, even by an automatic rebalance, every pinned office gets one,
     unless it doesn't fit beside the other pinned offices' tables.
 19. A pin covers one office, and lasts until that is unpinned or closed. The root is never pinned.

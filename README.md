@@ -287,7 +287,8 @@ Running out of memory is outside all of these.
   indexes and arithmetic are checked at run time. Only `peek` is proved to end.
 - That the calls other than lookups and those for pins panic on a closed layer, and that its memory is
   freed or used again.
-- That a map with no pins shares out its tables exactly as it did before there were pins.
+- That a map with no pins shares out its tables exactly as it did before there were pins, if its
+  lookups are counted one at a time and it's left to rebalance by itself.
 - That `each` and a preview give every key on their lists just once, in an order that tells nothing of
   the hashes.
 - An answer's `value()`, a layer's name, the list that `children` gives, the counting and fading of

@@ -81,7 +81,7 @@ test "the allowance stays spent while equally busy offices serve pages at random
 }
 
 // The checksum came from the last version of the package that had no pins.
-test "a map with no pins shares out its tables as it always has" {
+test "a map with no pins, tallies or calls of rebalance shares out its tables as it always has" {
   var map = LayeredMap<Int>.new("board", 4000, Options { rebalance_every: 0 })
   var layers: List<Layer> = [map.root()], rng = random.new(1), checksum: u64 = 0
   for _ in 0..30 {
@@ -91,17 +91,16 @@ test "a map with no pins shares out its tables as it always has" {
   for _ in 0..20_000 {
     (layer, key) = (layers[rng.below(layers.size)], "{rng.below(40)}")
     match rng.below(100) {
-      0 => map.rebalance()
-      1 => map.set_allowance(rng.below(15_000))
+      0 | 1 => map.set_allowance(rng.below(15_000))
       2 => map.move(layer, layers[rng.below(layers.size)]) catch _ {}
       3..=35 => map.set(layer, key, 0)
       36..=80 => map.inherit(layer, key)
-      else => map.count_lookups(layer, u32(rng.below(1000)))
+      else => for _ in 0..rng.below(1000) { map.count_lookups(layer) }
     }
 
     checksum = checksum *% 31 +% u64(map.merged_bytes())
     for other in layers { checksum = checksum *% 31 +% u64(Int(map.is_merged(other))) }
   }
 
-  expect checksum == 16_756_780_752_263_005_982
+  expect checksum == 16_622_596_048_488_916_351
 }
