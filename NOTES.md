@@ -42,8 +42,9 @@
 - An override stays in force even if it equals the value that it overrides.
 - `set`, `hide` and `inherit` return the value that the layer itself had, and never an inherited one.
 - A lookup counts only for the layer that was asked, even if the key is hidden or missing.
-- "Busiest" goes by recent lookups: each rebalance halves the weight of those before it.
-  `set_allowance` and `pin` don't, and nor do they put off the next automatic rebalance.
+- "Busiest" goes by recent lookups: each rebalance halves the weight of those before it, apart from an
+  automatic one during a round of tallies, as README.md explains. `set_allowance` and `pin` don't, and
+  nor do they put off the next automatic rebalance.
 - Within its group, a merged layer keeps its place until another has over a quarter more recent
   lookups. An idle one keeps its table until the room is wanted, even once it's unpinned.
 - A layer with no differences from the root can still be merged, and takes the smallest table.

@@ -131,6 +131,28 @@ often if it's large, and builds a few tables each time. The tables that it has n
 in use. To keep that pause out of your lookups, pass `Options { rebalance_every: none }` to `new`, and
 call `rebalance()` when it suits you.
 
+## Recent lookups and tallies
+The busiest offices are those with the most recent lookups. A rebalance *fades* the lookups so far, by
+halving their weight, so that an office that goes quiet gives way.
+
+A *tally* is a call of `count_lookups` for more than one lookup. **An automatic rebalance that comes
+among tallies fades nothing until some office has had two since the last fading.** So you can read
+with `peek`, and pass on each office's tally in turn. However large the tallies are, they fade at most
+once in a round. An automatic rebalance with no tally since the one before always fades, and so does
+`rebalance()`.
+
+The rule has limits, since the map only guesses where a round ends:
+- A fading can fall partway through a round, so one tally may weigh twice as much as another of the
+  same size. Under steady rounds, in any fixed order, an office that's three times as busy as another
+  comes to rank above it. Offices that are closer than that may take turns.
+- An office's second tally looks like a new round. If you split its count over several calls, the
+  offices that are counted last are favored, so add it up first.
+- A real shift that comes as one tally for each office looks like one round, so the earlier tallies
+  keep their full weight.
+
+To have every round weighed exactly, pass `Options { rebalance_every: none }` to `new`, and call
+`rebalance()` after each.
+
 ## Pinning
 ```stet
 import tourism/layered { LayeredMap }
@@ -255,8 +277,7 @@ that the table really takes that much, is only tested. The allocator's overhead 
   still fit in what's left.
 
 It isn't proved that the busiest offices get the tables. Counting and fading the lookups is only
-tested, and so is serving each group in order of rank. Large batches given to `count_lookups` can put
-quiet offices ahead of busy ones, as REVIEWS.md shows.
+tested, and so is serving each group in order of rank.
 
 **Pinning**
 - After pinning an office, `set_allowance` or any rebalance, automatic or not, every pinned office has

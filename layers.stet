@@ -24,6 +24,8 @@ type Demand {
   // This is here because counting a lookup has to test it.
   is_open: Bool = true,
   is_pinned: Bool = false,
+  // Whether one call has counted several lookups for it, since they last faded.
+  is_tallied: Bool = false,
   // How many keys its chain mentions below the root, which is the size of its merged table.
   key_count: KeyCount = 0,
   lookups: LookupCount = 0,

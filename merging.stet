@@ -1,12 +1,19 @@
 // Chooses the layers that get merged tables, builds those tables, and keeps them up to date.
 part of layered
 
-// Counts lookups that were made by `peek`, as `get` counts its own.
+// Counts lookups that were made by `peek`, as `get` counts its own. If you pass on the layers'
+// tallies in rounds, make just one call for each layer in a round.
 pub inline fn LayeredMap.count_lookups(edit self, layer: Layer, count: u32 = 1) {
   @layers.check_open(layer)
   edit lookups = @layers.demand(layer).lookups
   lookups = LookupCount.of(lookups + count) else panic("a layer counts at most 2^59 lookups")
-  if @schedule.is_due_after(count) { @rebalance_within(@schedule.work_limit(@layers.nodes.size)) }
+  if count > 1 {
+    @schedule.note_tally(replace(edit @layers.demand(layer).is_tallied, true))
+  }
+
+  if @schedule.is_due_after(count) {
+    @rebalance_within(@schedule.work_limit(@layers.nodes.size), not @schedule.is_mid_round())
+  }
 }
 
 // Returns how many lookups have ever been counted for this layer.
@@ -85,17 +92,17 @@ pub fn LayeredMap.rebalance(edit self) {
   claim @leaves_no_room_unspent(old self) and @serves_pins_first()
   claim never panics except [too_many_collisions]
 
-  @rebalance_within(Int.max_value())
+  @rebalance_within(Int.max_value(), should_fade: true)
 }
 
-fn LayeredMap.rebalance_within(edit self, work_limit: Int) {
+fn LayeredMap.rebalance_within(edit self, work_limit: Int, should_fade: Bool) {
   claim never panics except [too_many_collisions]
   claim @layers.has_entries_of((old self).layers) and identical(@keys, old @keys)
   claim @allowance() == (old self).allowance() and @keeps_tables_that_fit(old self)
   claim @layers.has_the_pins_of((old self).layers) and @serves_pins_first()
   claim if work_limit == Int.max_value() { @leaves_no_room_unspent(old self) }
 
-  work = @layers.rebalance(work_limit)
+  work = @layers.rebalance(work_limit, should_fade)
   @schedule.restart(@layers.nodes.size, work)
 }
 
@@ -114,7 +121,7 @@ fn Layers.set_allowance(edit self, allowance: Size) {
 
 // Returns the work that it did. Once that passes the limit it starts only pinned layers' tables,
 // and leaves the rest to a later rebalance.
-fn Layers.rebalance(edit self, work_limit: Int) -> Int {
+fn Layers.rebalance(edit self, work_limit: Int, should_fade: Bool) -> Int {
   proved require @is_sound()
   claim @is_sound() and @has_entries_of(old self) and @merged.allowance == old @merged.allowance
   claim if result <= work_limit { @leaves_no_room_unspent(old self) }
@@ -123,7 +130,10 @@ fn Layers.rebalance(edit self, work_limit: Int) -> Int {
   plan = @keep_only_busiest(@merged.allowance, work_limit)
   spec planned = self
   @merge_all(plan.waiting)
-  for edit demand in @demands { demand.faded_lookups += demand.recent_lookups().ceil_div(2) }
+  if should_fade {
+    for edit demand in @demands { demand.fade() }
+  }
+
   proof built_as_planned(planned, plan.waiting, self)
   plan.work
 }
@@ -143,6 +153,11 @@ fn Layers.merge_all(edit self, layers: [Layer]) {
 }
 
 fn Demand.recent_lookups(self) -> Int { @lookups - @faded_lookups }
+
+fn Demand.fade(edit self) {
+  @faded_lookups += @recent_lookups().ceil_div(2)
+  @is_tallied = false
+}
 
 // A layer with no differences still gains from an empty table, which saves walking its chain.
 fn Demand.table_size(self) -> Size { max(@key_count, 1) }

@@ -69,3 +69,17 @@ test "steady tallies of any size and order give the tables to the clearly busies
     }
   }
 }
+
+test "tallies fade only once an office has had two, or a whole wait has had none" {
+  var map = LayeredMap<Int>.new("Board", 48)
+  (france, japan) = (map.add_layer(map.root(), "France"), map.add_layer(map.root(), "Japan"))
+  map.count_lookups(france, 80_000)
+
+  // The root's lookups set off a rebalance, and win no table.
+  (calls, france_weight) = each((1, 80_000), (2, 40_000), (20_000, 40_000))
+  for _ in 0..calls { map.count_lookups(map.root(), u32(20_000 / calls)) }
+
+  is_enough = each(false, true)
+  map.count_lookups(japan, u32(france_weight * 5 / 4 + Int(is_enough)))
+  expect map.is_merged(japan) == is_enough
+}
