@@ -53,6 +53,19 @@ test "large tables are built one at a time, with a longer wait after each" {
   expect t.merged_names() == "quebec japan"
 }
 
+test "a busy office soon gets a table, after a call of rebalance that built many" {
+  var map = LayeredMap<Int>.new("board", 7_200_000)
+  region = map.add_layer(map.root(), "region")
+  for number in 0..2000 { map.set(region, "{number}", number) }
+  offices = List.filled_by(600, _ => map.add_layer(region, "office"))
+  for office in offices[..300] { _ = map.get(office, "phone") }
+  map.rebalance()
+  expect offices[..300].all(office => map.is_merged(office))
+
+  for _ in 0..40_000 { _ = map.get(offices[599], "phone") }
+  expect map.is_merged(offices[599])
+}
+
 test "a table that's too large is kept until there's time to rebuild it" {
   var t = Offices.new(100_000, Options { rebalance_every: 500 })
   for number in 0..200 { t.map.set(t.canada, "{number}", "") }
