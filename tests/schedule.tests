@@ -66,6 +66,34 @@ test "a busy office soon gets a table, after a call of rebalance that built many
   expect map.is_merged(offices[599])
 }
 
+test "the wait after a call of rebalance is the shortest, whatever it built" (seed: u32) {
+  var rng = random.new(seed)
+  interval = rng.below(3000)
+  var map = LayeredMap<Int>.new("board", 1_000_000, Options { rebalance_every: interval })
+  var layers: List<Layer> = [map.root()]
+  for _ in 0..rng.below(20) {
+    office = map.add_layer(layers[rng.below(layers.size)], "office")
+    for _ in 0..rng.below(50) { map.set(office, "{rng.below(200)}", 0) }
+    layers.push(office)
+  }
+
+  for layer in layers {
+    if rng.chance(0.2) { map.pin(layer) }
+    if rng.chance(0.2) {
+      map.move(layer, map.root()) catch _ {}
+    }
+
+    map.count_lookups(layer, u32(rng.below(100)))
+  }
+
+  latecomer = map.add_layer(map.root(), "latecomer")
+  map.rebalance()
+  map.count_lookups(latecomer, u32(max(interval, 64 * (layers.size + 1)) - 1))
+  expect not map.is_merged(latecomer)
+  map.count_lookups(latecomer)
+  expect map.is_merged(latecomer)
+}
+
 test "a table that's too large is kept until there's time to rebuild it" {
   var t = Offices.new(100_000, Options { rebalance_every: 500 })
   for number in 0..200 { t.map.set(t.canada, "{number}", "") }
