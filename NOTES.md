@@ -58,6 +58,9 @@
 - An automatic rebalance builds only a few tables, or more if pinned offices need them. Theirs count
   toward the few. The layers that have to wait take no room, so a quieter one keeps its table
   meanwhile. `pin` leaves none waiting.
+- The first automatic rebalance comes after the interval. Each later wait is the interval, or 64
+  lookups for each layer if that's more. It's longer only after an automatic rebalance that built a
+  lot, whether for pinned offices or others, and never after a call of `rebalance`.
 - A handle that's out of range panics in every call, even `is_open` and those that refuse a closed
   one.
 - A preview covers just the office that would move, and not those below it. It lists a key whose

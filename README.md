@@ -128,7 +128,8 @@ larger sizes that were measured.
 A rebalance goes through the pinned layers and then the rest, each from the busiest down, and chooses
 each one whose table still fits. The map does that by itself every 20,000 counted lookups, or less
 often if it's large, and builds a few tables each time. The tables that it has no time to replace stay
-in use. To keep that pause out of your lookups, pass `Options { rebalance_every: none }` to `new`, and
+in use. After a `rebalance()` of your own, the next comes after that usual wait, however much yours
+built. To keep the pause out of your lookups, pass `Options { rebalance_every: none }` to `new`, and
 call `rebalance()` when it suits you.
 
 ## Recent lookups and tallies

@@ -11,9 +11,7 @@ pub inline fn LayeredMap.count_lookups(edit self, layer: Layer, count: u32 = 1) 
     @schedule.note_tally(replace(edit @layers.demand(layer).is_tallied, true))
   }
 
-  if @schedule.is_due_after(count) {
-    @rebalance_within(@schedule.work_limit(@layers.nodes.size), not @schedule.is_mid_round())
-  }
+  if @schedule.is_due_after(count) { @rebalance_automatically() }
 }
 
 // Returns how many lookups have ever been counted for this layer.
@@ -92,17 +90,19 @@ pub fn LayeredMap.rebalance(edit self) {
   claim @leaves_no_room_unspent(old self) and @serves_pins_first()
   claim never panics except [too_many_collisions]
 
-  @rebalance_within(Int.max_value(), should_fade: true)
+  // The caller chose to spend this time, so the lookups that follow needn't pay for it.
+  _ = @layers.rebalance(Int.max_value(), should_fade: true)
+  @schedule.restart(@layers.nodes.size, work: 0)
 }
 
-fn LayeredMap.rebalance_within(edit self, work_limit: Int, should_fade: Bool) {
+fn LayeredMap.rebalance_automatically(edit self) {
   claim never panics except [too_many_collisions]
   claim @layers.has_entries_of((old self).layers) and identical(@keys, old @keys)
   claim @allowance() == (old self).allowance() and @keeps_tables_that_fit(old self)
   claim @layers.has_the_pins_of((old self).layers) and @serves_pins_first()
-  claim if work_limit == Int.max_value() { @leaves_no_room_unspent(old self) }
 
-  work = @layers.rebalance(work_limit, should_fade)
+  work_limit = @schedule.work_limit(@layers.nodes.size)
+  work = @layers.rebalance(work_limit, should_fade: not @schedule.is_mid_round())
   @schedule.restart(@layers.nodes.size, work)
 }
 

@@ -45,7 +45,7 @@ pub fn Schedule.work_limit(self, layer_count: Size) -> Int {
   @shortest_wait(layer_count) / lookups_per_unit_of_work
 }
 
-// Starts the next wait, after a rebalance that did this much work.
+// Starts the next wait, which is long enough to pay for this much work.
 pub fn Schedule.restart(edit self, layer_count: Size, work: Int) {
   @lookups_left = max(@shortest_wait(layer_count), work.saturating_mul(lookups_per_unit_of_work))
   @has_tally = false
