@@ -171,6 +171,19 @@ test "an automatic rebalance builds every pinned office's table, though another 
   expect pinned.all(office => map.is_merged(office)) and map.is_merged(offices[0])
 }
 
+test "a pinned office that keeps losing its table keeps no other waiting" {
+  var map = LayeredMap<Int>.new("Board", 4_000_000)
+  (north, south) = (map.add_layer(map.root(), "North"), map.add_layer(map.root(), "South"))
+  (france, japan) = (map.add_layer(map.root(), "France"), map.add_layer(north, "Japan"))
+  for number in 0..1300 { map.set(japan, "{number}", number) }
+  map.pin(japan)
+  for round in 0..100 {
+    map.move(japan, if round % 2 == 0 { south } else { north })
+    map.count_lookups(france, 25_000)
+    expect map.is_merged(japan) and map.is_merged(france)
+  }
+}
+
 test "pinning doesn't put off the next automatic rebalance" {
   var t = Offices.new(96, Options { rebalance_every: 500 })
   t.look_up(t.board, 499)

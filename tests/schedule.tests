@@ -107,6 +107,18 @@ test "a table that's too large is kept until there's time to rebuild it" {
   }
 }
 
+test "shrinking a busier office's table doesn't keep one that has none waiting" {
+  var t = Offices.new(100_000, Options { rebalance_every: 500 })
+  for number in 0..200 { t.map.set(t.canada, "{number}", "") }
+  t.look_up(t.canada, 1)
+  t.map.rebalance()
+  for number in 100..200 { t.map.inherit(t.canada, "{number}") }
+
+  t.look_up(t.japan, 1)
+  t.look_up(t.canada, 499)
+  expect t.merged_names() == "canada japan" and t.map.merged_bytes() == 1200 + 48
+}
+
 test "the allowance stays spent while equally busy offices serve pages at random" {
   allowance = 20 * 1200  // Half of the offices fit.
   var map = LayeredMap<Int>.new("board", allowance, Options { rebalance_every: 0 })
