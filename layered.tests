@@ -558,6 +558,42 @@ test "only what other pinned offices need can keep a pinned one from a table" (s
   }
 }
 
+test "an automatic rebalance serves a waiting office, if one fits beside those ahead of it" (
+  seed: u32,
+) {
+  var trial = Trial.new(seed, 60, as_number)
+  trial.map.set_allowance(trial.rng.below(4000))
+  for _ in 0..12 {
+    trial.reorganise(:move)
+    for (action, most) in [
+      (Action.add_layer, 3),
+      (:set, 120),
+      (:pin, 2),
+      (:unpin, 4),
+      (:inherit, 160),
+    ] {
+      for _ in 0..trial.rng.below(most) { trial.act(action) }
+    }
+
+    for _ in 0..3 { trial.act(:get) }
+    before = copy trial.map.layers
+    trial.map.count_lookups(trial.map.root(), 1_000_000)
+
+    offices = trial.model.open_layers()[1..].map(at => Layer { index: u32(at) })
+    waiting = offices.filter(office => {
+      before.demand(office).recent_lookups() > 0
+        and not (before.is_merged(office) or trial.map.is_pinned(office))
+    })
+
+    if waiting.any(office => trial.map.is_merged(office)) { continue }
+    for office in waiting {
+      ahead = offices.filter(other => before.precedence(other) >= before.precedence(office))
+      spent = ahead.sum(other => trial.map.layers.merged.bytes_of(other.index))
+      expect spent + trial.fresh_bytes(office.index) > trial.map.allowance()
+    }
+  }
+}
+
 test "left to itself, the map catches up with each shift in the traffic" (seed: u32) {
   var trial = Trial.new(seed, 60, as_number)
   trial.map.set_allowance(trial.rng.below(2500))

@@ -120,6 +120,22 @@ spec fn Layers.leaves_no_room_unspent(self, before: Layers<V>) -> Bool {
   }
 }
 
+// Whether an office that isn't pinned has gained a table, unless what's left of the allowance is
+// too little for any that was waiting for one.
+spec fn Layers.serves_one_waiting(self, before: Layers<V>) -> Bool {
+  (any layer: Layer { before.is_waiting(layer) and held_bytes(@merged, layer) > 0 })
+    or every layer: Layer {
+      if before.is_waiting(layer) {
+        @merged.used + fresh_bytes(@demands, layer) > @merged.allowance
+      }
+    }
+}
+
+// Whether an office has recent lookups, but no pin and no table.
+spec fn Layers.is_waiting(self, layer: Layer) -> Bool {
+  @is_read(layer) and not has_pin_in(@demands, layer) and held_bytes(@merged, layer) == 0
+}
+
 // Whether each layer that had a merged table still has one, unless what's left of the allowance is
 // too little for the one that it had.
 pub spec fn LayeredMap.keeps_tables_that_fit(self, before: LayeredMap<V>) -> Bool {

@@ -100,6 +100,7 @@ fn LayeredMap.rebalance_automatically(edit self) {
   claim @layers.has_entries_of((old self).layers) and identical(@keys, old @keys)
   claim @allowance() == (old self).allowance() and @keeps_tables_that_fit(old self)
   claim @layers.has_the_pins_of((old self).layers) and @serves_pins_first()
+  claim @layers.serves_one_waiting((old self).layers)
 
   work_limit = @schedule.work_limit(@layers.nodes.size)
   work = @layers.rebalance(work_limit, should_fade: not @schedule.is_mid_round())
