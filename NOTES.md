@@ -6,6 +6,9 @@
   pinned offices then rank among themselves as the others do. One that doesn't fit is still pinned,
   answers from its chain, and gets a table at the first sharing out that has room. `pin` doesn't fail,
   so ask `is_merged` afterwards.
+- **Should a map with no pins also serve a waiting office in every automatic rebalance?** Rules 17 and
+  20 clash when a rebalance spends all its time on shrinking busier offices' tables. Here rule 20 wins,
+  so it builds one table more than it used to.
 
 ## Rules that must always hold
 1. An office gets its answer from the nearest layer that mentions the key, and is told which one,
@@ -31,10 +34,12 @@
 15. The order of a listing or a preview tells nothing of the hashes.
 16. Pinning and unpinning change no answer and no count of lookups, and fade none.
 17. A map in which nothing is ever pinned shares out its tables exactly as it did before there were
-    pins, apart from when tallies fade, and the wait after a call of `rebalance`.
+    pins, apart from when tallies fade, the wait after a call of `rebalance`, and rule 20.
 18. Whenever the tables are shared out, even by an automatic rebalance, every pinned office gets one,
     unless it doesn't fit beside the other pinned offices' tables.
 19. A pin covers one office, and lasts until that is unpinned or closed. The root is never pinned.
+20. If offices that aren't pinned are waiting for tables that fit, every automatic rebalance builds at
+    least one of those.
 
 ## Other rules
 - Keys are compared byte for byte, and may be empty. A layer's name is a label, and needn't be unique.
@@ -55,9 +60,9 @@
 - A merged table that's over a quarter larger than it needs to be is rebuilt by a rebalance. So is one
   that no longer fits, if a new one would. If the pinned offices don't all fit otherwise, so is any of
   theirs that's larger than it needs to be.
-- An automatic rebalance builds only a few tables, or more if pinned offices need them. Theirs count
-  toward the few. The layers that have to wait take no room, so a quieter one keeps its table
-  meanwhile. `pin` leaves none waiting.
+- An automatic rebalance builds only a few tables, besides all those that pinned offices need. The
+  layers that have to wait take no room, so a quieter one keeps its table meanwhile. `pin` leaves none
+  waiting.
 - The first automatic rebalance comes after the interval. Each later wait is the interval, or 64
   lookups for each layer if that's more. It's longer only after an automatic rebalance that built a
   lot, whether for pinned offices or others, and never after a call of `rebalance`.

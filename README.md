@@ -184,7 +184,7 @@ fn main() {
   you which.
 - A pinned office may still lose its table by outgrowing it, or when its chain changes. The very next
   rebalance builds another. An automatic one does that for all the pinned offices, so its pause grows
-  with how many need a table.
+  with how many need a table. Theirs don't count toward the few that it builds for the others.
 - A pin covers just one office, and none below it. It lasts through moving and renaming, and ends when
   the office closes. Pinning the root does nothing.
 
@@ -274,6 +274,9 @@ that the table really takes that much, is only tested. The allocator's overhead 
   pinned and an automatic rebalance has no time to build it.
 - After `rebalance`, `set_allowance` or pinning an office, every open office that had recent lookups
   has a table, unless what's left of the allowance is too little for one.
+- Every automatic rebalance gives a table to at least one office that had recent lookups but no pin or
+  table, unless what's left of the allowance is too little for any of them. That it will also take the
+  room from a quieter office is only tested.
 - No rebalance, automatic or not, leaves an office without a table if the one that it had would
   still fit in what's left.
 

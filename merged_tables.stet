@@ -252,6 +252,9 @@ pub data Request { held: Size, fresh: Size, is_pinned: Bool = false }
 // Otherwise, removing one key from a region could have all its offices' tables rebuilt.
 pub fn Request.is_met(self) -> Bool { 0 < @held <= @fresh + @fresh / 4 }
 
+// Whether it needs a table, and has no pin to get it one.
+pub fn Request.is_waiting(self) -> Bool { @held == 0 and @fresh > 0 and not @is_pinned }
+
 // Returns the most that a layer can be granted.
 pub fn Request.due(self) -> Size {
   if @held > 0 { @held } else { @fresh }
@@ -279,12 +282,12 @@ fn are_pins_crowded(requests: [Request], allowance: Size) -> Bool {
 pub type Work = Int where it >= 0
 
 // The bytes that each layer is granted, and the work of building the tables that are new.
-pub data Shares { grants: List<Size>, work: Int }
+pub data Shares { grants: List<Size>, pinned_work: Work, other_work: Work }
 
 // Shares an allowance among layers, which are listed in order of precedence. Each keeps its table,
-// gets a new one, or goes without. Once the work passes the limit, only pinned layers get a new
-// one, so the room stays with those that have it. `work_at` gives the work of building the table at
-// a rank.
+// gets a new one, or goes without. Once the work for those that aren't pinned passes the limit,
+// the room stays with those that have it. But pinned layers still get new tables, and so does the
+// first waiting layer that fits. `work_at` gives the work of building the table at a rank.
 pub fn share(
   requests: [Request],
   allowance: Size,
@@ -292,7 +295,7 @@ pub fn share(
   work_at: pure fn(Int) -> Work,
 ) -> Shares {
   spec grants = result.grants
-  spec had_time = result.work <= work_limit
+  spec had_time = result.other_work <= work_limit
   spec was_crowded = due_to_pinned(requests) > allowance
   claim grants.size == requests.size and grants.sum() <= allowance
 
@@ -306,33 +309,56 @@ pub fn share(
     grants[at] > 0 or request.is_fair(0, allowance - grants.sum(), had_time, was_crowded)
   }
 
+  // However little time there is, a waiting layer is served unless none fits.
+  claim (any at, request in requests { request.is_waiting() and grants[at] > 0 })
+    or every request in requests {
+      if request.is_waiting() { request.fresh > allowance - grants.sum() }
+    }
+
   is_crowded = are_pins_crowded(requests, allowance)
-  var granted = List<Size>(), left = allowance, work = 0
+  var granted = List<Size>(), left = allowance, has_served_waiting = false
+  var pinned_work: Work = 0, other_work: Work = 0
   for rank, request in requests {
     invariant left >= 0 and left == allowance - granted.sum()
     invariant every at, grant in granted {
-      requests[at].is_fair(grant, allowance - granted[..at].sum(), work <= work_limit, is_crowded)
+      requests[at].is_fair(
+        grant,
+        allowance - granted[..at].sum(),
+        other_work <= work_limit,
+        is_crowded,
+      )
     }
 
     invariant every at, grant in granted {
-      grant > 0 or requests[at].is_fair(0, left, work <= work_limit, is_crowded)
+      grant > 0 or requests[at].is_fair(0, left, other_work <= work_limit, is_crowded)
+    }
+
+    invariant if has_served_waiting {
+      any at, grant in granted { requests[at].is_waiting() and grant > 0 }
+    } else {
+      every at in 0..rank {
+        if requests[at].is_waiting() { requests[at].fresh > left }
+      }
     }
 
     // The spare room in one pinned layer's table mustn't cost another its table.
     must_shrink = is_crowded and request.is_pinned and request.held > request.fresh
     can_keep = request.held <= left and not must_shrink
-    can_build = request.fresh <= left and (request.is_pinned or work <= work_limit)
+    is_urgent = request.is_pinned or (request.is_waiting() and not has_served_waiting)
+    can_build = request.fresh <= left and (is_urgent or other_work <= work_limit)
     var grant = if can_keep { request.held } else { 0 }
     if can_build and not (can_keep and request.is_met()) {
       grant = request.fresh
+      edit work = if request.is_pinned { pinned_work } else { other_work }
       work = work.saturating_add(work_at(rank))
+      if request.is_waiting() { has_served_waiting = true }
     }
 
     granted.push(grant)
     left -= grant
   }
 
-  Shares { grants: granted, work }
+  Shares { grants: granted, pinned_work, other_work }
 }
 
 // Whether a layer may be granted these bytes, out of the room that those ahead have left.

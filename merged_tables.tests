@@ -63,5 +63,5 @@ test "once the work passes the limit, the room stays with those that have it" {
   (work_limit, grants, work) = each((9, [48, 0, 48, 0], 10), (10, [48, 48, 0, 0], 20))
   requests = [0, 0, 48, 48].map(held => Request { held, fresh: 48 })
   shares = share(requests, 96, work_limit, _ => 10)
-  expect shares.grants == grants[..] and shares.work == work
+  expect shares.grants == grants[..] and shares.other_work == work
 }

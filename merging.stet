@@ -120,13 +120,14 @@ fn Layers.set_allowance(edit self, allowance: Size) {
   proof built_as_planned(planned, plan.waiting, self)
 }
 
-// Returns the work that it did. Once that passes the limit it starts only pinned layers' tables,
-// and leaves the rest to a later rebalance.
+// Returns the work that it did. Once the work for layers that aren't pinned passes the limit, and
+// one that was waiting has its table, the rest of those are left to a later rebalance.
 fn Layers.rebalance(edit self, work_limit: Int, should_fade: Bool) -> Int {
   proved require @is_sound()
   claim @is_sound() and @has_entries_of(old self) and @merged.allowance == old @merged.allowance
   claim if result <= work_limit { @leaves_no_room_unspent(old self) }
   claim @keeps_tables_that_fit(old self) and @has_the_pins_of(old self) and @serves_pins_first()
+  claim @serves_one_waiting(old self)
 
   plan = @keep_only_busiest(@merged.allowance, work_limit)
   spec planned = self
@@ -187,12 +188,18 @@ fn Layers.keep_only_busiest(edit self, allowance: Size, work_limit: Int) -> Plan
     }
   }
 
+  // Whatever the limit is, one that was waiting is chosen, unless none would fit.
+  claim (any layer in result.waiting { (old self).is_waiting(layer) }) or every layer: Layer {
+    unspent = allowance - @merged.used - total_fresh(@demands, result.waiting)
+    if (old self).is_waiting(layer) { fresh_bytes(@demands, layer) > unspent }
+  }
+
   ranked = @ranked_layers(allowance)
   requests = ranked.map(layer => @request(layer))
-  Shares { grants, work } =
+  Shares { grants, pinned_work, other_work } =
     merged_tables.share(requests, allowance, work_limit, rank => @chain_size(ranked[rank]))
   var waiting = List<Layer>()
-  proof shares_serve_pins(self, ranked, requests, grants, allowance, work <= work_limit)
+  proof shares_serve_pins(self, ranked, requests, grants, allowance, other_work <= work_limit)
   prove grants.sum() <= total_due(@merged, @demands, ranked)
   for rank, grant in grants {
     invariant @is_sound() and @differs_only_in_tables(old self) and are_offices(waiting, @nodes)
@@ -221,11 +228,11 @@ fn Layers.keep_only_busiest(edit self, allowance: Size, work_limit: Int) -> Plan
   prove every rank, layer in ranked {
     grants[rank] > 0
       or (not (0 < held_bytes(old @merged, layer) <= allowance - grants.sum())
-        and (work > work_limit or grants.sum() + fresh_bytes(@demands, layer) > allowance))
+        and (other_work > work_limit or grants.sum() + fresh_bytes(@demands, layer) > allowance))
   }
 
   proof plan_serves_pins(@merged, @demands, waiting, ranked, grants, allowance)
-  Plan { waiting, work }
+  Plan { waiting, work: other_work.saturating_add(pinned_work) }
 }
 
 // Returns the work of merging a layer, which is to read the layers and entries on its chain.

@@ -154,7 +154,7 @@ test "a pinned office that outgrows its table gets another at the next rebalance
   expect t.merged_names() == "Japan"
 }
 
-test "an automatic rebalance builds every pinned office's table, though another has to wait" {
+test "an automatic rebalance builds every pinned office's table, and as many others as ever" {
   var map = LayeredMap<Int>.new("Board", 4_000_000)
   (north, south) = (map.add_layer(map.root(), "North"), map.add_layer(map.root(), "South"))
   for number in 0..500 { map.set(north, "{number}", number) }
@@ -165,10 +165,14 @@ test "an automatic rebalance builds every pinned office's table, though another 
 
   map.move(north, south)
   expect map.merged_bytes() == 0
-  map.count_lookups(offices[0], 1_000_000)
-  expect pinned.all(office => map.is_merged(office)) and not map.is_merged(offices[0])
-  map.count_lookups(offices[0], 1_000_000)
-  expect pinned.all(office => map.is_merged(office)) and map.is_merged(offices[0])
+
+  // With or without pins, each rebalance has time for five of these tables.
+  for office in offices[..12] { map.count_lookups(office, 100) }
+  for built in [5, 10] {
+    map.count_lookups(offices[0], 1_000_000)
+    expect pinned.all(office => map.is_merged(office)) and map.is_merged(offices[0])
+    expect offices[..12].count(office => map.is_merged(office)) == built
+  }
 }
 
 test "a pinned office that keeps losing its table keeps no other waiting" {
