@@ -217,6 +217,32 @@ fn pin_among_many_offices() {
   ensure(pinned.all(office => map.is_merged(office)), "no pinned office waits for its table")
 }
 
+type Sharing = pin | rebalance | set_allowance
+
+fn share_out(edit map: LayeredMap<Int>, sharing: Sharing, office: Layer) {
+  match sharing {
+    :pin => map.pin(office)
+    :rebalance => map.rebalance()
+    :set_allowance => map.set_allowance(map.allowance())
+  }
+}
+
+fn share_beside_a_long_chain(sharing: Sharing, has_phone: Bool) {
+  var map = LayeredMap<Int>.new("board", allowance: 16_000_000)
+  japan = map.add_layer(map.root(), "japan")
+  var chain: List<Layer> = [map.root()]
+  for depth in 0..200_000 { chain.push(map.add_layer(chain[depth], "office")) }
+  (top, bottom) = (chain[1], chain[200_000])
+  if has_phone { map.set(top, "phone", 100) }
+  for office in chain[1..] { _ = map.get(office, "fax") }
+
+  share_out(edit map, sharing, japan)
+  ensure(map.is_merged(japan) == (sharing is :pin), "Japan is merged if it's pinned")
+  ensure(chain[1..].all(office => map.is_merged(office)), "the whole chain is merged")
+  expected: Answer<Int> = if has_phone { :found(100, top) } else { :missing }
+  ensure(map.get(bottom, "phone") == expected, "the bottom sees what the top does")
+}
+
 fn main() {
   many_keys()
   many_offices()
@@ -227,4 +253,12 @@ fn main() {
   ensure_quick("moving and closing the top of a long chain", reorganise_a_long_chain)
   ensure_quick("closing large regions", close_large_regions)
   ensure_quick("pinning among many offices", pin_among_many_offices)
+  for sharing in Sharing.all {
+    for has_phone in [false, true] {
+      ensure_quick(
+        "{sharing} beside a long chain",
+        () => share_beside_a_long_chain(sharing, has_phone),
+      )
+    }
+  }
 }
