@@ -1,21 +1,10 @@
 // Runs maps far larger than the other tests can afford, in shapes whose answers are easy to
 // predict.
 import layered { Answer, Layer, LayeredMap, Refusal }
-import tasks
-
-fn ensure(holds: Bool, what: Str) {
-  if not holds { panic("expected that {what}") }
-}
+import ./ensure { ensure, ensure_quick }
 
 fn must_succeed(calls: fn() fails Refusal) {
   calls() catch refusal { panic("expected no refusal, but got {refusal}") }
-}
-
-// The work takes a second or two at most, and would take far longer than this if it were quadratic.
-fn ensure_quick(what: Str, work: concurrent fn()) {
-  tasks.isolated(limits: tasks.Limits { cpu: :total(10s) }, () => work()) catch report {
-    panic("expected that {what} is quick, but: {report}")
-  }
 }
 
 fn many_keys() {
