@@ -219,6 +219,8 @@ busiest office gets 1/n as many lookups as the first.
 - A preview reads both chains, apart from the root, and visits the layers within the office.
 - Each `pin` ranks all the layers, as a rebalance does. Apart from building tables, it takes up to
   0.02 ms among 600 offices, and 0.5 to 4 ms among 100,000.
+- Tables that are built together share the reading of a long chain. Merging all 200,000 offices of one
+  takes about 0.1 s if their tables are small. Until then, a lookup may still walk its whole chain.
 
 ## What's proved
 These hold for every call that returns, whatever the keys, the tree, the seed and the allowance are,
@@ -324,6 +326,7 @@ Running out of memory is outside all of these.
 The tests also compare the map with a plain model, with random changes, lookups, allowances, pins,
 moves and closings, and with numbers, text and optionals. test/large.stet runs 2 million keys, 100,000
 offices and a chain of 200,000 layers, and reorganises and pins in such maps within a time limit.
+test/deep_trees.stet builds 200,000 tables at once in such chains, within that limit too.
 test/day.sh checks that the day of pages has the same checksum as it had before the package was tuned.
 test/caller.sh checks that a user's project isn't warned of unproved guards, and that its release
 doesn't have to repeat the proofs.

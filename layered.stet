@@ -5,7 +5,7 @@
 
 pub module
 
-part layers, meaning, merging, reorganising, resettling
+part layers, meaning, merging, reorganising, resettling, shortcuts
 part proofs/layered, proofs/layers, proofs/merging, proofs/pinning, proofs/reorganising
 
 import ./entries { Entries, Entry, Probe }

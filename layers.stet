@@ -188,8 +188,8 @@ inline fn Layers.deciding_entry(self, start: Layer, probe: Probe) -> Id? {
 }
 
 // Returns the entry that decides each key that a layer doesn't take from the root.
-fn Layers.differences(self, layer: Layer) -> Map<KeyId, Id> {
-  proved require @is_sound()
+fn Layers.differences(self, layer: Layer, shortcuts: Shortcuts = Map()) -> Map<KeyId, Id> {
+  proved require @is_sound() and are_shortcuts(shortcuts, @deciders)
   claim layer.index < @nodes.size
     and every key: KeyId { result.get(key) == @deciders[layer.index].get(key) }
 
@@ -202,6 +202,23 @@ fn Layers.differences(self, layer: Layer) -> Map<KeyId, Id> {
     }
 
     spec below = differences
+    if shortcuts.get(source.index) is some(above) {
+      for key, id in above {
+        invariant every other: KeyId {
+          differences.get(other)
+            == if below.has(other) or _rest.has(other) {
+              below.get(other)
+            } else {
+              above.get(other)
+            }
+        }
+
+        if not differences.has(key) { differences[key] = id }
+      }
+
+      return differences
+    }
+
     for id in @node(source).own.ids() {
       invariant every key: KeyId {
         differences.get(key)

@@ -287,13 +287,10 @@ pub data Shares { grants: List<Size>, pinned_work: Work, other_work: Work }
 // Shares an allowance among layers, which are listed in order of precedence. Each keeps its table,
 // gets a new one, or goes without. Once the work for those that aren't pinned passes the limit,
 // the room stays with those that have it. But pinned layers still get new tables, and so does the
-// first waiting layer that fits. `work_at` gives the work of building the table at a rank.
-pub fn share(
-  requests: [Request],
-  allowance: Size,
-  work_limit: Int,
-  work_at: pure fn(Int) -> Work,
-) -> Shares {
+// first waiting layer that fits. `works` has the work of building each layer's table.
+pub fn share(requests: [Request], allowance: Size, work_limit: Int, works: [Work]) -> Shares {
+  require works.size == requests.size
+
   spec grants = result.grants
   spec had_time = result.other_work <= work_limit
   spec was_crowded = due_to_pinned(requests) > allowance
@@ -350,7 +347,7 @@ pub fn share(
     if can_build and not (can_keep and request.is_met()) {
       grant = request.fresh
       edit work = if request.is_pinned { pinned_work } else { other_work }
-      work = work.saturating_add(work_at(rank))
+      work = work.saturating_add(works[rank])
       if request.is_waiting() { has_served_waiting = true }
     }
 

@@ -120,8 +120,9 @@ fn Layers.set_allowance(edit self, allowance: Size) {
   proof built_as_planned(planned, plan.waiting, self)
 }
 
-// Returns the work that it did. Once the work for layers that aren't pinned passes the limit, and
-// one that was waiting has its table, the rest of those are left to a later rebalance.
+// Returns the work that it did, if there's a limit. Once the work for layers that aren't pinned
+// passes the limit, and one that was waiting has its table, the rest of those are left to a later
+// rebalance.
 fn Layers.rebalance(edit self, work_limit: Int, should_fade: Bool) -> Int {
   proved require @is_sound()
   claim @is_sound() and @has_entries_of(old self) and @merged.allowance == old @merged.allowance
@@ -145,12 +146,15 @@ fn Layers.merge_all(edit self, layers: [Layer]) {
   claim never panics except [too_many_collisions]
   claim @is_sound() and @differs_only_in_tables(old self) and @has_built(layers, old self)
 
+  var shortcuts: Shortcuts = Map()
   for at, layer in layers {
+    invariant are_shortcuts(shortcuts, @deciders)
     invariant @has_built(layers[..at], old self)
     invariant every later in at..layers.size { held_bytes(@merged, layers[later]) == 0 }
     invariant @merged.used + total_fresh(@demands, layers[at..]) <= @merged.allowance
 
-    @merge(layer)
+    @add_shortcuts(layer, edit shortcuts)
+    @merge(layer, shortcuts)
   }
 }
 
@@ -196,8 +200,16 @@ fn Layers.keep_only_busiest(edit self, allowance: Size, work_limit: Int) -> Plan
 
   ranked = @ranked_layers(allowance)
   requests = ranked.map(layer => @request(layer))
+
+  // With no limit, the work isn't worth counting.
+  works: List<Work> = if work_limit == Int.max_value() {
+    List.filled(ranked.size, 0)
+  } else {
+    @chain_sizes(ranked)
+  }
+
   Shares { grants, pinned_work, other_work } =
-    merged_tables.share(requests, allowance, work_limit, rank => @chain_size(ranked[rank]))
+    merged_tables.share(requests, allowance, work_limit, works)
   var waiting = List<Layer>()
   proof shares_serve_pins(self, ranked, requests, grants, allowance, other_work <= work_limit)
   prove grants.sum() <= total_due(@merged, @demands, ranked)
@@ -211,6 +223,7 @@ fn Layers.keep_only_busiest(edit self, allowance: Size, work_limit: Int) -> Plan
       ranked[..rank].has(other) or held_bytes(@merged, other) == held_bytes(old @merged, other)
     }
 
+    invariant every other: Layer { held_bytes(@merged, other) <= held_bytes(old @merged, other) }
     invariant @merged.used + total_fresh(@demands, waiting)
       == old @merged.used - total_held(old @merged, ranked[..rank]) + grants[..rank].sum()
     invariant every done in 0..rank {
@@ -231,23 +244,47 @@ fn Layers.keep_only_busiest(edit self, allowance: Size, work_limit: Int) -> Plan
         and (other_work > work_limit or grants.sum() + fresh_bytes(@demands, layer) > allowance))
   }
 
+  prove every rank, layer in ranked {
+    requests[rank].is_waiting() == (old self).is_waiting(layer)
+      and if requests[rank].is_waiting() and grants[rank] > 0 { waiting.has(layer) }
+  }
+
   proof plan_serves_pins(@merged, @demands, waiting, ranked, grants, allowance)
   Plan { waiting, work: other_work.saturating_add(pinned_work) }
 }
 
-// Returns the work of merging a layer, which is to read the layers and entries on its chain.
-fn Layers.chain_size(self, layer: Layer) -> Work {
-  proved require is_tree(@nodes, @levels) and layer.index < @nodes.size
+// Returns the work of merging each of these layers, which is to read the layers and entries on its
+// chain. A layer that's on many of their chains is visited once.
+fn Layers.chain_sizes(self, layers: [Layer]) -> List<Work> {
+  proved require is_tree(@nodes, @levels) and are_offices(layers, @nodes)
   claim never panics
+  claim result.size == layers.size
 
-  var source = layer, size = 0
-  loop {
-    invariant source.index < @nodes.size
+  // This is by position, and has 0 where the size isn't known yet.
+  var sizes: List<Work> = List.filled(@nodes.size, 0), unknown = List<Layer>()
+  for layer in layers {
+    var source = layer
+    while sizes[source.index] == 0 {
+      invariant source.index < @nodes.size and every below in unknown { below.index < @nodes.size }
 
-    size = size.saturating_add(1 + @node(source).own.size)
-    source = @node(source).parent else return size
+      unknown.push(source)
+      source = @node(source).parent else break
+    }
+
+    var size = sizes[source.index]
+    for below in reverse unknown {
+      size = size.saturating_add(@node(below).work())
+      sizes[below.index] = size
+    }
+
+    unknown.clear()
   }
+
+  layers.map(layer => sizes[layer.index])
 }
+
+// Returns the work of reading one layer and its entries.
+fn Node.work(self) -> Work { 1 + @own.size }
 
 fn Layers.request(self, layer: Layer) -> Request {
   claim result.held == held_bytes(@merged, layer) and result.fresh == fresh_bytes(@demands, layer)
@@ -274,6 +311,7 @@ fn Layers.ranked_layers(self, allowance: Size) -> List<Layer> {
     if @wants_table(layer) { result.has(layer) or held_bytes(@merged, layer) > 0 }
   }
 
+  claim every layer in result { @wants_table(layer) or held_bytes(@merged, layer) > 0 }
   claim total_held(@merged, result) <= @merged.used
 
   // It leaves out a layer that has a table only if there's room for all.
@@ -284,6 +322,7 @@ fn Layers.ranked_layers(self, allowance: Size) -> List<Layer> {
   var layers = List<Layer>(), wanted: i128 = 0
   for index in 1..@nodes.size {
     invariant every layer in layers { layer.index < index }
+    invariant every layer in layers { @wants_table(layer) or held_bytes(@merged, layer) > 0 }
     invariant are_offices(layers, @nodes) and 0 <= wanted <= index << 56
     invariant wanted == total_due(@merged, @demands, layers)
     invariant every layer: Layer {
@@ -353,7 +392,8 @@ pub proof fn precedence_is_fair<V: Owned>(map: LayeredMap<V>, first: Layer, seco
 }
 
 // Builds a layer's table.
-fn Layers.merge(edit self, layer: Layer) {
+fn Layers.merge(edit self, layer: Layer, shortcuts: Shortcuts) {
+  proved require are_shortcuts(shortcuts, @deciders)
   proved require @is_sound() and @is_office(layer) and held_bytes(@merged, layer) == 0
   proved require @merged.used + fresh_bytes(@demands, layer) <= @merged.allowance
   claim never panics except [too_many_collisions]
@@ -386,6 +426,11 @@ fn Layers.merge(edit self, layer: Layer) {
       }
     }
 
+    if shortcuts.get(source.index) is some(above) {
+      proof deciders_are_mentions(old self, source.index, none)
+      return @merge_shortcut(above, layer, edit left)
+    }
+
     proof is_settled_for_all(old self, source.index)
     @merge_from(source, layer, edit left)
     source = @node(source).parent else return
@@ -402,11 +447,7 @@ inline fn Layers.merge_from(
   proved require entries_are_owned(@nodes, @entries)
     and source.index < @nodes.size
     and @is_building(layer, left)
-  proved require @demands.get(layer.index)?.key_count == @deciders[layer.index].size()
-  proved require every key: KeyId {
-    if @deciders[layer.index].get(key) is some(id) { @entries.entry(id)?.key == key }
-  }
-
+  proved require @can_build(layer)
   proved require every key: KeyId {
     if @nodes[source.index].mentions.get(key) is some(id) {
       if left.has(key) { left.get(key) == id } else { @deciders[layer.index].has(key) }
@@ -428,13 +469,55 @@ inline fn Layers.merge_from(
           and if @nodes[source.index].mentions.get(key) is some(own) { _rest.is_to_come(own) })
     }
 
-    probe = @entries.probe(@entries.at(id).key)
-    if @entries.find_in(@merged.of(layer.index), probe) is none {
-      prove left.has(probe.key)
-      prove not @merged.tables[layer.index].ids.is_full()
-      @merged.insert(layer.index, probe, id)
-      left = proof_only(left.without(probe.key))
+    merge_entry(@entries, id, layer, edit @merged, edit left)
+  }
+}
+
+// Finishes a layer's table from the differences of a layer on its chain.
+fn Layers.merge_shortcut(
+  edit self,
+  above: Map<KeyId, Id>,
+  layer: Layer,
+  edit left: ProofOnly<SpecMap<KeyId, Id>>,
+) {
+  proved require @is_building(layer, left) and @can_build(layer)
+  proved require every key: KeyId {
+    if left.has(key) { left.get(key) == above.get(key) }
+  }
+
+  proved require every key: KeyId {
+    if above.get(key) is some(id) {
+      @deciders[layer.index].has(key) and @entries.entry(id)?.key == key
     }
+  }
+
+  claim never panics except [too_many_collisions]
+  claim @differs_only_in_tables(old self) and @merged.differs_only_at(old @merged, layer.index)
+  claim @merged.used == old @merged.used and @is_building(layer, left)
+  claim every key: KeyId { not left.has(key) }
+
+  for _, id in above {
+    invariant @merged.used == old @merged.used and @is_building(layer, left)
+    invariant every other: KeyId {
+      left.has(other) == ((old left).has(other) and _rest.has(other))
+    }
+
+    merge_entry(@entries, id, layer, edit @merged, edit left)
+  }
+}
+
+// Adds an entry to a layer's table, unless that already has its key.
+inline fn merge_entry<V: Owned>(
+  entries: Entries<V>,
+  id: Id,
+  layer: Layer,
+  edit merged: MergedTables,
+  edit left: ProofOnly<SpecMap<KeyId, Id>>,
+) {
+  probe = entries.probe(entries.at(id).key)
+  if entries.find_in(merged.of(layer.index), probe) is none {
+    merged.insert(layer.index, probe, id)
+    left = proof_only(left.without(probe.key))
   }
 }
 

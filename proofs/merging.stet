@@ -64,6 +64,14 @@ spec fn Layers.has_built(self, layers: [Layer], before: Layers<V>) -> Bool {
   }
 }
 
+// Whether a layer's count of keys is right, and each of its deciders is an entry for that key.
+spec fn Layers.can_build(self, layer: Layer) -> Bool {
+  ids = @deciders.get(layer.index) else return false
+  @demands.get(layer.index)?.key_count == ids.size() and every key: KeyId {
+    if ids.get(key) is some(id) { @entries.entry(id)?.key == key }
+  }
+}
+
 // Whether a table that's being built has all of a layer's deciders but those that are left.
 spec fn Layers.is_building(self, layer: Layer, left: SpecMap<KeyId, Id>) -> Bool {
   table = @merged.tables.get(layer.index) else return false
@@ -94,4 +102,13 @@ proof fn growth_of_changed(merged: MergedTables, demands: [Demand], layers: [Lay
   claim total_held(merged, changed) <= total_held(merged, layers)
   claim total_due(merged, demands, changed) - total_held(merged, changed)
     == total_due(merged, demands, layers) - total_held(merged, layers)
+}
+
+// Whether each shortcut has just its layer's deciders.
+spec fn are_shortcuts(shortcuts: Shortcuts, deciders: [SpecMap<KeyId, Id>]) -> Bool {
+  every at: u32 {
+    if shortcuts.get(at) is some(ids) {
+      at < deciders.size and every key: KeyId { ids.get(key) == deciders[at].get(key) }
+    }
+  }
 }
