@@ -120,17 +120,27 @@ differences from the root: the keys that are set or hidden anywhere else on its 
 bytes for every four of those, including a filter that turns most other keys away. It shares its
 values with the layers, and is updated as they change.
 
-The allowance counts just those bytes, and not the shared keys and values, or the allocator's
-rounding. So budget for more. The process grew by up to 45% more than `merged_bytes` when every
-table was the smallest size, up to 30% more with tables of under 1.5 KB, and under 10% more with the
-larger sizes that were measured.
-
 A rebalance goes through the pinned layers and then the rest, each from the busiest down, and chooses
 each one whose table still fits. The map does that by itself every 20,000 counted lookups, or less
 often if it's large, and builds a few tables each time. The tables that it has no time to replace stay
 in use. After a `rebalance()` of your own, the next comes after that usual wait, however much yours
 built. To keep the pause out of your lookups, pass `Options { rebalance_every: none }` to `new`, and
 call `rebalance()` when it suits you.
+
+## How much memory to budget
+The allowance counts just the tables' own bytes. It leaves out the shared keys and values, the
+allocator's rounding, and the room of dropped tables, which can't always be used for tables of another
+size. So budget for more, on top of what the map takes with no allowance:
+
+| When | Budget | A 10 MB allowance grew the process by |
+|-|-:|-:|
+| The same offices stay busy, or their tables are all of one size | 1.6 times the allowance | 10 to 14 MB |
+| The traffic shifts between tables of different sizes | 3 times | up to 28 MB |
+| It shifts between many sizes, and a few offices of each size stay busy | 6 times | up to 57 MB |
+
+These are peaks that were measured with bench/memory.stet, and not limits. Small tables cost the most,
+and more sizes can cost more, so measure your own traffic if memory is tight. `merged_bytes` stays
+within the allowance throughout.
 
 ## Recent lookups and tallies
 The busiest offices are those with the most recent lookups. A rebalance *fades* the lookups so far, by
