@@ -1,11 +1,6 @@
 # Notes
 
 ## Open questions about the spec
-- **What should happen when the pinned offices don't all fit in the allowance?** A pinned office is
-  meant to get a table at once, but merged tables never exceed the allowance, and here that wins. The
-  pinned offices then rank among themselves as the others do. One that doesn't fit is still pinned,
-  answers from its chain, and gets a table at the first sharing out that has room. `pin` doesn't fail,
-  so ask `is_merged` afterwards.
 - **Should a map with no pins also serve a waiting office in every automatic rebalance?** Rules 17 and
   20 clash when a rebalance spends all its time on shrinking busier offices' tables. Here rule 20 wins,
   so it builds one table more than it used to.

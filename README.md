@@ -190,8 +190,9 @@ fn main() {
 - Each `pin` shares the tables out again, and fades no lookups. One `unpin` undoes any number of them,
   and drops no table by itself.
 - A pin never stretches the allowance. If the pinned offices don't all fit, they compete among
-  themselves by their recent lookups, and those left out are pinned but not merged. `is_merged` tells
-  you which.
+  themselves by their recent lookups, and those left out are pinned but not merged. **So a new pin can
+  take an earlier pin's table.** `pin` doesn't fail, so afterwards ask `is_merged` of every pinned
+  office that matters, and not just the new one.
 - A pinned office may still lose its table by outgrowing it, or when its chain changes. The very next
   rebalance builds another. An automatic one does that for all the pinned offices, so its pause grows
   with how many need a table. Theirs don't count toward the few that it builds for the others.
@@ -226,6 +227,8 @@ busiest office gets 1/n as many lookups as the first.
   goes up the new chain once, and never reads the root's keys. A small office takes about 0.02 ms
   among 100,000 siblings. Under a chain that's 100,000 deep, it takes 0.3 ms, or about 1 ms if each
   of those layers has an entry. Moving the top of a chain of 200,000 layers takes under 0.1 s.
+- Those times are averages. Closing a small office averages well under a millisecond, but a rare one
+  takes longer. Among 100,000 closings, one took 13 ms, or 28 ms with twice as many keys.
 - A preview reads both chains, apart from the root, and visits the layers within the office.
 - Each `pin` ranks all the layers, as a rebalance does. Apart from building tables, it takes up to
   0.02 ms among 600 offices, and 0.5 to 4 ms among 100,000.
@@ -325,7 +328,9 @@ Running out of memory is outside all of these.
 - That the calls other than lookups and those for pins panic on a closed layer, and that its memory is
   freed or used again.
 - That a map with no pins shares out its tables exactly as it did before there were pins, if its
-  lookups are counted one at a time and it's left to rebalance by itself.
+  lookups are counted one at a time and it's left to rebalance by itself. NOTES.md has one exception.
+- That steady tallies give the tables to the clearly busiest offices, and that pinned offices' tables
+  don't count toward the few that an automatic rebalance builds.
 - That `each` and a preview give every key on their lists just once, in an order that tells nothing of
   the hashes.
 - An answer's `value()`, a layer's name, the list that `children` gives, the counting and fading of
