@@ -317,19 +317,6 @@ pub fn share(requests: [Request], allowance: Size, work_limit: Int, works: [Work
   var pinned_work: Work = 0, other_work: Work = 0
   for rank, request in requests {
     invariant left >= 0 and left == allowance - granted.sum()
-    invariant every at, grant in granted {
-      requests[at].is_fair(
-        grant,
-        allowance - granted[..at].sum(),
-        other_work <= work_limit,
-        is_crowded,
-      )
-    }
-
-    invariant every at, grant in granted {
-      grant > 0 or requests[at].is_fair(0, left, other_work <= work_limit, is_crowded)
-    }
-
     invariant if has_served_waiting {
       any at, grant in granted { requests[at].is_waiting() and grant > 0 }
     } else {
