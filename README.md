@@ -155,7 +155,7 @@ once in a round. An automatic rebalance with no tally since the one before alway
 The rule has limits, since the map only guesses where a round ends:
 - A fading can fall partway through a round, so one tally may weigh twice as much as another of the
   same size. Under steady rounds, in any fixed order, an office that's three times as busy as another
-  comes to rank above it. Offices that are closer than that may take turns.
+  comes to rank above it. Of two that are closer than that, the quieter may get the table.
 - An office's second tally looks like a new round. If you split its count over several calls, the
   offices that are counted last are favored, so add it up first.
 - A real shift that comes as one tally for each office looks like one round, so the earlier tallies
