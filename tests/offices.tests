@@ -1,33 +1,53 @@
-// A small tree that the example tests share.
-import layered { Layer, LayeredMap, Options }
+// The fixture that the example tests share: a map whose layers they can call by name.
+import layered { Answer, Layer, LayeredMap, Options }
 
-// The board is the root. Canada and Japan are below it, and Quebec is below Canada.
-pub data Offices { map: LayeredMap<Text>, board: Layer, canada: Layer, quebec: Layer, japan: Layer }
+// This is the size of a merged table for up to four differences from the root.
+pub const one_table = 48
 
-pub fn Offices.new(allowance: Size = 0, options: Options = Options {}) -> Offices {
-  var map = LayeredMap<Text>.new("board", allowance, options)
-  board = map.root()
-  map.set(board, "greeting", "Welcome")
-  map.set(board, "phone", "100")
-  canada = map.add_layer(board, "canada")
-  quebec = map.add_layer(canada, "quebec")
-  japan = map.add_layer(board, "japan")
-  Offices { map, board, canada, quebec, japan }
+// `layers` has each layer under the name that it was added with, even once it's renamed or closed.
+pub type Offices { pub map: LayeredMap<Text>, layers: Map<Text, Layer> }
+
+// Makes a map with just its root, the Board.
+pub fn Offices.new(allowance: Size, options: Options = Options {}) -> Offices {
+  map = LayeredMap<Text>.new("Board", allowance, options)
+  Offices { layers: Map.of_pairs([("Board", map.root())]), map }
 }
 
-pub fn Offices.sees(self, layer: Layer, key: Str) -> Text {
-  match @map.peek(layer, key) {
+// Most examples start here. Canada and Japan are below the Board, and Quebec is below Canada.
+pub fn Offices.sample(allowance: Size = 0, options: Options = Options {}) -> Offices {
+  var t = Offices.new(allowance, options)
+  t.map.set(t.at("Board"), "greeting", "Welcome")
+  t.map.set(t.at("Board"), "phone", "100")
+  t.add("Canada")
+  t.add("Quebec", under: "Canada")
+  t.add("Japan")
+  t
+}
+
+pub fn Offices.add(edit self, name: Str, under: Str = "Board") {
+  @layers[name] = @map.add_layer(@at(under), name)
+}
+
+pub fn Offices.at(self, name: Str) -> Layer { @layers[name] }
+
+pub fn Offices.describe(self, answer: Answer<read Text>) -> Text {
+  match answer {
     :found(value, supplier) => "{value} from {@map.name(supplier)}"
     :hidden(supplier) => "hidden by {@map.name(supplier)}"
     :missing => "missing"
   }
 }
 
-pub fn Offices.look_up(edit self, layer: Layer, times: Size) {
+pub fn Offices.sees(self, name: Str, key: Str) -> Text { @describe(@map.peek(@at(name), key)) }
+
+// Makes counted lookups, one at a time.
+pub fn Offices.look_up(edit self, name: Str, times: Size) {
+  layer = @at(name)
   for _ in 0..times { _ = @map.get(layer, "phone") }
 }
 
+// Lists the merged layers in the order in which they were added.
 pub fn Offices.merged_names(self) -> Text {
-  layers = [@board, @canada, @quebec, @japan].filter(layer => @map.is_merged(layer))
-  layers.map(layer => @map.name(layer)).join(" ")
+  merged = @layers.values().filter(layer => @map.is_open(layer) and @map.is_merged(layer))
+  merged.map(layer => @map.name(layer)).join(" ")
 }

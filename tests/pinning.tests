@@ -189,11 +189,11 @@ test "a pinned office that keeps losing its table keeps no other waiting" {
 }
 
 test "pinning doesn't put off the next automatic rebalance" {
-  var t = Offices.new(96, Options { rebalance_every: 500 })
-  t.look_up(t.board, 499)
-  t.map.pin(t.quebec)
-  t.look_up(t.japan, 1)
-  expect t.merged_names() == "quebec japan"
+  var t = Offices.sample(96, Options { rebalance_every: 500 })
+  t.look_up("Board", 499)
+  t.map.pin(t.at("Quebec"))
+  t.look_up("Japan", 1)
+  expect t.merged_names() == "Quebec Japan"
 }
 
 test "a pinned office's table gives up its spare room just if another pinned office needs it" {

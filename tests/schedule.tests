@@ -1,60 +1,60 @@
 import layered { Layer, LayeredMap, Options }
 import random
-import ./offices { Offices }
+import ./offices { Offices, one_table }
 
 test "the map rebalances by itself, and follows the traffic" {
-  var t = Offices.new(48, Options { rebalance_every: 500 })
-  t.look_up(t.japan, 499)
+  var t = Offices.sample(one_table, Options { rebalance_every: 500 })
+  t.look_up("Japan", 499)
   expect t.merged_names() == ""
 
   // This lookup is the one that builds the table.
-  expect t.map.get(t.japan, "phone") == :found("100", t.board)
-  expect t.merged_names() == "japan"
+  expect t.map.get(t.at("Japan"), "phone") == :found("100", t.at("Board"))
+  expect t.merged_names() == "Japan"
 
-  t.look_up(t.quebec, 499)
-  expect t.merged_names() == "japan"
-  t.look_up(t.quebec, 1)
-  expect t.merged_names() == "quebec"
+  t.look_up("Quebec", 499)
+  expect t.merged_names() == "Japan"
+  t.look_up("Quebec", 1)
+  expect t.merged_names() == "Quebec"
 }
 
 test "the usual wait is 20,000 lookups, and is enough to take an idle office's table" {
-  var t = Offices.new(48)
-  france = t.map.add_layer(t.board, "france")
-  t.look_up(t.japan, 19_999)
+  var t = Offices.sample(one_table)
+  t.add("France")
+  t.look_up("Japan", 19_999)
   expect t.map.merged_bytes() == 0
-  t.look_up(t.japan, 1)
-  expect t.merged_names() == "japan" and not t.map.is_merged(france)
-  t.look_up(france, 20_000)
-  expect t.merged_names() == "" and t.map.is_merged(france)
+  t.look_up("Japan", 1)
+  expect t.merged_names() == "Japan"
+  t.look_up("France", 20_000)
+  expect t.merged_names() == "France"
 }
 
 test "with no interval, only a call of rebalance builds a table" {
-  var t = Offices.new(48, Options { rebalance_every: none })
-  t.map.count_lookups(t.japan, 1_000_000)
+  var t = Offices.sample(one_table, Options { rebalance_every: none })
+  t.map.count_lookups(t.at("Japan"), 1_000_000)
   expect t.merged_names() == ""
   t.map.rebalance()
-  t.map.count_lookups(t.quebec, 9_000_000)
-  expect t.merged_names() == "japan"
+  t.map.count_lookups(t.at("Quebec"), 9_000_000)
+  expect t.merged_names() == "Japan"
 }
 
 test "large tables are built one at a time, with a longer wait after each" {
-  var t = Offices.new(100_000, Options { rebalance_every: 500 })
-  for layer in [t.canada, t.japan] {
+  var t = Offices.sample(100_000, Options { rebalance_every: 500 })
+  for layer in [t.at("Canada"), t.at("Japan")] {
     for number in 0..202 { t.map.set(layer, "{number}", "") }
   }
 
-  t.map.count_lookups(t.quebec, 200)
-  t.map.count_lookups(t.japan, 300)
-  expect t.merged_names() == "japan"
+  t.map.count_lookups(t.at("Quebec"), 200)
+  t.map.count_lookups(t.at("Japan"), 300)
+  expect t.merged_names() == "Japan"
 
-  t.map.count_lookups(t.quebec, 3000)
-  expect t.merged_names() == "japan"
-  t.map.count_lookups(t.quebec, 500)
-  expect t.merged_names() == "quebec japan"
+  t.map.count_lookups(t.at("Quebec"), 3000)
+  expect t.merged_names() == "Japan"
+  t.map.count_lookups(t.at("Quebec"), 500)
+  expect t.merged_names() == "Quebec Japan"
 }
 
 test "a busy office soon gets a table, after a call of rebalance that built many" {
-  var map = LayeredMap<Int>.new("board", 7_200_000)
+  var map = LayeredMap<Int>.new("Board", 7_200_000)
   region = map.add_layer(map.root(), "region")
   for number in 0..2000 { map.set(region, "{number}", number) }
   offices = List.filled_by(600, _ => map.add_layer(region, "office"))
@@ -69,7 +69,7 @@ test "a busy office soon gets a table, after a call of rebalance that built many
 test "the wait after a call of rebalance is the shortest, whatever it built" (seed: u32) {
   var rng = random.new(seed)
   interval = rng.below(3000)
-  var map = LayeredMap<Int>.new("board", 1_000_000, Options { rebalance_every: interval })
+  var map = LayeredMap<Int>.new("Board", 1_000_000, Options { rebalance_every: interval })
   var layers: List<Layer> = [map.root()]
   for _ in 0..rng.below(20) {
     office = map.add_layer(layers[rng.below(layers.size)], "office")
@@ -95,33 +95,33 @@ test "the wait after a call of rebalance is the shortest, whatever it built" (se
 }
 
 test "a table that's too large is kept until there's time to rebuild it" {
-  var t = Offices.new(100_000, Options { rebalance_every: 500 })
-  for number in 0..200 { t.map.set(t.canada, "{number}", "") }
-  for layer in [t.canada, t.quebec] { t.look_up(layer, 1) }
+  var t = Offices.sample(100_000, Options { rebalance_every: 500 })
+  for number in 0..200 { t.map.set(t.at("Canada"), "{number}", "") }
+  for name in ["Canada", "Quebec"] { t.look_up(name, 1) }
   t.map.rebalance()
-  for number in 100..200 { t.map.inherit(t.canada, "{number}") }
+  for number in 100..200 { t.map.inherit(t.at("Canada"), "{number}") }
 
   for bytes in [1200 + 2400, 1200 + 1200] {
-    t.map.count_lookups(t.quebec, 10_000)
-    expect t.merged_names() == "canada quebec" and t.map.merged_bytes() == bytes
+    t.map.count_lookups(t.at("Quebec"), 10_000)
+    expect t.merged_names() == "Canada Quebec" and t.map.merged_bytes() == bytes
   }
 }
 
 test "shrinking a busier office's table doesn't keep one that has none waiting" {
-  var t = Offices.new(100_000, Options { rebalance_every: 500 })
-  for number in 0..200 { t.map.set(t.canada, "{number}", "") }
-  t.look_up(t.canada, 1)
+  var t = Offices.sample(100_000, Options { rebalance_every: 500 })
+  for number in 0..200 { t.map.set(t.at("Canada"), "{number}", "") }
+  t.look_up("Canada", 1)
   t.map.rebalance()
-  for number in 100..200 { t.map.inherit(t.canada, "{number}") }
+  for number in 100..200 { t.map.inherit(t.at("Canada"), "{number}") }
 
-  t.look_up(t.japan, 1)
-  t.look_up(t.canada, 499)
-  expect t.merged_names() == "canada japan" and t.map.merged_bytes() == 1200 + 48
+  t.look_up("Japan", 1)
+  t.look_up("Canada", 499)
+  expect t.merged_names() == "Canada Japan" and t.map.merged_bytes() == 1200 + one_table
 }
 
 test "the allowance stays spent while equally busy offices serve pages at random" {
   allowance = 20 * 1200  // Half of the offices fit.
-  var map = LayeredMap<Int>.new("board", allowance, Options { rebalance_every: 0 })
+  var map = LayeredMap<Int>.new("Board", allowance, Options { rebalance_every: 0 })
   region = map.add_layer(map.root(), "region")
   for number in 0..100 { map.set(region, "{number}", number) }
   offices = List.filled_by(40, _ => map.add_layer(region, "office"))
@@ -135,7 +135,7 @@ test "the allowance stays spent while equally busy offices serve pages at random
 
 // The checksum came from the last version of the package that had no pins.
 test "a map with no pins, tallies or calls of rebalance shares out its tables as it always has" {
-  var map = LayeredMap<Int>.new("board", 4000, Options { rebalance_every: 0 })
+  var map = LayeredMap<Int>.new("Board", 4000, Options { rebalance_every: 0 })
   var layers: List<Layer> = [map.root()], rng = random.new(1), checksum: u64 = 0
   for _ in 0..30 {
     layers.push(map.add_layer(layers[rng.below(layers.size)], "office"))

@@ -1,9 +1,10 @@
 // These callers read without counting, and then pass on each office's tally in turn.
 import layered { LayeredMap, Options }
 import random
+import ./offices { one_table }
 
 test "the office with the largest tally keeps the table, in any order" {
-  var map = LayeredMap<Int>.new("Board", 48)
+  var map = LayeredMap<Int>.new("Board", one_table)
   offices = ["France", "Japan", "Canada"].map(name => map.add_layer(map.root(), name))
   order = each([0, 1, 2], [0, 2, 1], [1, 0, 2], [1, 2, 0], [2, 0, 1], [2, 1, 0])
   for round in 1..=100 {
@@ -42,7 +43,7 @@ test "the busiest of 600 tallied offices get tables, and again once the traffic 
 test "steady tallies of any size and order give the tables to the clearly busiest" (seed: u32) {
   var rng = random.new(seed)
   room = rng.between(1, 5)
-  var map = LayeredMap<Int>.new("Board", 48 * room, Options { rebalance_every: 0 })
+  var map = LayeredMap<Int>.new("Board", one_table * room, Options { rebalance_every: 0 })
   offices = List.filled_by(room + rng.between(1, 20), _ => map.add_layer(map.root(), "office"))
   for _ in 0..rng.below(40) { _ = map.add_layer(map.root(), "never counted") }
 
@@ -71,7 +72,7 @@ test "steady tallies of any size and order give the tables to the clearly busies
 }
 
 test "tallies fade only once an office has had two, or a whole wait has had none" {
-  var map = LayeredMap<Int>.new("Board", 48)
+  var map = LayeredMap<Int>.new("Board", one_table)
   (france, japan) = (map.add_layer(map.root(), "France"), map.add_layer(map.root(), "Japan"))
   map.count_lookups(france, 80_000)
 
