@@ -51,3 +51,36 @@ pub fn Offices.merged_names(self) -> Text {
   merged = @layers.values().filter(layer => @map.is_open(layer) and @map.is_merged(layer))
   merged.map(layer => @map.name(layer)).join(" ")
 }
+
+// Lists a layer's children.
+pub fn Offices.lists(self, name: Str) -> Text { @child_names(@at(name)) }
+
+fn Offices.child_names(self, layer: Layer) -> Text {
+  @map.children(layer).map(child => @map.name(child)).join(", ")
+}
+
+pub fn Offices.keys_of(self, name: Str) -> List<Text> {
+  var keys = List<Text>()
+  @map.each(@at(name), (key, _) => keys.push(key))
+  keys.sorted()
+}
+
+pub fn Offices.preview(self, office: Str, parent: Str) -> List<Text> {
+  changes = @map.preview_move(@at(office), @at(parent))
+  changes
+    .map(change => "{change.key}: {@describe(change.before)}, {@describe(change.after)}")
+    .sorted()
+}
+
+// Returns all that a caller can see of the map.
+pub fn Offices.everything(self) -> List<Text> {
+  var facts = List<Text>(), to_visit: List<Layer> = [@map.root()]
+  while to_visit.pop() is some(layer) {
+    facts.push("{@map.name(layer)}: {@child_names(layer)}")
+    facts.push("{@map.lookups(layer)} {@map.is_merged(layer)}")
+    @map.each(layer, (key, answer) => facts.push("{key}: {@describe(answer)}"))
+    to_visit.extend(@map.children(layer))
+  }
+
+  facts
+}

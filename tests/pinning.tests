@@ -1,60 +1,42 @@
-import layered { Layer, LayeredMap, Options }
+import layered { LayeredMap, Options }
 import sim
 import tasks
-import ./offices { Offices }
-
-data Campaign {
-  map: LayeredMap<Text>,
-  board: Layer,
-  france: Layer,
-  japan: Layer,
-  canada: Layer,
-  quebec: Layer,
-}
+import ./offices { Offices, one_table }
 
 // The allowance has room for two small tables, which France and Canada have.
-fn Campaign.new() -> Campaign {
-  var map = LayeredMap<Text>.new("Board", 96, Options { rebalance_every: none })
-  board = map.root()
-  france = map.add_layer(board, "France")
-  japan = map.add_layer(board, "Japan")
-  canada = map.add_layer(board, "Canada")
-  quebec = map.add_layer(canada, "Quebec")
+fn before_campaign() -> Offices {
+  var t = Offices.new(2 * one_table, Options { rebalance_every: none })
+  for name in ["France", "Japan", "Canada"] { t.add(name) }
+  t.add("Quebec", under: "Canada")
 
-  map.set(board, "greeting", "Welcome")
-  map.set(board, "freephone", "0800")
-  map.set(france, "greeting", "Bienvenue")
-  map.set(japan, "greeting", "Yokoso")
-  map.hide(canada, "freephone")
-  map.set(quebec, "greeting", "Bonjour")
+  t.map.set(t.at("Board"), "greeting", "Welcome")
+  t.map.set(t.at("Board"), "freephone", "0800")
+  t.map.set(t.at("France"), "greeting", "Bienvenue")
+  t.map.set(t.at("Japan"), "greeting", "Yokoso")
+  t.map.hide(t.at("Canada"), "freephone")
+  t.map.set(t.at("Quebec"), "greeting", "Bonjour")
 
-  map.count_lookups(france, 1000)
-  map.count_lookups(canada, 100)
-  map.rebalance()
-  Campaign { map, board, france, japan, canada, quebec }
-}
-
-fn Campaign.merged_names(self) -> Text {
-  [@board, @france, @japan, @canada, @quebec]
-    .filter(layer => @map.is_open(layer) and @map.is_merged(layer))
-    .map(layer => @map.name(layer))
-    .join(" ")
+  t.map.count_lookups(t.at("France"), 1000)
+  t.map.count_lookups(t.at("Canada"), 100)
+  t.map.rebalance()
+  t
 }
 
 test "a pinned office is merged at once, and no answer or count changes" {
-  var t = Campaign.new()
-  t.map.pin(t.japan)
-  expect t.map.is_pinned(t.japan) and t.merged_names() == "France Japan"
-  expect [t.japan, t.france, t.canada].map(office => t.map.lookups(office)) == [0, 1000, 100]
-  expect t.map.get(t.japan, "greeting") == :found("Yokoso", t.japan)
-  expect t.map.get(t.japan, "freephone") == :found("0800", t.board)
-  expect t.map.get(t.canada, "freephone") == :hidden(t.canada)
+  var t = before_campaign()
+  t.map.pin(t.at("Japan"))
+  expect t.map.is_pinned(t.at("Japan")) and t.merged_names() == "France Japan"
+  expect [t.at("Japan"), t.at("France"), t.at("Canada")].map(office => t.map.lookups(office))
+    == [0, 1000, 100]
+  expect t.map.get(t.at("Japan"), "greeting") == :found("Yokoso", t.at("Japan"))
+  expect t.map.get(t.at("Japan"), "freephone") == :found("0800", t.at("Board"))
+  expect t.map.get(t.at("Canada"), "freephone") == :hidden(t.at("Canada"))
 }
 
 test "a pinned office stays ahead of the others, however busy they are" {
-  var t = Campaign.new()
-  t.map.pin(t.japan)
-  t.map.count_lookups(t.canada, 1_000_000)
+  var t = before_campaign()
+  t.map.pin(t.at("Japan"))
+  t.map.count_lookups(t.at("Canada"), 1_000_000)
   for _ in 0..3 {
     t.map.rebalance()
     expect t.merged_names() == "Japan Canada"
@@ -62,94 +44,94 @@ test "a pinned office stays ahead of the others, however busy they are" {
 }
 
 test "one unpinning undoes two pinnings, and drops no table by itself" {
-  var t = Campaign.new()
-  t.map.pin(t.japan)
-  t.map.pin(t.japan)
-  t.map.unpin(t.japan)
-  expect not t.map.is_pinned(t.japan) and t.map.is_merged(t.japan)
+  var t = before_campaign()
+  t.map.pin(t.at("Japan"))
+  t.map.pin(t.at("Japan"))
+  t.map.unpin(t.at("Japan"))
+  expect not t.map.is_pinned(t.at("Japan")) and t.map.is_merged(t.at("Japan"))
   t.map.rebalance()
   expect t.merged_names() == "France Canada"
 }
 
 test "a pin lasts through moving and renaming" {
-  var t = Campaign.new()
-  t.map.pin(t.quebec)
-  t.map.move(t.canada, t.japan)
-  t.map.rename(t.quebec, "Québec")
+  var t = before_campaign()
+  t.map.pin(t.at("Quebec"))
+  t.map.move(t.at("Canada"), t.at("Japan"))
+  t.map.rename(t.at("Quebec"), "Québec")
   t.map.rebalance()
-  expect t.map.is_pinned(t.quebec) and not t.map.is_pinned(t.canada)
+  expect t.map.is_pinned(t.at("Quebec")) and not t.map.is_pinned(t.at("Canada"))
   expect t.merged_names() == "France Québec"
-  expect t.map.get(t.quebec, "greeting") == :found("Bonjour", t.quebec)
-  expect t.map.get(t.quebec, "freephone") == :hidden(t.canada)
+  expect t.map.get(t.at("Quebec"), "greeting") == :found("Bonjour", t.at("Quebec"))
+  expect t.map.get(t.at("Quebec"), "freephone") == :hidden(t.at("Canada"))
 }
 
 test "a pin covers no office below, and passes to nobody when its office closes" {
-  var t = Campaign.new()
-  t.map.pin(t.canada)
-  ontario = t.map.add_layer(t.canada, "Ontario")
-  expect not t.map.is_pinned(t.quebec) and not t.map.is_pinned(ontario)
-  t.map.close_handing_down(t.canada)
-  expect not t.map.is_pinned(t.quebec) and not t.map.is_pinned(ontario)
-  expect t.merged_names() == "France" and t.map.merged_bytes() == 48
+  var t = before_campaign()
+  t.map.pin(t.at("Canada"))
+  ontario = t.map.add_layer(t.at("Canada"), "Ontario")
+  expect not t.map.is_pinned(t.at("Quebec")) and not t.map.is_pinned(ontario)
+  t.map.close_handing_down(t.at("Canada"))
+  expect not t.map.is_pinned(t.at("Quebec")) and not t.map.is_pinned(ontario)
+  expect t.merged_names() == "France" and t.map.merged_bytes() == one_table
 
-  call = each("pin", "unpin", "is_pinned")
+  (call, closed) = (each("pin", "unpin", "is_pinned"), t.at("Canada"))
   sim.allow_panics(1)
   expect tasks.isolated(() => {
     var map = copy t.map
     match call {
-      "pin" => map.pin(t.canada)
-      "unpin" => map.unpin(t.canada)
-      else => _ = map.is_pinned(t.canada)
+      "pin" => map.pin(closed)
+      "unpin" => map.unpin(closed)
+      else => _ = map.is_pinned(closed)
     }
   }) fails tasks.StopReport { .. }
 }
 
 test "pinning the root does nothing, and nor does unpinning an office that isn't pinned" {
-  var t = Campaign.new()
+  var t = before_campaign()
 
   // With these lookups, Japan would get a table if they were shared out.
-  t.map.count_lookups(t.japan, each(0, 5000))
-  t.map.pin(t.board)
-  t.map.unpin(t.france)
-  expect not t.map.is_pinned(t.board) and not t.map.is_pinned(t.france)
+  t.map.count_lookups(t.at("Japan"), each(0, 5000))
+  t.map.pin(t.at("Board"))
+  t.map.unpin(t.at("France"))
+  expect not t.map.is_pinned(t.at("Board")) and not t.map.is_pinned(t.at("France"))
   expect t.merged_names() == "France Canada"
 }
 
 test "pinning a pinned office shares the tables out again, and no pinning fades a lookup" {
   (rival_lookups, names) = each((625, "France Japan"), (626, "Japan Quebec"))
-  var t = Campaign.new()  // France's lookups now count as 500.
-  t.map.pin(t.japan)
-  t.map.count_lookups(t.quebec, u32(rival_lookups))
-  t.map.pin(t.japan)
+  var t = before_campaign()  // France's lookups now count as 500.
+  t.map.pin(t.at("Japan"))
+  t.map.count_lookups(t.at("Quebec"), u32(rival_lookups))
+  t.map.pin(t.at("Japan"))
   expect t.merged_names() == names
 }
 
 test "pinned offices that don't all fit compete by their lookups, within the allowance" {
-  var t = Campaign.new()
-  for office in [t.quebec, t.canada, t.japan] { t.map.pin(office) }
-  expect t.map.is_pinned(t.japan) and t.merged_names() == "Canada Quebec"
+  var t = before_campaign()
+  for office in [t.at("Quebec"), t.at("Canada"), t.at("Japan")] { t.map.pin(office) }
+  expect t.map.is_pinned(t.at("Japan")) and t.merged_names() == "Canada Quebec"
 
-  t.map.count_lookups(t.japan)
+  t.map.count_lookups(t.at("Japan"))
   t.map.rebalance()
-  expect t.map.is_pinned(t.quebec) and t.merged_names() == "Japan Canada"
+  expect t.map.is_pinned(t.at("Quebec")) and t.merged_names() == "Japan Canada"
   t.map.set_allowance(0)
   expect t.merged_names() == ""
-  t.map.set_allowance(144)
+  t.map.set_allowance(3 * one_table)
   expect t.merged_names() == "Japan Canada Quebec"
 }
 
 test "a pinned office that's too large for the allowance keeps no other out" {
-  var t = Campaign.new()
-  for number in 0..8 { t.map.set(t.japan, "{number}", "") }
-  t.map.pin(t.japan)
-  expect t.map.is_pinned(t.japan) and t.merged_names() == "France Canada"
+  var t = before_campaign()
+  for number in 0..8 { t.map.set(t.at("Japan"), "{number}", "") }
+  t.map.pin(t.at("Japan"))
+  expect t.map.is_pinned(t.at("Japan")) and t.merged_names() == "France Canada"
 }
 
 test "a pinned office that outgrows its table gets another at the next rebalance" {
-  var t = Campaign.new()
-  t.map.pin(t.japan)
-  for number in 0..7 { t.map.set(t.japan, "{number}", "") }
-  expect t.map.is_pinned(t.japan) and t.merged_names() == "France"
+  var t = before_campaign()
+  t.map.pin(t.at("Japan"))
+  for number in 0..7 { t.map.set(t.at("Japan"), "{number}", "") }
+  expect t.map.is_pinned(t.at("Japan")) and t.merged_names() == "France"
   t.map.rebalance()
   expect t.merged_names() == "Japan"
 }
@@ -189,7 +171,7 @@ test "a pinned office that keeps losing its table keeps no other waiting" {
 }
 
 test "pinning doesn't put off the next automatic rebalance" {
-  var t = Offices.sample(96, Options { rebalance_every: 500 })
+  var t = Offices.sample(2 * one_table, Options { rebalance_every: 500 })
   t.look_up("Board", 499)
   t.map.pin(t.at("Quebec"))
   t.look_up("Japan", 1)
@@ -197,14 +179,14 @@ test "pinning doesn't put off the next automatic rebalance" {
 }
 
 test "a pinned office's table gives up its spare room just if another pinned office needs it" {
-  var t = Campaign.new()
-  allowance = each(240, 288)
+  var t = before_campaign()
+  allowance = each(5, 6) * one_table
   t.map.set_allowance(allowance)
-  for number in 0..16 { t.map.set(t.japan, "{number}", "") }
-  t.map.pin(t.japan)
+  for number in 0..16 { t.map.set(t.at("Japan"), "{number}", "") }
+  t.map.pin(t.at("Japan"))
 
-  // Japan's table takes 240 bytes, where a new one would now take 192.
-  t.map.inherit(t.japan, "0")
-  t.map.pin(t.quebec)
+  // Japan's table is as large as five small ones, where a new one would now be as large as four.
+  t.map.inherit(t.at("Japan"), "0")
+  t.map.pin(t.at("Quebec"))
   expect t.merged_names() == "Japan Quebec" and t.map.merged_bytes() == allowance
 }
