@@ -2,7 +2,7 @@
 // and the tables, and not with the tables times their depth.
 import layered { Answer, Layer, LayeredMap, Options }
 import random
-import ./ensure { ensure, ensure_quick }
+import ./ensure { ensure, ensure_quick, must_succeed }
 
 const depth = 200_000
 const keys: List<Text> = ["phone", "greeting", "currency", "fax"]
@@ -90,7 +90,7 @@ fn merge_pinned(wording: Wording) {
 
   trunk = add_trunk(edit map, wording, edit rng)
   for base in trunk.last_items(10) {
-    map.move(region, base.layer) catch refusal { panic("expected no refusal, but got {refusal}") }
+    must_succeed(() => map.move(region, base.layer))
 
     // The wait after so much work may be longer than one call can count.
     while not map.is_merged(pinned[0]) { map.count_lookups(map.root(), u32.max_value()) }

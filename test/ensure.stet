@@ -1,4 +1,5 @@
 // The checks that the scripts share.
+import layered { Refusal }
 import tasks
 
 pub fn ensure(holds: Bool, what: Str) {
@@ -10,4 +11,8 @@ pub fn ensure_quick(what: Str, work: concurrent fn()) {
   tasks.isolated(limits: tasks.Limits { cpu: :total(10s) }, () => work()) catch report {
     panic("expected that {what} is quick, but: {report}")
   }
+}
+
+pub fn must_succeed(calls: fn() fails Refusal) {
+  calls() catch refusal { panic("expected no refusal, but got {refusal}") }
 }

@@ -1,11 +1,7 @@
 // Runs maps far larger than the other tests can afford, in shapes whose answers are easy to
 // predict.
-import layered { Answer, Layer, LayeredMap, Refusal }
-import ./ensure { ensure, ensure_quick }
-
-fn must_succeed(calls: fn() fails Refusal) {
-  calls() catch refusal { panic("expected no refusal, but got {refusal}") }
-}
+import layered { Answer, Layer, LayeredMap }
+import ./ensure { ensure, ensure_quick, must_succeed }
 
 fn many_keys() {
   key_count = 500_000
