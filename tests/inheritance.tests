@@ -1,7 +1,7 @@
 import layered { LayeredMap }
 import sim
 import tasks
-import ./offices { Offices }
+import ./offices { Offices, one_table }
 
 test "the nearest layer that mentions a key decides" {
   var t = Offices.sample()
@@ -31,6 +31,22 @@ test "a key can be hidden before anyone above has set it" {
   t.map.hide(t.at("Canada"), "fax")
   t.map.set(t.at("Board"), "fax", "109")
   expect t.sees("Quebec", "fax") == "hidden by Canada"
+}
+
+test "the root can hide a key, and then forget it, while an office keeps its own" {
+  var t = Offices.new(one_table)
+  for name in ["France", "Japan"] { t.add(name) }
+  t.map.set(t.at("Board"), "phone", "100")
+  t.map.set(t.at("Japan"), "phone", "200")
+  expect t.sees("Japan", "phone") == "200 from Japan"
+
+  expect t.map.hide(t.at("Board"), "phone") == "100"
+  expect t.sees("France", "phone") == "hidden by Board"
+  expect t.sees("Japan", "phone") == "200 from Japan"
+
+  expect t.map.inherit(t.at("Board"), "phone") is none
+  expect t.sees("France", "phone") == "missing"
+  expect t.sees("Japan", "phone") == "200 from Japan"
 }
 
 test "a change above is seen by the next lookup" {

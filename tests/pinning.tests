@@ -86,6 +86,21 @@ test "a pin covers no office below, and passes to nobody when its office closes"
   }) fails tasks.StopReport { .. }
 }
 
+test "a pin lasts when the office above closes, and the next rebalance builds its table again" {
+  var t = Offices.new(one_table)
+  t.add("Canada")
+  t.add("Quebec", under: "Canada")
+  t.map.set(t.at("Canada"), "currency", "CAD")
+  t.map.pin(t.at("Quebec"))
+  t.map.close_handing_down(t.at("Canada"))
+  expect t.map.is_pinned(t.at("Quebec")) and t.merged_names() == "" and t.map.merged_bytes() == 0
+  expect t.sees("Quebec", "currency") == "CAD from Quebec"
+
+  t.map.rebalance()
+  expect t.merged_names() == "Quebec" and t.map.merged_bytes() == one_table
+  expect t.sees("Quebec", "currency") == "CAD from Quebec" and t.map.lookups(t.at("Quebec")) == 0
+}
+
 test "pinning the root does nothing, and nor does unpinning an office that isn't pinned" {
   var t = before_campaign()
 
@@ -168,6 +183,22 @@ test "a pinned office that keeps losing its table keeps no other waiting" {
     map.count_lookups(france, 25_000)
     expect map.is_merged(japan) and map.is_merged(france)
   }
+}
+
+test "the work of building a pinned office's table lengthens the next wait" {
+  var t = Offices.new(4_000_000)
+  for name in ["North", "France", "Japan"] { t.add(name) }
+  for number in 0..2000 { t.map.set(t.at("Japan"), "{number}", "") }
+  t.map.pin(t.at("Japan"))
+  t.map.move(t.at("Japan"), t.at("North"))
+  expect t.merged_names() == ""
+  t.look_up("Board", 20_000)
+  expect t.merged_names() == "Japan"
+
+  t.look_up("France", 20_000)
+  expect t.merged_names() == "Japan"
+  t.look_up("France", 20_000)
+  expect t.merged_names() == "France Japan"
 }
 
 test "pinning doesn't put off the next automatic rebalance" {

@@ -28,6 +28,30 @@ test "the usual wait is 20,000 lookups, and is enough to take an idle office's t
   expect t.merged_names() == "France"
 }
 
+test "closed offices count toward the wait" {
+  var t = Offices.new(one_table)
+  t.add("Japan")
+  others = List.filled_by(399, _ => t.map.add_layer(t.at("Board"), "office"))
+  for office in others { t.map.close_discarding(office) }
+  t.map.rebalance()
+
+  // The wait is 64 lookups for each of 401 layers.
+  t.look_up("Japan", 25_663)
+  expect t.merged_names() == ""
+  t.look_up("Japan", 1)
+  expect t.merged_names() == "Japan"
+}
+
+test "setting the allowance doesn't put off the next automatic rebalance" {
+  var t = Offices.new(one_table)
+  t.add("Japan")
+  t.look_up("Board", 19_999)
+  t.map.set_allowance(one_table)
+  expect t.merged_names() == ""
+  t.look_up("Japan", 1)
+  expect t.merged_names() == "Japan"
+}
+
 test "with no interval, only a call of rebalance builds a table" {
   var t = Offices.sample(one_table, Options { rebalance_every: none })
   t.map.count_lookups(t.at("Japan"), 1_000_000)
@@ -133,8 +157,9 @@ test "the allowance stays spent while equally busy offices serve pages at random
   }
 }
 
-// The checksum came from the last version of the package that had no pins.
-test "a map with no pins, tallies or calls of rebalance shares out its tables as it always has" {
+// The checksum records which layers are merged, and in how many bytes, after each of these calls.
+// It should change only if a rule for sharing out the allowance does.
+test "single lookups, edits, moves and new allowances merge the same offices at the same times" {
   var map = LayeredMap<Int>.new("Board", 4000, Options { rebalance_every: 0 })
   var layers: List<Layer> = [map.root()], rng = random.new(1), checksum: u64 = 0
   for _ in 0..30 {

@@ -1,7 +1,7 @@
 // These callers read without counting, and then pass on each office's tally in turn.
 import layered { LayeredMap, Options }
 import random
-import ./offices { one_table }
+import ./offices { Offices, one_table }
 
 test "the office with the largest tally keeps the table, in any order" {
   var map = LayeredMap<Int>.new("Board", one_table)
@@ -83,4 +83,18 @@ test "tallies fade only once an office has had two, or a whole wait has had none
   is_enough = each(false, true)
   map.count_lookups(japan, u32(france_weight * 5 / 4 + Int(is_enough)))
   expect map.is_merged(japan) == is_enough
+}
+
+test "a call of rebalance fades a first tally, and setting the allowance fades nothing" {
+  var t = Offices.new(one_table)
+  for name in ["France", "Japan"] { t.add(name) }
+  t.map.count_lookups(t.at("France"), 10_000)
+  t.map.rebalance()  // France's lookups now count as 5,000.
+
+  t.map.count_lookups(t.at("Japan"), 6250)
+  t.map.set_allowance(one_table)
+  expect t.merged_names() == "France"
+  t.map.count_lookups(t.at("Japan"))
+  t.map.set_allowance(one_table)
+  expect t.merged_names() == "Japan"
 }
