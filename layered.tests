@@ -88,6 +88,8 @@ type Action =
 type Trial<V: Owned + Copy + Equal> {
   map: LayeredMap<V>,
   model: Model<V>,
+  // The map's handle for each of the model's layers.
+  handles: List<Layer>,
   keys: List<Text>,
   value_for: fn(Int) -> V,
   rng: random.Rng,
@@ -104,8 +106,10 @@ fn as_optional(number: Int) -> Text? {
 }
 
 fn Trial.new(seed: u32, key_count: Size, take value_for: fn(Int) -> V) -> Trial<V> {
+  map = LayeredMap<V>.new("root", 1000, Options { rebalance_every: 0, seed })
   Trial {
-    map: LayeredMap.new("root", 1000, Options { rebalance_every: 0, seed }),
+    handles: [map.root()],
+    map,
     model: Model { layers: [ModelLayer { parent: none }] },
     // These include keys that are shorter than a word, and keys that are too long to hold in place.
     keys: List.filled_by(key_count, number => "{"k".repeat(number * 29 % 64)}{number}"),
@@ -128,11 +132,13 @@ fn Trial.pick_any(edit self) -> Int {
 
 fn Trial.act(edit self, action: Action) {
   at = @pick_open()
-  layer = Layer { index: u32(at) }
+  layer = @handles[at]
   key = @keys[@rng.below(@keys.size)]
   match action {
     :add_layer => if @model.open_layers().size < max_trial_layers {
-      expect @map.add_layer(layer, "").index == @model.layers.size
+      added = @map.add_layer(layer, "")
+      expect added.index == @model.layers.size
+      @handles.push(added)
       @model.layers[at].children.push(@model.layers.size)
       @model.layers.push(ModelLayer { parent: at })
     }
@@ -148,8 +154,8 @@ fn Trial.act(edit self, action: Action) {
     }
     :get => {
       expected: Answer<V> = match @model.nearest(at, key) {
-        some((:value(value), supplier)) => :found(value, Layer { index: u32(supplier) })
-        some((:hidden, supplier)) => :hidden(Layer { index: u32(supplier) })
+        some((:value(value), supplier)) => :found(value, @handles[supplier])
+        some((:hidden, supplier)) => :hidden(@handles[supplier])
         none => :missing
       }
 
@@ -182,8 +188,9 @@ type Reorganisation = move | close_discarding | close_handing_down
 
 fn Trial.reorganise(edit self, reorganisation: Reorganisation) {
   (at, to) = (@pick_any(), @pick_any())
-  (office, parent) = (Layer { index: u32(at) }, Layer { index: u32(to) })
-  (model_before, merged_before) = (copy @model, copy @map.layers.merged)
+  (office, parent) = (@handles[at], @handles[to])
+  model_before = copy @model
+  held_before = List.filled_by(@handles.size, index => @held_bytes(index))
   match reorganisation {
     :move => {
       refusal = @model.refusal_to_move(at, to)
@@ -210,7 +217,7 @@ fn Trial.reorganise(edit self, reorganisation: Reorganisation) {
 
       for index in @model.open_layers() {
         for key in @keys {
-          seen = in_model_terms(@map.peek(Layer { index: u32(index) }, key))
+          seen = in_model_terms(@map.peek(@handles[index], key))
           expect seen.map(((mention, _)) => mention)
             == model_before.nearest(index, key).map(((mention, _)) => mention)
         }
@@ -221,7 +228,7 @@ fn Trial.reorganise(edit self, reorganisation: Reorganisation) {
   // Only a layer whose chain has changed may lose its table.
   for index in 0..@model.layers.size {
     if @model == model_before or not model_before.is_within(index, at) {
-      expect @map.layers.merged.bytes_of(u32(index)) == merged_before.bytes_of(u32(index))
+      expect @held_bytes(index) == held_before[index]
     }
   }
 }
@@ -252,7 +259,7 @@ fn Trial.difference_count(self, layer: Int) -> Int {
 
 fn Trial.compare(self) {
   for at, node in @map.layers.nodes {
-    layer = Layer { index: u32(at) }
+    layer = @handles[at]
     expect @map.is_open(layer) == @model.layers[at].is_open
     if not @map.is_open(layer) {
       expect node.own.bytes() == 0 and node.children == [] and not @map.layers.is_merged(layer)
@@ -365,16 +372,15 @@ test "it agrees with the model while the tree is reorganised, with optionals" (s
 fn Trial.listings(self) -> List<List<Text>> {
   @model.open_layers().map(at => {
     var keys = List<Text>()
-    @map.each(Layer { index: u32(at) }, (key, _) => keys.push(key))
+    @map.each(@handles[at], (key, _) => keys.push(key))
     keys
   })
 }
 
 fn Trial.previews(self) -> List<Text> {
-  layers = List.filled_by(@model.layers.size, at => Layer { index: u32(at) })
   var keys = List<Text>()
-  for office in layers {
-    for parent in layers {
+  for office in @handles {
+    for parent in @handles {
       if @model.refusal_to_move(office.index, parent.index) is not none { continue }
       for change in @map.preview_move(office, parent) { keys.push(change.key) }
     }
@@ -450,6 +456,22 @@ test "offices that keep opening and closing need no more room for their entries 
   }
 }
 
+// Returns the bytes of a new table. The README gives 48 for every four differences from the root.
+fn Trial.fresh_bytes(self, layer: Int) -> Int { 48 * max(@difference_count(layer), 1).ceil_div(4) }
+
+// Returns the bytes of the table that a layer has, which are 0 if it has none.
+fn Trial.held_bytes(self, layer: Int) -> Int { @map.layers.merged.bytes_of(@handles[layer].index) }
+
+fn Trial.is_merged(self, layer: Int) -> Bool { @map.is_merged(@handles[layer]) }
+
+// Returns the open layers below the root.
+fn Trial.offices(self) -> List<Int> { @model.open_layers()[1..] }
+
+// Whether a new table for an office would fit in the room that those ahead of it have left.
+fn Trial.fits_behind(self, office: Int, ahead: [Int]) -> Bool {
+  ahead.sum(other => @held_bytes(other)) + @fresh_bytes(office) <= @map.allowance()
+}
+
 test "no office goes without a table because a quieter one has its room" (seed: u32) {
   var trial = Trial.new(seed, 30, as_number)
   trial.map = LayeredMap.new("root", trial.rng.below(720), Options { rebalance_every: none })
@@ -459,16 +481,12 @@ test "no office goes without a table because a quieter one has its room" (seed: 
 
   trial.map.rebalance()
 
-  map = trial.map
-  offices = List.filled_by(6, at => Layer { index: u32(at + 1) })
-  for office in offices {
-    key_count = max(trial.difference_count(office.index), 1)
-    if map.is_merged(office) or map.lookups(office) == 0 { continue }
+  lookups = trial.handles.map(layer => trial.map.lookups(layer))
+  for office in trial.offices() {
+    if trial.is_merged(office) or lookups[office] == 0 { continue }
 
-    // The README gives a table's size as 48 bytes for every four differences from the root.
-    busier = offices.filter(other => map.lookups(other) >= map.lookups(office))
-    spent = busier.sum(other => map.layers.merged.bytes_of(other.index))
-    expect spent + 48 * key_count.ceil_div(4) > map.allowance()
+    busier = trial.offices().filter(other => lookups[other] >= lookups[office])
+    expect not trial.fits_behind(office, busier)
   }
 }
 
@@ -479,7 +497,7 @@ test "the busiest offices keep getting the room, as keys, traffic and allowances
   trial.map = LayeredMap.new("root", 500, Options { rebalance_every: none })
   for _ in 0..6 { trial.act(:add_layer) }
 
-  offices = List.filled_by(6, at => Layer { index: u32(at + 1) })
+  offices = trial.offices()
   var faded = [0; max_trial_layers]
   for _ in 0..12 {
     for action in [Action.set, :inherit, :count_lookups] {
@@ -489,7 +507,7 @@ test "the busiest offices keep getting the room, as keys, traffic and allowances
     }
 
     recent = List.filled_by(max_trial_layers, at => trial.model.layers[at].lookups - faded[at])
-    had_table = offices.filter(office => trial.map.is_merged(office))
+    had_table = offices.filter(office => trial.is_merged(office))
     if trial.rng.chance(0.5) {
       trial.map.set_allowance(trial.rng.below(1500))
     } else {
@@ -499,27 +517,22 @@ test "the busiest offices keep getting the room, as keys, traffic and allowances
 
     // An office that has a table counts as a quarter busier, and may keep one a quarter too large.
     weights = List.filled_by(max_trial_layers, at => {
-      recent[at] * if had_table.has(Layer { index: u32(at) }) { 5 } else { 4 }
+      recent[at] * if had_table.has(at) { 5 } else { 4 }
     })
 
-    map = trial.map
     for office in offices {
-      fresh = 48 * max(trial.difference_count(office.index), 1).ceil_div(4)
+      fresh = trial.fresh_bytes(office)
       largest = if had_table.has(office) { fresh + fresh / 4 } else { fresh }
-      if map.is_merged(office) {
-        expect map.layers.merged.bytes_of(office.index) <= largest
-        expect recent[office.index] > 0 or had_table.has(office)
-      } else if recent[office.index] > 0 {
-        busier = offices.filter(other => weights[other.index] >= weights[office.index])
-        spent = busier.sum(other => map.layers.merged.bytes_of(other.index))
-        expect spent + fresh > map.allowance()
+      if trial.is_merged(office) {
+        expect trial.held_bytes(office) <= largest
+        expect recent[office] > 0 or had_table.has(office)
+      } else if recent[office] > 0 {
+        busier = offices.filter(other => weights[other] >= weights[office])
+        expect not trial.fits_behind(office, busier)
       }
     }
   }
 }
-
-// Returns the bytes of a new table, by the README.
-fn Trial.fresh_bytes(self, layer: Int) -> Int { 48 * max(@difference_count(layer), 1).ceil_div(4) }
 
 type Sharing = automatic | rebalance | set_allowance | pin
 
@@ -540,20 +553,19 @@ test "only what other pinned offices need can keep a pinned one from a table" (s
 
     newest = try trial.model.open_layers().last()
     match Sharing.all[trial.rng.below(Sharing.all.size)] {
-      :automatic => trial.map.count_lookups(Layer { index: u32(newest) }, 1_000_000)
+      :automatic => trial.map.count_lookups(trial.handles[newest], 1_000_000)
       :rebalance => trial.map.rebalance()
       :set_allowance => trial.map.set_allowance(trial.rng.below(2500))
       :pin => {
-        trial.map.pin(Layer { index: u32(newest) })
+        trial.map.pin(trial.handles[newest])
         trial.model.layers[newest].is_pinned = true
       }
     }
 
-    merged = trial.map.layers.merged
     pinned = trial.model.open_layers().filter(at => trial.model.layers[at].is_pinned)
-    needed = pinned.sum(at => min(merged.bytes_of(u32(at)), trial.fresh_bytes(at)))
+    needed = pinned.sum(at => min(trial.held_bytes(at), trial.fresh_bytes(at)))
     for at in pinned {
-      expect merged.has(u32(at)) or needed + trial.fresh_bytes(at) > trial.map.allowance()
+      expect trial.is_merged(at) or needed + trial.fresh_bytes(at) > trial.map.allowance()
     }
   }
 }
@@ -579,17 +591,19 @@ test "an automatic rebalance serves a waiting office, if one fits beside those a
     before = copy trial.map.layers
     trial.map.count_lookups(trial.map.root(), 1_000_000)
 
-    offices = trial.model.open_layers()[1..].map(at => Layer { index: u32(at) })
+    offices = trial.offices()
     waiting = offices.filter(office => {
-      before.demand(office).recent_lookups() > 0
-        and not (before.is_merged(office) or trial.map.is_pinned(office))
+      layer = trial.handles[office]
+      before.demand(layer).recent_lookups() > 0
+        and not (before.is_merged(layer) or trial.map.is_pinned(layer))
     })
 
-    if waiting.any(office => trial.map.is_merged(office)) { continue }
+    if waiting.any(office => trial.is_merged(office)) { continue }
+
+    precedences = trial.handles.map(layer => before.precedence(layer))
     for office in waiting {
-      ahead = offices.filter(other => before.precedence(other) >= before.precedence(office))
-      spent = ahead.sum(other => trial.map.layers.merged.bytes_of(other.index))
-      expect spent + trial.fresh_bytes(office.index) > trial.map.allowance()
+      ahead = offices.filter(other => precedences[other] >= precedences[office])
+      expect not trial.fits_behind(office, ahead)
     }
   }
 }
@@ -599,7 +613,7 @@ test "left to itself, the map catches up with each shift in the traffic" (seed: 
   trial.map.set_allowance(trial.rng.below(2500))
   for _ in 0..6 { trial.act(:add_layer) }
 
-  var offices = List.filled_by(6, at => Layer { index: u32(at + 1) })
+  var offices = trial.offices()
   for _ in 0..4 {
     for action in [Action.set, :inherit] {
       for _ in 0..trial.rng.below(200) { trial.act(action) }
@@ -608,14 +622,13 @@ test "left to itself, the map catches up with each shift in the traffic" (seed: 
     // Each office is twice as busy as the next.
     trial.rng.shuffle(edit offices)
     for _ in 0..200 {
-      for rank, office in offices { trial.map.count_lookups(office, u32(32 >> rank)) }
+      for rank, office in offices {
+        trial.map.count_lookups(trial.handles[office], u32(32 >> rank))
+      }
     }
 
-    map = trial.map
     for rank, office in offices {
-      fresh = 48 * max(trial.difference_count(office.index), 1).ceil_div(4)
-      spent = offices[..rank].sum(other => map.layers.merged.bytes_of(other.index))
-      expect map.is_merged(office) or spent + fresh > map.allowance()
+      expect trial.is_merged(office) or not trial.fits_behind(office, offices[..rank])
     }
   }
 }
