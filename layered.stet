@@ -12,8 +12,9 @@ import ./entries { Entries, Entry, Probe }
 import ./hash_table { HashTable, Id, too_many_collisions }
 import ./key_hash { Hasher }
 import ./keys { KeyId, Keys }
-import ./merged_tables { MergedTables, Request, Shares, Work }
+import ./merged_tables { MergedTables }
 import ./schedule { Schedule }
+import ./sharing { Request, Shares, Work }
 
 // Refers to a layer. Nothing ties it to one map, so use it only with the map that it came from.
 // Once the layer is closed, any call panics on it but `is_open` and those that give a Refusal.

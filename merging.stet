@@ -208,8 +208,7 @@ fn Layers.keep_only_busiest(edit self, allowance: Size, work_limit: Int) -> Plan
     @chain_sizes(ranked)
   }
 
-  Shares { grants, pinned_work, other_work } =
-    merged_tables.share(requests, allowance, work_limit, works)
+  Shares { grants, pinned_work, other_work } = sharing.share(requests, allowance, work_limit, works)
   var waiting = List<Layer>()
   proof shares_serve_pins(self, ranked, requests, grants, allowance, other_work <= work_limit)
   prove grants.sum() <= total_due(@merged, @demands, ranked)

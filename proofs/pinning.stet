@@ -75,7 +75,7 @@ proof fn shares_serve_pins<V: Owned>(
   allowance: Int,
   had_time: Bool,
 ) {
-  spec is_crowded = merged_tables.due_to_pinned(requests) > allowance
+  spec is_crowded = sharing.due_to_pinned(requests) > allowance
 
   require requests.size == grants.size == ranked.size
   require every at, request in requests {
@@ -92,7 +92,7 @@ proof fn shares_serve_pins<V: Owned>(
 
   prove every rank, request in requests {
     if request.is_pinned {
-      grants[..rank].sum() + request.due() <= merged_tables.due_to_pinned(requests)
+      grants[..rank].sum() + request.due() <= sharing.due_to_pinned(requests)
     }
   } by {
     if request.is_pinned { grants_are_due(requests, grants, rank) }
@@ -103,8 +103,8 @@ proof fn grants_are_due(requests: [Request], grants: [Size], rank: Int) {
   require 0 <= rank < requests.size == grants.size
   require every at in 0..=rank { requests[at].is_pinned and grants[at] <= requests[at].due() }
   decreases rank
-  claim grants[..rank].sum() <= merged_tables.due_to_pinned(requests[..rank])
-  claim grants[..rank].sum() + requests[rank].due() <= merged_tables.due_to_pinned(requests)
+  claim grants[..rank].sum() <= sharing.due_to_pinned(requests[..rank])
+  claim grants[..rank].sum() + requests[rank].due() <= sharing.due_to_pinned(requests)
 
   if rank > 0 { grants_are_due(requests, grants, rank - 1) }
 }
