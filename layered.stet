@@ -5,7 +5,8 @@
 
 pub module
 
-part layers, meaning, merging, reorganising, resettling, shortcuts
+part layers, meaning, passing_down, reorganising, resettling
+part counting, pinning, rebalancing, ranking, planning, building, shortcuts
 part proofs/layered, proofs/layers, proofs/merging, proofs/pinning, proofs/reorganising
 
 import ./entries { Entries, Entry, Probe }
