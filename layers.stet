@@ -24,7 +24,7 @@ type Demand {
   // This is here because counting a lookup has to test it.
   is_open: Bool = true,
   is_pinned: Bool = false,
-  // Whether one call has counted several lookups for it, since they last faded.
+  // Whether it has had a tally since the lookups last faded. Only counting.stet uses this.
   is_tallied: Bool = false,
   // How many keys its chain mentions below the root, which is the size of its merged table.
   key_count: KeyCount = 0,
@@ -41,6 +41,7 @@ type Layers<V: Owned> {
   demands: List<Demand>,
   entries: Entries<V>,
   merged: MergedTables,
+  round: Round = :no_tallies,
   // For each layer, the entry that decides each key that it doesn't take from the root.
   deciders: ProofOnly<List<SpecMap<KeyId, Id>>>,
   // Each layer's is larger than its parent's, which shows that no chain is a cycle.

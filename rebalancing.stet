@@ -30,7 +30,8 @@ pub fn LayeredMap.rebalance(edit self) {
   claim never panics except [too_many_collisions]
 
   // The caller chose to spend this time, so the lookups that follow needn't pay for it.
-  _ = @layers.rebalance(Int.max_value(), should_fade: true)
+  _ = @layers.rebalance(Int.max_value())
+  @layers.fade()
   @schedule.restart(@layers.nodes.size, work: 0)
 }
 
@@ -42,7 +43,8 @@ fn LayeredMap.rebalance_automatically(edit self) {
   claim @layers.serves_one_waiting((old self).layers)
 
   work_limit = @schedule.work_limit(@layers.nodes.size)
-  work = @layers.rebalance(work_limit, should_fade: not @schedule.is_mid_round())
+  work = @layers.rebalance(work_limit)
+  @layers.fade_unless_mid_round()
   @schedule.restart(@layers.nodes.size, work)
 }
 
@@ -62,7 +64,7 @@ fn Layers.set_allowance(edit self, allowance: Size) {
 // Returns the work that it did, if there's a limit. Once the work for layers that aren't pinned
 // passes the limit, and one that was waiting has its table, the rest of those are left to a later
 // rebalance.
-fn Layers.rebalance(edit self, work_limit: Int, should_fade: Bool) -> Int {
+fn Layers.rebalance(edit self, work_limit: Int) -> Int {
   proved require @is_sound()
   claim @is_sound() and @has_entries_of(old self) and @merged.allowance == old @merged.allowance
   claim if result <= work_limit { @leaves_no_room_unspent(old self) }
@@ -72,10 +74,6 @@ fn Layers.rebalance(edit self, work_limit: Int, should_fade: Bool) -> Int {
   plan = @keep_only_busiest(@merged.allowance, work_limit)
   spec planned = self
   @merge_all(plan.waiting)
-  if should_fade {
-    for edit demand in @demands { demand.fade() }
-  }
-
   proof built_as_planned(planned, plan.waiting, self)
   plan.work
 }

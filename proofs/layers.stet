@@ -144,6 +144,15 @@ spec fn Layers.differs_only_in_tables(self, before: Layers<V>) -> Bool {
     and @merged.allowance == before.merged.allowance
 }
 
+spec fn Layers.differs_only_in_fading(self, before: Layers<V>) -> Bool {
+  @has_entries_of(before)
+    and identical(@merged, before.merged)
+    and @has_the_pins_of(before)
+    and every layer: Layer {
+      fresh_bytes(@demands, layer) == fresh_bytes(before.demands, layer)
+    }
+}
+
 // Whether an entry is in use, and is one layer's mention of this key.
 spec fn is_mention_of<V: Owned>(nodes: [Node], entries: Entries<V>, id: Id, key: KeyId) -> Bool {
   entries.entry(id) is some(entry)
