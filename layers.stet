@@ -15,7 +15,7 @@ type Node {
 // A key's id is a u32.
 type KeyCount = Int where 0 <= it <= 1 << 32
 
-// This leaves room to work out a layer's priority, which is up to ten times as large.
+// This leaves room to work out a layer's weighted lookups, which are up to ten times as large.
 type LookupCount = Int where 0 <= it <= 1 << 59
 
 // What a rebalance needs to know of a layer. It's apart from Node, so that counting a lookup and

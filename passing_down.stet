@@ -10,58 +10,58 @@ fn Layers.pass_down(edit self, top: Layer, probe: Probe, before: Id?, after: Id?
   claim @is_sound() and identical(@nodes, old @nodes) and identical(@entries, old @entries)
   claim @merged.allowance == old @merged.allowance and @has_the_pins_of(old self)
 
-  var layer = top, waiting = List<Layer>()
+  var layer = top, to_visit = List<Layer>()
   loop {
     // The layers that still have the old entry, though the new one is due, are this one and those
-    // that are waiting. None is visited twice.
-    invariant @is_stale(layer.index, probe.key, before, after) and has_no_repeats(waiting)
-    invariant every other in waiting {
+    // that are still to visit. None is visited twice.
+    invariant @is_stale(layer.index, probe.key, before, after) and has_no_repeats(to_visit)
+    invariant every other in to_visit {
       other != layer and @is_stale(other.index, probe.key, before, after)
     }
 
     invariant every at in 0..@nodes.size {
       at == layer.index
         or @is_settled_at(at, probe.key)
-        or any other in waiting { other.index == at }
+        or any other in to_visit { other.index == at }
     }
 
     @redirect(layer, probe, before, after)
-    @push_heirs(layer, probe, edit waiting)
-    layer = waiting.pop() else return
+    @push_heirs(layer, probe, edit to_visit)
+    layer = to_visit.pop() else return
   }
 }
 
 // Adds the children that inherit a key. One that mentions it shields all those below it too.
-inline fn Layers.push_heirs(self, layer: Layer, probe: Probe, edit waiting: List<Layer>) {
+inline fn Layers.push_heirs(self, layer: Layer, probe: Probe, edit to_visit: List<Layer>) {
   proved require is_tree(@nodes, @levels)
     and entries_are_owned(@nodes, @entries)
     and @entries.is_probe(probe)
-  proved require has_no_repeats(waiting)
-    and every other in waiting { not is_heir(@nodes, other.index, layer, probe.key) }
-  claim has_no_repeats(waiting)
-  claim every other in waiting {
-    (old waiting).has(other) or is_heir(@nodes, other.index, layer, probe.key)
+  proved require has_no_repeats(to_visit)
+    and every other in to_visit { not is_heir(@nodes, other.index, layer, probe.key) }
+  claim has_no_repeats(to_visit)
+  claim every other in to_visit {
+    (old to_visit).has(other) or is_heir(@nodes, other.index, layer, probe.key)
   }
 
-  claim every other in old waiting { waiting.has(other) }
+  claim every other in old to_visit { to_visit.has(other) }
   claim every at in 0..@nodes.size {
     if is_heir(@nodes, at, layer, probe.key) {
-      any other in waiting { other.index == at }
+      any other in to_visit { other.index == at }
     }
   }
 
   children = @node(layer).children
   for n, child in children {
-    invariant every other in waiting {
-      (old waiting).has(other)
+    invariant every other in to_visit {
+      (old to_visit).has(other)
         or (children[..n].has(other) and is_heir(@nodes, other.index, layer, probe.key))
     }
 
     invariant every done in 0..n {
-      if is_heir(@nodes, children[done].index, layer, probe.key) { waiting.has(children[done]) }
+      if is_heir(@nodes, children[done].index, layer, probe.key) { to_visit.has(children[done]) }
     }
 
-    if @own_entry(child, probe) is none { waiting.push(child) }
+    if @own_entry(child, probe) is none { to_visit.push(child) }
   }
 }
 

@@ -2,7 +2,7 @@
 part of layered
 
 // The chosen layers that still need a table, and the work of building those.
-type Plan { waiting: List<Layer>, work: Int }
+type Plan { to_build: List<Layer>, work: Int }
 
 // Chooses the layers to merge, and closes the tables of the rest.
 fn Layers.keep_only_busiest(edit self, allowance: Size, work_limit: Int) -> Plan {
@@ -10,14 +10,14 @@ fn Layers.keep_only_busiest(edit self, allowance: Size, work_limit: Int) -> Plan
   claim never panics
   claim @is_sound()
     and @differs_only_in_tables(old self)
-    and @has_room_for(result.waiting, allowance)
+    and @has_room_for(result.to_build, allowance)
 
-  claim serves_pins(@merged, @demands, result.waiting, allowance)
+  claim serves_pins(@merged, @demands, result.to_build, allowance)
 
   // A layer that goes without wouldn't fit in what the plan leaves over.
   claim every layer: Layer {
-    unspent = allowance - @merged.used - total_fresh(@demands, result.waiting)
-    if held_bytes(@merged, layer) == 0 and not result.waiting.has(layer) {
+    unspent = allowance - @merged.used - total_fresh(@demands, result.to_build)
+    if held_bytes(@merged, layer) == 0 and not result.to_build.has(layer) {
       not (0 < held_bytes(old @merged, layer) <= unspent)
         and if (old self).is_read(layer) and result.work <= work_limit {
           fresh_bytes(@demands, layer) > unspent
@@ -26,8 +26,8 @@ fn Layers.keep_only_busiest(edit self, allowance: Size, work_limit: Int) -> Plan
   }
 
   // Whatever the limit is, one that was waiting is chosen, unless none would fit.
-  claim (any layer in result.waiting { (old self).is_waiting(layer) }) or every layer: Layer {
-    unspent = allowance - @merged.used - total_fresh(@demands, result.waiting)
+  claim (any layer in result.to_build { (old self).is_waiting(layer) }) or every layer: Layer {
+    unspent = allowance - @merged.used - total_fresh(@demands, result.to_build)
     if (old self).is_waiting(layer) { fresh_bytes(@demands, layer) > unspent }
   }
 
@@ -42,12 +42,12 @@ fn Layers.keep_only_busiest(edit self, allowance: Size, work_limit: Int) -> Plan
   }
 
   Shares { grants, pinned_work, other_work } = sharing.share(requests, allowance, work_limit, works)
-  var waiting = List<Layer>()
+  var to_build = List<Layer>()
   proof shares_serve_pins(self, ranked, requests, grants, allowance, other_work <= work_limit)
   prove grants.sum() <= total_due(@merged, @demands, ranked)
   for rank, grant in grants {
-    invariant @is_sound() and @differs_only_in_tables(old self) and are_offices(waiting, @nodes)
-    invariant every other in waiting {
+    invariant @is_sound() and @differs_only_in_tables(old self) and are_offices(to_build, @nodes)
+    invariant every other in to_build {
       ranked[..rank].has(other) and held_bytes(@merged, other) == 0
     }
 
@@ -56,20 +56,20 @@ fn Layers.keep_only_busiest(edit self, allowance: Size, work_limit: Int) -> Plan
     }
 
     invariant every other: Layer { held_bytes(@merged, other) <= held_bytes(old @merged, other) }
-    invariant @merged.used + total_fresh(@demands, waiting)
+    invariant @merged.used + total_fresh(@demands, to_build)
       == old @merged.used - total_held(old @merged, ranked[..rank]) + grants[..rank].sum()
     invariant every done in 0..rank {
-      grants[done] <= planned_bytes(@merged, @demands, waiting, ranked[done])
+      grants[done] <= planned_bytes(@merged, @demands, to_build, ranked[done])
     }
 
     layer = ranked[rank]
 
     // This also closes a table that has lost many keys, so that it's rebuilt smaller.
     if @merged.bytes_of(layer.index) > grant { @merged.close(layer.index) }
-    if grant > 0 and not @is_merged(layer) { waiting.push(layer) }
+    if grant > 0 and not @is_merged(layer) { to_build.push(layer) }
   }
 
-  prove @merged.used + total_fresh(@demands, waiting) >= grants.sum()
+  prove @merged.used + total_fresh(@demands, to_build) >= grants.sum()
   prove every rank, layer in ranked {
     grants[rank] > 0
       or (not (0 < held_bytes(old @merged, layer) <= allowance - grants.sum())
@@ -78,11 +78,11 @@ fn Layers.keep_only_busiest(edit self, allowance: Size, work_limit: Int) -> Plan
 
   prove every rank, layer in ranked {
     requests[rank].is_waiting() == (old self).is_waiting(layer)
-      and if requests[rank].is_waiting() and grants[rank] > 0 { waiting.has(layer) }
+      and if requests[rank].is_waiting() and grants[rank] > 0 { to_build.has(layer) }
   }
 
-  proof plan_serves_pins(@merged, @demands, waiting, ranked, grants, allowance)
-  Plan { waiting, work: other_work.saturating_add(pinned_work) }
+  proof plan_serves_pins(@merged, @demands, to_build, ranked, grants, allowance)
+  Plan { to_build, work: other_work.saturating_add(pinned_work) }
 }
 
 // Returns the work of merging each of these layers, which is to read the layers and entries on its

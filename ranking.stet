@@ -36,7 +36,7 @@ fn Layers.ranked_layers(self, allowance: Size) -> List<Layer> {
     invariant total_held(@merged, layers) == @merged.tables[..index].sum(table => table.bytes())
 
     layer = Layer { index: u32(index) }
-    if @priority(layer) > 0 or @demand(layer).is_pinned {
+    if @weighted_lookups(layer) > 0 or @demand(layer).is_pinned {
       layers.push(layer)
       wanted += @request(layer).due()
     }
@@ -58,16 +58,16 @@ fn Layers.ranked_layers(self, allowance: Size) -> List<Layer> {
   layers
 }
 
-// The pinned layers come first, and each group goes by priority. The others are lowered, since a
-// pinned one's priority could overflow if it were raised above them all.
+// The pinned layers come first, and each group goes by its weighted lookups. The others are
+// lowered, since a pinned one's precedence could overflow if it were raised above them all.
 fn Layers.precedence(self, layer: Layer) -> Int {
-  @priority(layer) - if @demand(layer).is_pinned { 0 } else { Int.max_value() }
+  @weighted_lookups(layer) - if @demand(layer).is_pinned { 0 } else { Int.max_value() }
 }
 
 // A layer keeps its table until another has over a quarter more lookups. Otherwise two that are
 // about as busy would keep taking it from each other. The 1 settles a tie, even at no lookups.
 // The factors are even so that it can't make a new one.
-fn Layers.priority(self, layer: Layer) -> Int {
+fn Layers.weighted_lookups(self, layer: Layer) -> Int {
   claim 0 <= result and (result > 0 or held_bytes(@merged, layer) == 0)
 
   recent = @demand(layer).recent_lookups()

@@ -57,8 +57,8 @@ fn Layers.set_allowance(edit self, allowance: Size) {
   plan = @keep_only_busiest(allowance, Int.max_value())
   spec planned = self
   @merged.set_allowance(allowance)
-  @merge_all(plan.waiting)
-  proof built_as_planned(planned, plan.waiting, self)
+  @merge_all(plan.to_build)
+  proof built_as_planned(planned, plan.to_build, self)
 }
 
 // Returns the work that it did, if there's a limit. Once the work for layers that aren't pinned
@@ -73,7 +73,7 @@ fn Layers.rebalance(edit self, work_limit: Int) -> Int {
 
   plan = @keep_only_busiest(@merged.allowance, work_limit)
   spec planned = self
-  @merge_all(plan.waiting)
-  proof built_as_planned(planned, plan.waiting, self)
+  @merge_all(plan.to_build)
+  proof built_as_planned(planned, plan.to_build, self)
   plan.work
 }

@@ -45,22 +45,22 @@ fn Layers.resettle(edit self, base: Layer, tops: [Layer], affected: [Layer]) {
 
   // These are the keys that the way down from the base adds to its own, in the order that they were
   // met. The walk is depth first, so those of a layer's parent are always at the start.
-  var added = Set<KeyId>(), waiting = copy tops
+  var added = Set<KeyId>(), to_visit = copy tops
   spec base_ids = @deciders[base.index]
   loop {
-    invariant @is_consistent() and @is_settled_but_for(waiting)
+    invariant @is_consistent() and @is_settled_but_for(to_visit)
     invariant @is_resettled_from(old self, affected)
-    invariant every other in waiting {
+    invariant every other in to_visit {
       affected.has(other)
         and @parent_of(other) is some(above)
         and @has_keys_of(above, base_ids, added)
     }
 
-    invariant @is_depth_first(waiting)
+    invariant @is_depth_first(to_visit)
 
-    layer = waiting.pop() else break
+    layer = to_visit.pop() else break
     parent = @parent_of_office(layer)
-    spec (before, rest, added_before) = (self, waiting, added)
+    spec (before, rest, added_before) = (self, to_visit, added)
     prove every other in rest {
       @parent_of(other) is some(above)
         and above != layer
@@ -78,9 +78,9 @@ fn Layers.resettle(edit self, base: Layer, tops: [Layer], affected: [Layer]) {
       @parent_of(other) is some(above) and @has_keys_of(above, base_ids, added)
     }
 
-    waiting.extend(@node(layer).children)
+    to_visit.extend(@node(layer).children)
     prove every other: Layer {
-      waiting.has(other) == (rest.has(other) or @parent_of(other) == layer)
+      to_visit.has(other) == (rest.has(other) or @parent_of(other) == layer)
     }
   }
 }

@@ -9,41 +9,41 @@ spec fn Layers.wants_table(self, layer: Layer) -> Bool {
   @is_read(layer) or is_pinned_office(@demands, layer)
 }
 
-// The bytes of a layer's table, once those that are waiting have been built.
+// The bytes of a layer's table, once those in `to_build` have theirs.
 spec fn planned_bytes(
   merged: MergedTables,
   demands: [Demand],
-  waiting: [Layer],
+  to_build: [Layer],
   layer: Layer,
 ) -> Int {
-  if waiting.has(layer) { fresh_bytes(demands, layer) } else { held_bytes(merged, layer) }
+  if to_build.has(layer) { fresh_bytes(demands, layer) } else { held_bytes(merged, layer) }
 }
 
 // The same without the table's spare room, or 0 if the layer isn't pinned.
-spec fn pinned_need(merged: MergedTables, demands: [Demand], waiting: [Layer], at: Int) -> Int {
+spec fn pinned_need(merged: MergedTables, demands: [Demand], to_build: [Layer], at: Int) -> Int {
   claim result >= 0
 
   index = u32.of(at) else return 0
   layer = Layer { index }
   if not has_pin_in(demands, layer) { return 0 }
-  min(planned_bytes(merged, demands, waiting, layer), fresh_bytes(demands, layer))
+  min(planned_bytes(merged, demands, to_build, layer), fresh_bytes(demands, layer))
 }
 
-spec fn pinned_needs(merged: MergedTables, demands: [Demand], waiting: [Layer]) -> [Int] {
-  range_list(0, demands.size).map(at => pinned_need(merged, demands, waiting, at))
+spec fn pinned_needs(merged: MergedTables, demands: [Demand], to_build: [Layer]) -> [Int] {
+  range_list(0, demands.size).map(at => pinned_need(merged, demands, to_build, at))
 }
 
 spec fn serves_pins(
   merged: MergedTables,
   demands: [Demand],
-  waiting: [Layer],
+  to_build: [Layer],
   allowance: Int,
 ) -> Bool {
   opaque
 
   every layer: Layer {
-    if is_pinned_office(demands, layer) and planned_bytes(merged, demands, waiting, layer) == 0 {
-      pinned_needs(merged, demands, waiting).sum() + fresh_bytes(demands, layer) > allowance
+    if is_pinned_office(demands, layer) and planned_bytes(merged, demands, to_build, layer) == 0 {
+      pinned_needs(merged, demands, to_build).sum() + fresh_bytes(demands, layer) > allowance
     }
   }
 }
@@ -112,21 +112,24 @@ proof fn grants_are_due(requests: [Request], grants: [Size], rank: Int) {
 proof fn plan_serves_pins(
   merged: MergedTables,
   demands: [Demand],
-  waiting: [Layer],
+  to_build: [Layer],
   ranked: [Layer],
   grants: [Size],
   allowance: Int,
 ) {
   require grants.size == ranked.size and has_no_repeats(ranked)
   require grants_serve_pins(demands, ranked, grants, allowance)
-  require every at, layer in ranked { grants[at] <= planned_bytes(merged, demands, waiting, layer) }
+  require every at, layer in ranked {
+    grants[at] <= planned_bytes(merged, demands, to_build, layer)
+  }
+
   require every layer: Layer {
     if is_pinned_office(demands, layer) { ranked.has(layer) or held_bytes(merged, layer) > 0 }
   }
 
-  claim serves_pins(merged, demands, waiting, allowance)
+  claim serves_pins(merged, demands, to_build, allowance)
 
-  spec needs = pinned_needs(merged, demands, waiting)
+  spec needs = pinned_needs(merged, demands, to_build)
   prove every rank, layer in ranked {
     if has_pin_in(demands, layer) and grants[rank] == 0 { grants[..rank].sum() <= needs.sum() }
   } by {
@@ -152,17 +155,17 @@ proof fn grants_are_needed(ranked: [Layer], grants: [Size], count: Int, needs: [
   }
 }
 
-proof fn built_as_planned<V: Owned>(planned: Layers<V>, waiting: [Layer], built: Layers<V>) {
-  require serves_pins(planned.merged, planned.demands, waiting, built.merged.allowance)
+proof fn built_as_planned<V: Owned>(planned: Layers<V>, to_build: [Layer], built: Layers<V>) {
+  require serves_pins(planned.merged, planned.demands, to_build, built.merged.allowance)
   require built.has_the_pins_of(planned) and built.demands.size == planned.demands.size
   require every layer: Layer {
     fresh_bytes(built.demands, layer) == fresh_bytes(planned.demands, layer)
       and held_bytes(built.merged, layer)
-        == planned_bytes(planned.merged, planned.demands, waiting, layer)
+        == planned_bytes(planned.merged, planned.demands, to_build, layer)
   }
 
   claim built.serves_pins_first()
 
   prove pinned_needs(built.merged, built.demands, [])
-    == pinned_needs(planned.merged, planned.demands, waiting)
+    == pinned_needs(planned.merged, planned.demands, to_build)
 }

@@ -86,11 +86,11 @@ spec fn extends(longer: Set<KeyId>, shorter: Set<KeyId>) -> Bool {
 }
 
 // Whether each layer's parent is at least as far down as those of the layers before it.
-spec fn Layers.is_depth_first(self, waiting: [Layer]) -> Bool {
-  every later in 0..waiting.size {
+spec fn Layers.is_depth_first(self, to_visit: [Layer]) -> Bool {
+  every later in 0..to_visit.size {
     every at in 0..later {
-      @parent_of(waiting[at]) is some(higher)
-        and @parent_of(waiting[later]) is some(lower)
+      @parent_of(to_visit[at]) is some(higher)
+        and @parent_of(to_visit[later]) is some(lower)
         and @level(higher) <= @level(lower)
         and (@demands.get(higher.index)?.key_count else 0)
           <= (@demands.get(lower.index)?.key_count else 0)
