@@ -15,7 +15,7 @@ import ./key_hash { Hasher }
 import ./keys { KeyId, Keys }
 import ./merged_tables { MergedTables }
 import ./schedule { Schedule }
-import ./sharing { Request, Shares, Work }
+import ./sharing { Request, Shares, Work, is_within_limit }
 
 // Refers to a layer. Nothing ties it to one map, so use it only with the map that it came from.
 // Once the layer is closed, any call panics on it but `is_open` and those that give a Refusal.

@@ -5,7 +5,7 @@ part of layered
 type Plan { to_build: List<Layer>, work: Int }
 
 // Chooses the layers to merge, and closes the tables of the rest.
-fn Layers.keep_only_busiest(edit self, allowance: Size, work_limit: Int) -> Plan {
+fn Layers.keep_only_busiest(edit self, allowance: Size, work_limit: Int?) -> Plan {
   proved require @is_sound()
   claim never panics
   claim @is_sound()
@@ -19,7 +19,7 @@ fn Layers.keep_only_busiest(edit self, allowance: Size, work_limit: Int) -> Plan
     unspent = allowance - @merged.used - total_fresh(@demands, result.to_build)
     if held_bytes(@merged, layer) == 0 and not result.to_build.has(layer) {
       not (0 < held_bytes(old @merged, layer) <= unspent)
-        and if (old self).is_read(layer) and result.work <= work_limit {
+        and if (old self).is_read(layer) and is_within_limit(result.work, work_limit) {
           fresh_bytes(@demands, layer) > unspent
         }
     }
@@ -32,18 +32,24 @@ fn Layers.keep_only_busiest(edit self, allowance: Size, work_limit: Int) -> Plan
   }
 
   ranked = @ranked_layers(allowance)
-  requests = ranked.map(layer => @request(layer))
 
-  // With no limit, the work isn't worth counting.
-  works: List<Work> = if work_limit == Int.max_value() {
-    List.filled(ranked.size, 0)
+  // Measuring the work reads every chain, which is worth it only if there's a limit to keep to.
+  requests = if work_limit is none {
+    ranked.map(layer => @request(layer))
   } else {
-    @chain_sizes(ranked)
+    @measured_requests(ranked)
   }
 
-  Shares { grants, pinned_work, other_work } = sharing.share(requests, allowance, work_limit, works)
+  Shares { grants, pinned_work, other_work } = sharing.share(requests, allowance, work_limit)
   var to_build = List<Layer>()
-  proof shares_serve_pins(self, ranked, requests, grants, allowance, other_work <= work_limit)
+  proof shares_serve_pins(
+    self,
+    ranked,
+    requests,
+    grants,
+    allowance,
+    is_within_limit(other_work, work_limit),
+  )
   prove grants.sum() <= total_due(@merged, @demands, ranked)
   for rank, grant in grants {
     invariant @is_sound() and @differs_only_in_tables(old self) and are_offices(to_build, @nodes)
@@ -73,7 +79,8 @@ fn Layers.keep_only_busiest(edit self, allowance: Size, work_limit: Int) -> Plan
   prove every rank, layer in ranked {
     grants[rank] > 0
       or (not (0 < held_bytes(old @merged, layer) <= allowance - grants.sum())
-        and (other_work > work_limit or grants.sum() + fresh_bytes(@demands, layer) > allowance))
+        and (not is_within_limit(other_work, work_limit)
+          or grants.sum() + fresh_bytes(@demands, layer) > allowance))
   }
 
   prove every rank, layer in ranked {
@@ -85,42 +92,42 @@ fn Layers.keep_only_busiest(edit self, allowance: Size, work_limit: Int) -> Plan
   Plan { to_build, work: other_work.saturating_add(pinned_work) }
 }
 
-// Returns the work of merging each of these layers, which is to read the layers and entries on its
-// chain. A layer that's on many of their chains is visited once.
-fn Layers.chain_sizes(self, layers: [Layer]) -> List<Work> {
+// Returns each layer's request with the work of building its table, which is to read the layers and
+// entries on its chain. A layer that's on many of their chains is visited once.
+fn Layers.measured_requests(self, layers: [Layer]) -> List<Request> {
   proved require is_tree(@nodes, @levels) and are_offices(layers, @nodes)
   claim never panics
   claim result.size == layers.size
+  claim every at, request in result { @is_request_of(request, layers[at]) }
 
-  // This is by position, and has 0 where the size isn't known yet.
-  var sizes: List<Work> = List.filled(@nodes.size, 0), unknown = List<Layer>()
+  // This is by position, and has 0 where the work isn't known yet.
+  var chain_work: List<Work> = List.filled(@nodes.size, 0), unknown = List<Layer>()
   for layer in layers {
     var source = layer
-    while sizes[source.index] == 0 {
+    while chain_work[source.index] == 0 {
       invariant source.index < @nodes.size and every below in unknown { below.index < @nodes.size }
 
       unknown.push(source)
       source = @node(source).parent else break
     }
 
-    var size = sizes[source.index]
+    var work = chain_work[source.index]
     for below in reverse unknown {
-      size = size.saturating_add(@node(below).work())
-      sizes[below.index] = size
+      work = work.saturating_add(@node(below).work())
+      chain_work[below.index] = work
     }
 
     unknown.clear()
   }
 
-  layers.map(layer => sizes[layer.index])
+  layers.map(layer => Request { ..@request(layer), work: chain_work[layer.index] })
 }
 
 // Returns the work of reading one layer and its entries.
 fn Node.work(self) -> Work { 1 + @own.size }
 
 fn Layers.request(self, layer: Layer) -> Request {
-  claim result.held == held_bytes(@merged, layer) and result.fresh == fresh_bytes(@demands, layer)
-  claim result.is_pinned == has_pin_in(@demands, layer)
+  claim @is_request_of(result, layer)
 
   Request {
     held: @merged.bytes_of(layer.index),

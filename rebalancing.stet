@@ -30,7 +30,7 @@ pub fn LayeredMap.rebalance(edit self) {
   claim never panics except [too_many_collisions]
 
   // The caller chose to spend this time, so the lookups that follow needn't pay for it.
-  _ = @layers.rebalance(Int.max_value())
+  _ = @layers.rebalance(work_limit: none)
   @layers.fade()
   @schedule.restart(@layers.nodes.size, work: 0)
 }
@@ -54,7 +54,7 @@ fn Layers.set_allowance(edit self, allowance: Size) {
   claim @leaves_no_room_unspent(old self) and @keeps_tables_that_fit(old self)
   claim identical(@demands, old @demands) and @serves_pins_first()
 
-  plan = @keep_only_busiest(allowance, Int.max_value())
+  plan = @keep_only_busiest(allowance, work_limit: none)
   spec planned = self
   @merged.set_allowance(allowance)
   @merge_all(plan.to_build)
@@ -64,10 +64,10 @@ fn Layers.set_allowance(edit self, allowance: Size) {
 // Returns the work that it did, if there's a limit. Once the work for layers that aren't pinned
 // passes the limit, and one that was waiting has its table, the rest of those are left to a later
 // rebalance.
-fn Layers.rebalance(edit self, work_limit: Int) -> Int {
+fn Layers.rebalance(edit self, work_limit: Int?) -> Int {
   proved require @is_sound()
   claim @is_sound() and @has_entries_of(old self) and @merged.allowance == old @merged.allowance
-  claim if result <= work_limit { @leaves_no_room_unspent(old self) }
+  claim if is_within_limit(result, work_limit) { @leaves_no_room_unspent(old self) }
   claim @keeps_tables_that_fit(old self) and @has_the_pins_of(old self) and @serves_pins_first()
   claim @serves_one_waiting(old self)
 

@@ -1,8 +1,18 @@
-// The policy for sharing out the allowance. It knows only sizes, pins and work, and changes
-// nothing.
+// The policy for sharing out the allowance. It knows only of sizes, pins and work.
 
-// The bytes of the table that a layer has, which are 0 if it has none, and those of a new one.
-pub data Request { held: Size, fresh: Size, is_pinned: Bool = false }
+// This counts the layers and entries that are read to build tables. It's never negative, so a total
+// that has passed a limit stays past it.
+pub type Work = Int where it >= 0
+
+pub data Request {
+  // The bytes of the table that a layer has, which are 0 if it has none.
+  held: Size,
+  // The bytes of a new one.
+  fresh: Size,
+  // The work of building a new one, if that has been measured.
+  work: Work = 0,
+  is_pinned: Bool = false,
+}
 
 // A table that exists is good enough, unless it's over a quarter larger than a new one would be.
 // Otherwise, removing one key from a region could have all its offices' tables rebuilt.
@@ -34,21 +44,16 @@ fn are_pins_crowded(requests: [Request], allowance: Size) -> Bool {
   false
 }
 
-// It's never negative, so a total that has passed a limit stays past it.
-pub type Work = Int where it >= 0
-
 // The bytes that each layer is granted, and the work of building the tables that are new.
 pub data Shares { grants: List<Size>, pinned_work: Work, other_work: Work }
 
 // Shares an allowance among layers, which are listed in order of precedence. Each keeps its table,
 // gets a new one, or goes without. Once the work for those that aren't pinned passes the limit,
 // the room stays with those that have it. But pinned layers still get new tables, and so does the
-// first waiting layer that fits. `works` has the work of building each layer's table.
-pub fn share(requests: [Request], allowance: Size, work_limit: Int, works: [Work]) -> Shares {
-  require works.size == requests.size
-
+// first waiting layer that fits.
+pub fn share(requests: [Request], allowance: Size, work_limit: Int?) -> Shares {
   spec grants = result.grants
-  spec had_time = result.other_work <= work_limit
+  spec had_time = is_within_limit(result.other_work, work_limit)
   spec was_crowded = due_to_pinned(requests) > allowance
   claim grants.size == requests.size and grants.sum() <= allowance
 
@@ -85,12 +90,13 @@ pub fn share(requests: [Request], allowance: Size, work_limit: Int, works: [Work
     must_shrink = is_crowded and request.is_pinned and request.held > request.fresh
     can_keep = request.held <= left and not must_shrink
     is_urgent = request.is_pinned or (request.is_waiting() and not has_served_waiting)
-    can_build = request.fresh <= left and (is_urgent or other_work <= work_limit)
+    is_out_of_time = work_limit is some(limit) and other_work > limit
+    can_build = request.fresh <= left and (is_urgent or not is_out_of_time)
     var grant = if can_keep { request.held } else { 0 }
     if can_build and not (can_keep and request.is_met()) {
       grant = request.fresh
       edit work = if request.is_pinned { pinned_work } else { other_work }
-      work = work.saturating_add(works[rank])
+      work = work.saturating_add(request.work)
       if request.is_waiting() { has_served_waiting = true }
     }
 
@@ -99,6 +105,10 @@ pub fn share(requests: [Request], allowance: Size, work_limit: Int, works: [Work
   }
 
   Shares { grants: granted, pinned_work, other_work }
+}
+
+pub spec fn is_within_limit(work: Int, work_limit: Int?) -> Bool {
+  if work_limit is some(limit) { work <= limit } else { true }
 }
 
 // Whether a layer may be granted these bytes, out of the room that those ahead have left.

@@ -1,5 +1,5 @@
 fn share_among_new(sizes: [Size], allowance: Size) -> List<Size> {
-  share(sizes.map(fresh => Request { held: 0, fresh }), allowance, 0, sizes.map(_ => 0)).grants
+  share(sizes.map(fresh => Request { held: 0, fresh }), allowance, 0).grants
 }
 
 test share_among_new {
@@ -12,7 +12,7 @@ test share_among_new {
 
 test "once the work passes the limit, the room stays with those that have it" {
   (work_limit, grants, work) = each((9, [48, 0, 48, 0], 10), (10, [48, 48, 0, 0], 20))
-  requests = [0, 0, 48, 48].map(held => Request { held, fresh: 48 })
-  shares = share(requests, 96, work_limit, [10; 4])
+  requests = [0, 0, 48, 48].map(held => Request { held, fresh: 48, work: 10 })
+  shares = share(requests, 96, work_limit)
   expect shares.grants == grants[..] and shares.other_work == work
 }

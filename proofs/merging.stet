@@ -13,6 +13,12 @@ spec fn fresh_bytes(demands: [Demand], layer: Layer) -> Int {
   merged_tables.bytes_for(max(demands.get(layer.index)?.key_count else 0, 1))
 }
 
+spec fn Layers.is_request_of(self, request: Request, layer: Layer) -> Bool {
+  request.held == held_bytes(@merged, layer)
+    and request.fresh == fresh_bytes(@demands, layer)
+    and request.is_pinned == has_pin_in(@demands, layer)
+}
+
 // The most that a layer can be granted.
 spec fn due_bytes(merged: MergedTables, demands: [Demand], layer: Layer) -> Int {
   held = held_bytes(merged, layer)
