@@ -20,7 +20,7 @@ pub inline fn LayeredMap.pin(edit self, office: Layer) {
   if office == root_layer { return }
 
   @layers.demand(office).is_pinned = true
-  @layers.set_allowance(@layers.merged.allowance)
+  @layers.share_out()
 }
 
 // Lets an office compete by its recent lookups again. It keeps any table until the room is wanted.

@@ -51,6 +51,50 @@ spec fn are_offices(layers: [Layer], nodes: [Node]) -> Bool {
   }
 }
 
+// Whether each layer is granted nothing, the table that it has, or a new one that's no larger.
+spec fn Layers.can_follow(self, plan: Plan) -> Bool {
+  are_offices(plan.ranked, @nodes)
+    and plan.grants.size == plan.ranked.size
+    and every rank, layer in plan.ranked {
+      (grant, held) = (plan.grants[rank], held_bytes(@merged, layer))
+      grant == 0
+        or grant == held
+        or (grant == fresh_bytes(@demands, layer) and (held == 0 or grant < held))
+    }
+}
+
+// The bytes of all the tables, once a plan has been followed.
+spec fn Layers.bytes_after(self, plan: Plan) -> Int {
+  @merged.used - total_held(@merged, plan.ranked) + plan.grants.sum()
+}
+
+// Whether building these tables would give the first `count` layers of a plan what they're granted,
+// and leave the others with what they had.
+spec fn Layers.has_made_room(
+  self,
+  before: Layers<V>,
+  plan: Plan,
+  count: Int,
+  to_build: [Layer],
+) -> Bool {
+  0 <= count <= plan.ranked.size == plan.grants.size
+    and are_offices(to_build, @nodes)
+    and (every layer in to_build {
+      plan.ranked[..count].has(layer) and held_bytes(@merged, layer) == 0
+    })
+    and (every layer: Layer {
+      plan.ranked[..count].has(layer)
+        or held_bytes(@merged, layer) == held_bytes(before.merged, layer)
+    })
+    and (every rank in 0..count {
+      plan.grants[rank] == planned_bytes(@merged, @demands, to_build, plan.ranked[rank])
+    })
+    and @merged.used + total_fresh(@demands, to_build)
+      == before.merged.used
+        - total_held(before.merged, plan.ranked[..count])
+        + plan.grants[..count].sum()
+}
+
 // Whether these layers have no tables, and there's room to give them all one.
 spec fn Layers.has_room_for(self, layers: [Layer], allowance: Int) -> Bool {
   are_offices(layers, @nodes)
