@@ -23,9 +23,11 @@ pub inline fn LayeredMap.count_lookups(edit self, layer: Layer, count: u32 = 1) 
   edit lookups = @layers.demand(layer).lookups
   lookups = LookupCount.of(lookups + count) else panic("a layer counts at most 2^59 lookups")
   if is_tally(count) { @layers.note_tally(layer) }
-
-  @schedule.count_down(count)
-  if @schedule.is_due() { @rebalance_automatically() }
+  if @schedule.is_due_after(count) {
+    @rebalance_automatically()
+  } else {
+    @schedule.count_down(count)
+  }
 }
 
 // Returns how many lookups have ever been counted for this layer.

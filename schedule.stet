@@ -15,13 +15,15 @@ pub fn Schedule.new(interval: Size?) -> Schedule {
   Schedule { interval, lookups_left: interval else 0 }
 }
 
-// Takes some lookups off the wait. It stops at 0, since with no interval it may never restart.
-pub inline fn Schedule.count_down(edit self, lookups: u32) {
-  if @lookups_left > lookups { @lookups_left -= lookups } else { @lookups_left = 0 }
+// Whether this many more lookups make it time to rebalance, and so to `restart`.
+pub inline fn Schedule.is_due_after(self, lookups: u32) -> Bool {
+  @lookups_left <= lookups and @interval is not none
 }
 
-// Whether it's time to rebalance, and so to `restart`.
-pub inline fn Schedule.is_due(self) -> Bool { @lookups_left == 0 and @interval is not none }
+// Takes some lookups off the wait. With no interval, there may be no wait left to take them off.
+pub inline fn Schedule.count_down(edit self, lookups: u32) {
+  if @lookups_left > lookups { @lookups_left -= lookups }
+}
 
 // Returns the work that the shortest wait pays for.
 pub fn Schedule.work_limit(self, layer_count: Size) -> Int {
