@@ -6,11 +6,11 @@
 pub module
 
 part layers, meaning, passing_down, reorganising, resettling
-part counting, pinning, rebalancing, ranking, planning, building, shortcuts
+part counting, pinning, rebalancing, ranking, planning, building
 part proofs/layered, proofs/layers, proofs/merging, proofs/pinning, proofs/reorganising
 
 import ./entries { Entries, Entry, Probe }
-import ./hash_table { HashTable, Id, too_many_collisions }
+import ./hash_table { HashTable, Id, Ids, too_many_collisions }
 import ./key_hash { Hasher }
 import ./keys { KeyId, Keys }
 import ./merged_tables { MergedTables }

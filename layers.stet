@@ -188,58 +188,6 @@ inline fn Layers.deciding_entry(self, start: Layer, probe: Probe) -> Id? {
   }
 }
 
-// Returns the entry that decides each key that a layer doesn't take from the root.
-fn Layers.differences(self, layer: Layer, shortcuts: Shortcuts = Map()) -> Map<KeyId, Id> {
-  proved require @is_sound() and are_shortcuts(shortcuts, @deciders)
-  claim layer.index < @nodes.size
-    and every key: KeyId { result.get(key) == @deciders[layer.index].get(key) }
-
-  var differences = Map<KeyId, Id>(), source = layer
-  loop {
-    invariant source == layer or (source.index < @nodes.size and layer.index < @nodes.size)
-    invariant every key: KeyId {
-      (differences.get(key) else @deciders.get(source.index)?.get(key))
-        == @deciders.get(layer.index)?.get(key)
-    }
-
-    spec below = differences
-    if shortcuts.get(source.index) is some(above) {
-      for key, id in above {
-        invariant every other: KeyId {
-          differences.get(other)
-            == if below.has(other) or _rest.has(other) {
-              below.get(other)
-            } else {
-              above.get(other)
-            }
-        }
-
-        if not differences.has(key) { differences[key] = id }
-      }
-
-      return differences
-    }
-
-    for id in @node(source).own.ids() {
-      invariant every key: KeyId {
-        differences.get(key)
-          == if not below.has(key)
-              and @nodes[source.index].mentions.get(key) is some(own)
-              and not _rest.is_to_come(own) {
-                own
-              } else {
-                below.get(key)
-              }
-      }
-
-      key = @entries.at(id).key
-      if not differences.has(key) { differences[key] = id }
-    }
-
-    source = @node(source).parent else return differences
-  }
-}
-
 // Returns the entry that would decide a key if this layer didn't mention it.
 fn Layers.inherited_entry(self, layer: Layer, probe: Probe) -> Id? {
   proved require @is_sound() and @entries.is_probe(probe) and @is_office(layer)

@@ -83,9 +83,6 @@ fn Layers.measured_requests(self, layers: [Layer]) -> List<Request> {
   layers.map(layer => Request { ..@request(layer), work: chain_work[layer.index] })
 }
 
-// Returns the work of reading one layer and its entries.
-fn Node.work(self) -> Work { 1 + @own.size }
-
 fn Layers.request(self, layer: Layer) -> Request {
   claim @is_request_of(result, layer)
 

@@ -161,13 +161,6 @@ spec fn is_mention_of<V: Owned>(nodes: [Node], entries: Entries<V>, id: Id, key:
     and owner.mentions.get(key) == id
 }
 
-proof fn is_settled_for_all<V: Owned>(layers: Layers<V>, at: Int) {
-  require layers.is_sound() and 0 <= at < layers.nodes.size
-  claim every key: KeyId {
-    layers.deciders[at].get(key) == due_decider(layers.nodes, layers.deciders, at, key)
-  }
-}
-
 proof fn decider_is_a_mention<V: Owned>(layers: Layers<V>, at: Int, key: KeyId) {
   require is_tree(layers.nodes, layers.levels) and entries_are_owned(layers.nodes, layers.entries)
   require 0 <= at < layers.nodes.size == layers.deciders.size

@@ -114,14 +114,6 @@ spec fn Layers.has_built(self, layers: [Layer], before: Layers<V>) -> Bool {
   }
 }
 
-// Whether a layer's count of keys is right, and each of its deciders is an entry for that key.
-spec fn Layers.can_build(self, layer: Layer) -> Bool {
-  ids = @deciders.get(layer.index) else return false
-  @demands.get(layer.index)?.key_count == ids.size() and every key: KeyId {
-    if ids.get(key) is some(id) { @entries.entry(id)?.key == key }
-  }
-}
-
 // Whether a table that's being built has all of a layer's deciders but those that are left.
 spec fn Layers.is_building(self, layer: Layer, left: SpecMap<KeyId, Id>) -> Bool {
   table = @merged.tables.get(layer.index) else return false
@@ -154,11 +146,47 @@ proof fn growth_of_changed(merged: MergedTables, demands: [Demand], layers: [Lay
     == total_due(merged, demands, layers) - total_held(merged, layers)
 }
 
-// Whether each shortcut has just its layer's deciders.
-spec fn are_shortcuts(shortcuts: Shortcuts, deciders: [SpecMap<KeyId, Id>]) -> Bool {
-  every at: u32 {
-    if shortcuts.get(at) is some(ids) {
-      at < deciders.size and every key: KeyId { ids.get(key) == deciders[at].get(key) }
-    }
+// Returns the entry that decides a key for the layer above a node.
+spec fn Layers.decider_above(self, node: Node, key: KeyId) -> Id? {
+  (try @deciders.get((try node.parent).index)).get(key)
+}
+
+// Whether a node's table has its mentions, and a walk can go on to its parent.
+spec fn Layers.can_read(self, node: Node) -> Bool {
+  @entries.are_listed(node.own, node.mentions)
+    and if node.parent is some(parent) { parent.index < @nodes.size }
+}
+
+// Whether the chain from a node decides each key as that of the layer at this position does.
+spec fn Layers.stands_for(self, node: Node, at: Int) -> Bool {
+  @can_read(node) and 0 <= at < @deciders.size and every key: KeyId {
+    @deciders[at].get(key) == (node.mentions.get(key) else @decider_above(node, key))
   }
+}
+
+spec fn Layers.are_shortcuts(self, shortcuts: Shortcuts) -> Bool {
+  opaque
+
+  every at: u32 {
+    if shortcuts.get(at) is some(shortcut) { @stands_for(shortcut, at) }
+  }
+}
+
+spec fn Layers.can_walk(self, nodes: [Node], shortcuts: Shortcuts) -> Bool {
+  opaque
+
+  nodes.size == @nodes.size == @deciders.size
+    and @are_shortcuts(shortcuts)
+    and every at, node in nodes { @stands_for(node, at) }
+}
+
+// Returns the first entry for a key among those that are still to come.
+spec fn ChainEntries.first_for(self, key: KeyId) -> Id? {
+  if @node.mentions.get(key) is some(own) and @ids.is_to_come(own) { return own }
+  @layers.decider_above(@node, key)
+}
+
+proof fn chains_can_be_walked<V: Owned>(layers: Layers<V>, shortcuts: Shortcuts) {
+  require layers.is_sound() and layers.are_shortcuts(shortcuts)
+  claim layers.can_walk(layers.nodes, shortcuts)
 }
