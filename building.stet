@@ -68,7 +68,7 @@ fn Layers.merge(edit self, layer: Layer, shortcuts: Shortcuts) {
 
 // Returns the entry that decides each key that a layer doesn't take from the root. Its merged table
 // would have the same entries, but these need none of the allowance.
-fn Layers.differences(self, layer: Layer, shortcuts: Shortcuts = Map()) -> Map<KeyId, Id> {
+inline fn Layers.differences(self, layer: Layer, shortcuts: Shortcuts = Map()) -> Map<KeyId, Id> {
   proved require @is_sound() and @are_shortcuts(shortcuts)
   claim layer.index < @nodes.size
     and every key: KeyId { result.get(key) == @deciders[layer.index].get(key) }

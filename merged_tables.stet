@@ -152,7 +152,7 @@ pub fn MergedTables.close(edit self, layer: u32) {
 
 // Adds a key that the layer's table doesn't have. A table that has no room for it is closed, since
 // it could no longer give every answer.
-internal fn MergedTables.insert(edit self, layer: u32, probe: Probe, id: Id) {
+internal inline fn MergedTables.insert(edit self, layer: u32, probe: Probe, id: Id) {
   proved require layer < @tables.size and not @tables[layer].keys.has(id)
   claim never panics except [too_many_collisions]
   claim @differs_only_at(old self, layer)
