@@ -7,7 +7,8 @@ pub module
 
 part layers, meaning, passing_down, reorganising, resettling
 part counting, pinning, rebalancing, ranking, planning, building
-part proofs/layered, proofs/layers, proofs/merging, proofs/pinning, proofs/reorganising
+part proofs/layered, proofs/layers, proofs/reorganising
+part proofs/pinning, proofs/planning, proofs/building
 
 import ./entries { Entries, Entry, Probe }
 import ./hash_table { HashTable, Id, Ids, too_many_collisions }
