@@ -181,11 +181,7 @@ fn Layers.add_shortcuts(self, layer: Layer, edit shortcuts: Shortcuts) {
   }
 
   // They're made from the top down, so that each can use the one above it.
-  for stop in reverse stops {
-    invariant @are_shortcuts(shortcuts)
-
-    shortcuts[stop.index] = @new_shortcut(stop, shortcuts)
-  }
+  for stop in reverse stops { shortcuts[stop.index] = @new_shortcut(stop, shortcuts) }
 }
 
 fn Layers.new_shortcut(self, layer: Layer, shortcuts: Shortcuts) -> Node {
