@@ -38,7 +38,11 @@ pub fn Offices.describe(self, answer: Answer<read Text>) -> Text {
   }
 }
 
-pub fn Offices.sees(self, name: Str, key: Str) -> Text { @describe(@map.peek(@at(name), key)) }
+pub fn Offices.sees(self, name: Str, key: Str) -> Text {
+  require @map.is_open(@at(name))
+
+  @describe(@map.peek(@at(name), key))
+}
 
 // Makes counted lookups, one at a time.
 pub fn Offices.look_up(edit self, name: Str, times: Size) {
